@@ -1,0 +1,85 @@
+// The ways that trays get misloaded, and where each one puts a sample.
+import ./trays { Shape, Well }
+
+pub type Mistake =
+  | as_planned                          // There was no mistake.
+  | backward(tray: Size)                // The tray was given a half turn.
+  | skipped_row(tray: Size, row: Size)  // The row stayed empty, and the rest went in a row lower.
+  | swapped(first: Size, second: Size)  // Each tray was measured under the other's name.
+
+pub fn Mistake.is_within(self, shape: Shape) -> Bool {
+  match self {
+    :as_planned => true
+    :backward(tray) => tray < shape.trays
+    :skipped_row(tray, row) => tray < shape.trays and row < shape.rows
+    :swapped(first, second) => first < shape.trays and second < shape.trays
+  }
+}
+
+// Returns the well in which the instrument measured what was planned for `planned`.
+//
+// A skipped row pushes the last row off the tray. Those wells are paired with the ones that stayed
+// empty, so that every mistake is a permutation and every folder gets a name.
+pub fn Mistake.measured_at(self, shape: Shape, planned: Well) -> Well {
+  require @is_within(shape) and shape.has(planned)
+
+  claim shape.has(result)
+
+  match self {
+    :backward(tray) if planned.tray == tray => Well {
+      tray,
+      row: shape.rows - 1 - planned.row,
+      column: shape.columns - 1 - planned.column,
+    }
+    :skipped_row(tray, row) if planned.tray == tray and planned.row >= row => Well {
+      ..planned,
+      row: if @pushes_off(shape, planned) { row } else { planned.row + 1 },
+    }
+    :swapped(first, second) if planned.tray == first => Well { ..planned, tray: second }
+    :swapped(first, second) if planned.tray == second => Well { ..planned, tray: first }
+    else => planned
+  }
+}
+
+// Whether there was no room left for what was planned for this well.
+pub fn Mistake.pushes_off(self, shape: Shape, planned: Well) -> Bool {
+  self is :skipped_row(tray, _) and planned.tray == tray and planned.row == shape.rows - 1
+}
+
+// No folder is ever given to two samples.
+pub proof fn wells_stay_apart(mistake: Mistake, shape: Shape, one: Well, other: Well) {
+  require mistake.is_within(shape) and shape.has(one) and shape.has(other) and one != other
+
+  claim mistake.measured_at(shape, one) != mistake.measured_at(shape, other)
+}
+
+// Returns the mistakes to try, given the rows that have a sample, each as (tray, row).
+//
+// Skipping an empty row puts the samples where skipping the next loaded row does, so the two would
+// always tie. Skipping the last row moves nothing.
+pub fn plausible(shape: Shape, loaded_rows: Set<(Size, Size)>) -> List<Mistake> {
+  claim every mistake in result { mistake.is_within(shape) }
+  claim result.has(:as_planned)
+  claim every tray in 0..shape.trays { result.has(:backward(tray)) }
+  claim every tray in 0..shape.trays {
+    every row in 0..shape.rows - 1 {
+      if loaded_rows.has((tray, row)) { result.has(:skipped_row(tray, row)) }
+    }
+  }
+
+  claim every tray in 0..shape.trays {
+    every other in tray + 1..shape.trays { result.has(:swapped(tray, other)) }
+  }
+
+  var mistakes: List<Mistake> = [:as_planned]
+  for tray in 0..shape.trays {
+    mistakes.push(:backward(tray))
+    for row in 0..shape.rows - 1 {
+      if loaded_rows.has((tray, row)) { mistakes.push(:skipped_row(tray, row)) }
+    }
+
+    for other in tray + 1..shape.trays { mistakes.push(:swapped(tray, other)) }
+  }
+
+  mistakes
+}
