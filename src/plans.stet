@@ -1,0 +1,111 @@
+// The planned layout, which is read from CSV with a line for each well.
+import csv
+import ./mistakes { Mistake }
+import ./problem { Problem }
+import ./trays { Count, Shape, Well }
+
+// `sample` is empty for a well that's meant to stay empty.
+pub data Slot { folder: Text, sample: Text }
+
+// A well whose reading is known to lie from `low` to `high`, both included.
+pub data Control { well: Well, low: F64, high: F64 }
+
+// `slots` has every well of the shape, and each control is in one of them.
+pub data Plan {
+  shape: Shape,
+  tray_names: List<Text>,
+  slots: Map<Well, Slot>,
+  controls: List<Control>,
+}
+
+pub fn Plan.mistakes_to_try(self) -> List<Mistake> {
+  var loaded_rows = Set<(Size, Size)>()
+  for well, slot in @slots {
+    if not slot.sample.is_empty() { _ = loaded_rows.add((well.tray, well.row)) }
+  }
+
+  mistakes.plausible(@shape, loaded_rows)
+}
+
+pub fn Plan.describe(self, mistake: Mistake) -> Text {
+  match mistake {
+    :as_planned => "loaded as planned"
+    :backward(tray) => "tray {@tray_names[tray]} went in backward"
+    :skipped_row(tray, row) =>
+      "row {trays.row_letters(row)} of tray {@tray_names[tray]} was skipped"
+    :swapped(first, second) => "trays {@tray_names[first]} and {@tray_names[second]} were swapped"
+  }
+}
+
+data Line { tray: Text, well: Text, sample: Text, low: F64?, high: F64? }
+
+Line is csv.Csv
+
+pub fn parse(text: Str) -> Plan {
+  var plan = Plan {
+    shape: Shape { trays: 1, rows: 1, columns: 1 },
+    tray_names: [],
+    slots: Map(),
+    controls: [],
+  }
+
+  var reader = csv.named_reader(text, ',')
+  reader.rename_columns(name => name.trim().lower_ascii())
+  while reader.next() {
+    line = reader.decode<Line>(csv.RecordOptions { trim_cells: true })
+    plan.add(line) catch e { fail Problem("line {reader.line}: {e.message}") }
+  }
+
+  if plan.controls.is_empty() {
+    fail Problem("no well has a low and a high, so there's no control")
+  }
+
+  plan.check_no_well_is_left_out()
+  plan
+}
+
+// Adds a well, and grows the shape to hold it.
+fn Plan.add(edit self, line: Line) {
+  if line.tray.is_empty() or line.tray.has('/') or not is_printable(line.tray) {
+    fail Problem("a tray's name can't be empty, or have a slash or a control character")
+  }
+
+  if not is_printable(line.sample) {
+    fail Problem("a sample's name can't have a control character")
+  }
+
+  _ = @tray_names.push_unique(line.tray)
+  tray = @tray_names.find(line.tray) else panic("the tray was just added")
+  well = trays.parse_well(tray, line.well) else fail Problem("expected a well such as B07")
+  folder = "{line.tray}-{line.well}"
+  if @slots.has(well) { fail Problem("{folder} is listed twice") }
+
+  match (line.low, line.high) {
+    (none, none) => {}
+    (some(low), some(high)) if low <= high => @controls.push(Control { well, low, high })
+    else => fail Problem("a control needs both a low and a high, with the low no higher")
+  }
+
+  @slots[well] = Slot { folder, sample: line.sample }
+  @shape = Shape {
+    trays: Count(@tray_names.size),
+    rows: max(@shape.rows, Count(well.row + 1)),
+    columns: max(@shape.columns, Count(well.column + 1)),
+  }
+}
+
+fn is_printable(name: Str) -> Bool { not name.char_list().any(char => char.is_unsafe_to_print()) }
+
+// This stops at the first gap, as a typo can make the shape far too large to list.
+fn Plan.check_no_well_is_left_out(self) {
+  for tray, name in @tray_names {
+    for row in 0..@shape.rows {
+      for column in 0..@shape.columns {
+        if @slots.has(Well { tray, row, column }) { continue }
+        well = "{trays.row_letters(row)}{column + 1}"
+        size = "{@shape.rows} by {@shape.columns}"
+        fail Problem("tray {name} has no line for {well}, and each tray needs all {size} wells")
+      }
+    }
+  }
+}

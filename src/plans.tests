@@ -1,0 +1,48 @@
+const header = "tray,well,sample,low,high\n"
+
+test "lines may come in any order, from a spreadsheet, with other columns" {
+  plan =
+    parse("\u{feff}Tray,Well,Sample,Low,High,Note\r\nP-1,B1,,,,spare\r\nP-1,A1, Pt ,4,5e0,\r\n")
+  first = Well { tray: 0, row: 0, column: 0 }
+  expect plan.shape == Shape { trays: 1, rows: 2, columns: 1 }
+  expect plan.slots[first] == Slot { folder: "P-1-A1", sample: "Pt" }
+  expect plan.controls == [Control { well: first, low: 4.0, high: 5.0 }]
+  expect plan.mistakes_to_try().map(mistake => plan.describe(mistake))
+    == ["loaded as planned", "tray P-1 went in backward", "row A of tray P-1 was skipped"]
+}
+
+fn refusal(lines: Str) -> Text {
+  _ = parse("{header}{lines}") catch e {
+    return if e is Problem(p) { p.message } else { "{e}" }
+  }
+
+  "accepted"
+}
+
+expect refusal(each("", "T,A1,a,,")) == "no well has a low and a high, so there's no control"
+expect refusal("T,A1,a,1,2\nT,A01,b,,") == "line 3: T-A01 is listed twice"
+expect refusal("T,1A,a,1,2") == "line 2: expected a well such as B07"
+expect refusal("T,A1,\"a\nb\",1,2") == "line 2: a sample's name can't have a control character"
+
+expect refusal(each("../T,A1,a,1,2", ",A1,a,1,2"))
+  == "line 2: a tray's name can't be empty, or have a slash or a control character"
+
+expect refusal(each("T,A1,a,2,1", "T,A1,a,1,", "T,A1,a,,1", "T,A1,a,nan,1"))
+  == "line 2: a control needs both a low and a high, with the low no higher"
+
+expect refusal("T,A1,a,1,2\nT,A2,b,,\nU,A1,c,,")
+  == "tray U has no line for A2, and each tray needs all 1 by 2 wells"
+
+expect refusal("T,A99999999999,a,1,2")
+  == "tray T has no line for A1, and each tray needs all 1 by 99999999999 wells"
+
+expect parse("{header}T,A1,a,x,2") fails csv.RecordError { .. }
+expect refusal("T,A1,a,-inf,2") == "accepted"  // A range may be open at one end.
+expect parse("tray,well,sample,low,hihg\nT,A1,a,1,2") fails csv.RecordError { .. }
+
+test "a damaged plan is refused, or has every well" (position: u16, byte: u8) {
+  var text = concat([header, "T,A1,a,1,2\nT,A2,,,\nU,A1,b,,\nU,A2,c,-1,1e3\n"])
+  text[Int(position) % text.size] = byte
+  plan = parse(text.utf8_lossy()) catch _ { return }
+  expect Set.of(plan.slots.keys()) == Set.of(plan.shape.wells())
+}

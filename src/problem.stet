@@ -1,0 +1,4 @@
+// A reason to stop, in words for the person who runs the program.
+pub data Problem { message: Text }
+
+pub fn Problem.new(take message: Text) -> Problem { Problem { message } }
