@@ -27,6 +27,11 @@ pub fn Plan.mistakes_to_try(self) -> List<Mistake> {
   mistakes.plausible(@shape, loaded_rows)
 }
 
+// Whether the mistake left no room for this well's sample. An empty well loses nothing by that.
+pub fn Plan.is_never_loaded(self, mistake: Mistake, well: Well) -> Bool {
+  mistake.pushes_off(@shape, well) and @slots.get(well) is some(slot) and not slot.sample.is_empty()
+}
+
 pub fn Plan.describe(self, mistake: Mistake) -> Text {
   match mistake {
     :as_planned => "loaded as planned"

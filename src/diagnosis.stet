@@ -1,0 +1,101 @@
+// Scores each mistake against the controls, and decides whether one of them is to be corrected.
+import ./mistakes { Mistake }
+import ./plans { Control, Plan }
+import ./trays { Well }
+
+// By the well in which each was measured. A well with no usable reading is left out.
+pub type Readings = Map<Well, F64>
+
+// What one control says about one mistake.
+pub type Finding = fits | out_of_range | pushed_off | unread
+
+pub fn judge(plan: Plan, readings: Readings, mistake: Mistake, control: Control) -> Finding {
+  if plan.is_never_loaded(mistake, control.well) { return :pushed_off }
+  reading = readings.get(mistake.measured_at(plan.shape, control.well)) else return :unread
+  if control.low <= reading <= control.high { :fits } else { :out_of_range }
+}
+
+// How many controls fit a mistake, how many rule it out, and how many have no reading to go by.
+pub data Score { mistake: Mistake, fits: Int, misses: Int, unread: Int }
+
+pub fn Score.fits_every_control(self) -> Bool { @misses == 0 and @unread == 0 }
+
+fn score_of(plan: Plan, readings: Readings, mistake: Mistake) -> Score {
+  claim result.mistake == mistake
+  claim result.fits_every_control() == fits_every_control(plan, readings, mistake)
+  claim (result.misses != 0) == is_ruled_out(plan, readings, mistake)
+
+  var tally = Score { mistake, fits: 0, misses: 0, unread: 0 }
+  for control in plan.controls {
+    match judge(plan, readings, mistake, control) {
+      :fits => tally.fits += 1
+      :out_of_range | :pushed_off => tally.misses += 1
+      :unread => tally.unread += 1
+    }
+  }
+
+  tally
+}
+
+pub type Verdict = as_planned | correct(Mistake) | undecided
+
+pub data Diagnosis { scores: List<Score>, verdict: Verdict }
+
+pub fn diagnose(plan: Plan, readings: Readings, tried: [Mistake]) -> Diagnosis {
+  // A correction is proposed only when it alone among the mistakes tried fits every control.
+  claim if result.verdict is :correct(mistake) {
+    mistake is not :as_planned
+      and tried.has(mistake)
+      and fits_every_control(plan, readings, mistake)
+  }
+
+  claim if result.verdict is :correct(mistake) {
+    every other in tried {
+      other == mistake or not fits_every_control(plan, readings, other)
+    }
+  }
+
+  // A lost reading never decides the matter, and a run isn't called sound while there's doubt.
+  claim if result.verdict is :correct(mistake) { stands_alone(plan, readings, tried, mistake) }
+  claim if result.verdict is :as_planned { stands_alone(plan, readings, tried, :as_planned) }
+
+  // If the controls do single something out, there's a verdict.
+  claim if result.verdict is :undecided {
+    every mistake in tried { not stands_alone(plan, readings, tried, mistake) }
+  }
+
+  scores = tried.map(mistake => score_of(plan, readings, mistake))
+  Diagnosis { verdict: decide(scores), scores }
+}
+
+fn decide(scores: [Score]) -> Verdict {
+  best = scores.first_where(score => score.fits_every_control()) else return :undecided
+  if scores.any(other => other.mistake != best.mistake and other.misses == 0) { return :undecided }
+  if best.mistake is :as_planned { :as_planned } else { :correct(best.mistake) }
+}
+
+spec fn stands_alone(plan: Plan, readings: Readings, tried: [Mistake], mistake: Mistake) -> Bool {
+  fits_every_control(plan, readings, mistake)
+    and every other in tried { other == mistake or is_ruled_out(plan, readings, other) }
+}
+
+spec fn fits_every_control(plan: Plan, readings: Readings, mistake: Mistake) -> Bool {
+  every control in plan.controls {
+    not plan.is_never_loaded(mistake, control.well)
+      and reading_of(plan, readings, mistake, control.well) is some(reading)
+      and control.low <= reading <= control.high
+  }
+}
+
+spec fn is_ruled_out(plan: Plan, readings: Readings, mistake: Mistake) -> Bool {
+  any control in plan.controls {
+    plan.is_never_loaded(mistake, control.well)
+      or (reading_of(plan, readings, mistake, control.well) is some(reading)
+        and not (control.low <= reading <= control.high))
+  }
+}
+
+spec fn reading_of(plan: Plan, readings: Readings, mistake: Mistake, planned: Well) -> F64? {
+  if not (mistake.is_within(plan.shape) and plan.shape.has(planned)) { return none }
+  readings.get(mistake.measured_at(plan.shape, planned))
+}

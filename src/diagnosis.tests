@@ -1,0 +1,74 @@
+// Trays are drawn as in "H. .. / L. ..", with a word for each row. In a plan, H and L are controls
+// that read 9 and 1, 0 is an empty well that has to read 0, _ is any other empty well, and a dot is
+// a sample. In readings, each digit is one, and ? is a well with none.
+fn cells(picture: Str) -> List<(Well, u8)> {
+  var found = List<(Well, u8)>()
+  for tray, rows in picture.split('/').list() {
+    for row, word in rows.words().list() {
+      for column, cell in word.bytes { found.push((Well { tray, row, column }, cell)) }
+    }
+  }
+
+  found
+}
+
+fn verdict(planned: Str, measured: Str) -> Verdict {
+  var text = "tray,well,sample,low,high\n"
+  for (well, cell) in cells(planned) {
+    rest = match cell {
+      'H' => "high,8,9"
+      'L' => "low,1,2"
+      '0' => ",0,0"
+      '_' => ",,"
+      else => "sample,,"
+    }
+
+    text.add("T{well.tray},{trays.row_letters(well.row)}{well.column + 1},{rest}\n")
+  }
+
+  var readings = Readings()
+  for (well, cell) in cells(measured) {
+    if cell.to_digit(10) is some(digit) { readings[well] = F64(digit) }
+  }
+
+  plan = plans.parse(text)
+  diagnose(plan, readings, plan.mistakes_to_try()).verdict
+}
+
+test "each kind of mistake is found" {
+  expect verdict("H. L. __", "95 15 00") == :as_planned
+  expect verdict("H. L. __", "00 51 59") == :correct(:backward(0))
+  expect verdict("H. L. __", "00 95 15") == :correct(:skipped_row(0, 0))
+  expect verdict("H. L. __", "95 00 15") == :correct(:skipped_row(0, 1))
+  expect verdict("H. .. / L. ..", "15 55 / 95 55") == :correct(:swapped(0, 1))
+}
+
+test "a range includes its ends and no more" {
+  expect verdict("H. ..", "55 5{each(8, 9)}") == :correct(:backward(0))
+  expect verdict("H. ..", "55 57") == :undecided
+}
+
+test "nothing is proposed when two mistakes fit" {
+  // With no control in row B, skipping it looks like skipping row C.
+  expect verdict("H. .. L. __", "95 00 55 15") == :undecided
+}
+
+test "nothing is proposed for two mistakes at once" {
+  expect verdict("H. .. / L. ..", "55 59 / 55 51") == :undecided
+}
+
+test "a tray that reads the same both ways is neither corrected nor called sound" {
+  expect verdict("H. .H", "95 59") == :undecided
+}
+
+test "a missing reading neither confirms a mistake nor rules one out" {
+  expect verdict("H. ..", "55 5?") == :undecided
+  expect verdict("H. ..", "?5 59") == :undecided
+  expect verdict("H. ..", "5? 59") == :correct(:backward(0))
+}
+
+test "a control that was pushed off the tray doesn't fit, but an empty well may" {
+  expect verdict("H. L.", "15 95") == :undecided
+  expect verdict("H. 0.", "00 95") == :correct(:skipped_row(0, 0))
+  expect verdict(".. HL", "19 55") == :correct(:backward(0))
+}
