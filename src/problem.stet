@@ -2,3 +2,7 @@
 pub data Problem { message: Text }
 
 pub fn Problem.new(take message: Text) -> Problem { Problem { message } }
+
+pub Problem is Shown {
+  fn text(self) -> Text { @message }
+}

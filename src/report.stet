@@ -1,0 +1,75 @@
+// Words a diagnosis for the person who has to approve it.
+import unicode
+import ./diagnosis { Diagnosis, Score }
+import ./mistakes { Mistake }
+import ./survey { Survey }
+
+const usual_score_count = 5
+
+// Lists the best scores first. No mistake is left out unless a control rules it out.
+pub fn scores(run: Survey, found: Diagnosis, shows_all: Bool) -> Text {
+  var rows: List<List<Text>> = [["fit", "miss", "unread", "explanation"]]
+  for rank, score in ranked(found) {
+    if rank >= usual_score_count and score.misses > 0 and not shows_all { break }
+    rows.push([
+      "{score.fits}",
+      "{score.misses}",
+      "{score.unread}",
+      run.plan.describe(score.mistake),
+    ])
+  }
+
+  var text = unicode.format_table(rows, [:right, :right, :right])
+  hidden = found.scores.size - (rows.size - 1)
+  if hidden > 0 {
+    text.add("The controls rule out {hidden} more, which --all lists.\n")
+  }
+
+  if not run.emptied.is_empty() {
+    text.add("Labeled as empty, though the plan has a sample: {run.emptied.join(", ")}\n")
+  }
+
+  text
+}
+
+fn ranked(found: Diagnosis) -> List<Score> {
+  found.scores.sorted_by(score => (score.misses, score.unread))
+}
+
+// Says why nothing is proposed, and what the closest explanation lacks.
+pub fn undecided(run: Survey, found: Diagnosis) -> Text {
+  standing = found.scores.count(score => score.misses == 0)
+  closest = ranked(found)[0]
+  reason = if standing > 1 {
+    "the controls leave {standing} explanations open"
+  } else {
+    "nothing that was tried fits every control"
+  }
+
+  text = "No correction is proposed: {reason}.\n"
+  if closest.fits_every_control() { return text }
+  lines = evidence(run, closest.mistake).map(line => "  {line}\n")
+  "{text}The closest is \"{run.plan.describe(closest.mistake)}\":\n{lines.join("")}"
+}
+
+// Returns a line for each control, with what it read if this was the mistake.
+pub fn evidence(run: Survey, mistake: Mistake) -> List<Text> {
+  plan = run.plan
+  plan.controls.map(control => {
+    slot = plan.slots[control.well]
+    measured = mistake.measured_at(plan.shape, control.well)
+    folder = plan.slots[measured].folder
+    finding = match diagnosis.judge(plan, run.readings, mistake, control) {
+      :fits => "{folder} read {run.readings[measured]}"
+      :out_of_range => "{folder} read {run.readings[measured]}, a miss"
+      :pushed_off => "there was no room to load it, a miss"
+      :unread => "{folder} has no reading"
+    }
+
+    "{slot.folder} {shown(slot.sample)} expects {control.low} to {control.high}: {finding}"
+  })
+}
+
+fn shown(sample: Str) -> Text {
+  if sample.is_empty() { "(empty)" } else { sample }
+}

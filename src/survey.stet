@@ -1,0 +1,63 @@
+// Reads what the instrument wrote, and checks that it belongs to the plan.
+import io
+import ./diagnosis { Readings }
+import ./plans { Plan }
+import ./problem { Problem }
+import ./trays
+
+// `plan` is the one that was given, less the samples of the folders in `emptied`. Those are labeled
+// as empty, as they are after a skipped row has been corrected.
+pub data Survey { plan: Plan, readings: Readings, emptied: List<Text> }
+
+pub fn label_name(folder: Str) -> Text { "{folder}.label" }
+
+pub fn read_run(run: io.Folder, plan: Plan) -> Survey {
+  check_folders(run, plan)
+
+  control_wells = Set.of(plan.controls.map(control => control.well))
+  var survey = Survey { plan, readings: Map(), emptied: [] }
+  for well, slot in plan.slots {
+    label = without_padding(run.read_text("{slot.folder}/{label_name(slot.folder)}"))
+    if label != slot.sample {
+      if not label.is_empty() or control_wells.has(well) {
+        fail Problem("{slot.folder} is labeled \"{label}\", but the plan has \"{slot.sample}\"")
+      }
+
+      survey.plan.slots[well].sample = ""
+      survey.emptied.push(slot.folder)
+    }
+
+    if read_reading(run, slot.folder) is some(reading) { survey.readings[well] = reading }
+  }
+
+  survey
+}
+
+// A plan that left out a tray's last row or column would turn it about the wrong center, so a
+// planned tray has to have just the folders that the plan lists.
+fn check_folders(run: io.Folder, plan: Plan) {
+  planned = Set.of(plan.slots.map((_, slot) => copy slot.folder))
+  for name in run.list_names() {
+    (tray, some(well)) = name.cut_last('-') else continue
+    if not planned.has(name)
+        and plan.tray_names.has(tray)
+        and trays.parse_well(0, well) is not none {
+      fail Problem("the run has the folder {name}, but the plan has no line for it")
+    }
+  }
+
+  for name in planned {
+    if run.stat(name)?.kind != :folder { fail Problem("the run has no folder {name}") }
+  }
+}
+
+// An instrument may write nothing, or a word such as OVER, for a well that it couldn't measure.
+fn read_reading(run: io.Folder, folder: Str) -> F64? {
+  contents = run.read("{folder}/reading.txt") catch io.Error { reason: :missing, .. } {
+    return none
+  }
+
+  without_padding(try contents.utf8()).to_float()
+}
+
+fn without_padding(text: Str) -> Text { text.trim_prefix("\u{feff}").trim() }
