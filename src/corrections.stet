@@ -1,0 +1,82 @@
+// Turns a mistake into the cycles of renames that undo it.
+import codec
+import json { Json }
+import sha256
+import ./mistakes { Mistake }
+import ./plans { Plan }
+import ./trays { Shape, Well }
+
+pub type FolderName = Text where not it.is_empty() and not it.has('/')
+
+// A name in a cycle, with the label for the folder that's going to have it.
+pub data Stop { folder: FolderName, label: Text }
+
+// Each stop gets the folder that's now at the next one, and the last gets the first's.
+pub data Cycle { stops: List<Stop> } where stops.size >= 2
+
+// Returns the stop to which the folder that's now at stop `origin` goes.
+pub fn Cycle.destination(self, origin: Size) -> Stop {
+  @stops[if origin == 0 { @stops.size - 1 } else { origin - 1 }]
+}
+
+// All that's needed to carry out a correction, and the grounds for it. A run's corrections are
+// numbered from 1.
+pub data Correction { number: Int, mistake: Text, evidence: List<Text>, cycles: List<Cycle> }
+
+pub Correction is Json { is_saved = true }
+
+// What a person gives to approve this correction. It covers the evidence and the number, so it
+// won't approve the same moves in a run with other readings, or a second time in this one.
+pub fn Correction.code(self) -> Text { codec.hex(sha256.sha256(json.encode(self))[..6]) }
+
+pub fn cycles_to_undo(plan: Plan, mistake: Mistake) -> List<Cycle> {
+  well_cycles(plan.shape, mistake)
+    .map(wells => Cycle { stops: wells.map(well => stop_at(plan, mistake, well)) })
+}
+
+fn stop_at(plan: Plan, mistake: Mistake, well: Well) -> Stop {
+  slot = plan.slots[well]
+  Stop {
+    folder: slot.folder,
+    label: if plan.is_never_loaded(mistake, well) { "" } else { slot.sample },
+  }
+}
+
+// Splits the wells that a mistake moves into cycles.
+fn well_cycles(shape: Shape, mistake: Mistake) -> List<List<Well>> {
+  require mistake.is_within(shape)
+
+  claim every cycle in result { follows(shape, mistake, cycle) }
+
+  var cycles = List<List<Well>>(), seen = Set<Well>()
+  for start in shape.wells() {
+    if seen.has(start) or mistake.measured_at(shape, start) == start { continue }
+    cycle = cycle_from(shape, mistake, start)
+    seen.extend(cycle)
+    cycles.push(cycle)
+  }
+
+  cycles
+}
+
+fn cycle_from(shape: Shape, mistake: Mistake, start: Well) -> List<Well> {
+  require mistake.is_within(shape) and shape.has(start)
+
+  claim follows(shape, mistake, result)
+
+  var cycle: List<Well> = [start]
+  loop {
+    next = mistake.measured_at(shape, cycle[cycle.size - 1])
+    if next == start { return cycle }
+    cycle.push(next)
+  }
+}
+
+// Each well's sample was measured in the cycle's next well, and the last one's in the first.
+spec fn follows(shape: Shape, mistake: Mistake, cycle: [Well]) -> Bool {
+  mistake.is_within(shape)
+    and cycle.size >= 1
+    and (every well in cycle { shape.has(well) })
+    and (every at in 1..cycle.size { mistake.measured_at(shape, cycle[at - 1]) == cycle[at] })
+    and mistake.measured_at(shape, cycle[cycle.size - 1]) == cycle[0]
+}

@@ -1,0 +1,47 @@
+const plan_text = """
+  tray,well,sample,low,high
+  T,A1,a,1,2
+  T,B1,b,,
+  T,C1,c,,
+  """
+
+fn moves(mistake: Mistake) -> List<Text> {
+  cycles_to_undo(plans.parse(plan_text), mistake)
+    .flat_map(cycle => List.filled_by(cycle.stops.size, at => {
+      to = cycle.destination(at)
+      "{cycle.stops[at].folder} to {to.folder} as [{to.label}]"
+    }))
+}
+
+test "the center of a backward tray stays where it is" {
+  expect moves(:backward(0)) == ["T-A1 to T-C1 as [c]", "T-C1 to T-A1 as [a]"]
+}
+
+test "a skipped row's folder isn't labeled as the sample that was never loaded" {
+  expect moves(:skipped_row(0, 0))
+    == ["T-A1 to T-C1 as []", "T-B1 to T-A1 as [a]", "T-C1 to T-B1 as [b]"]
+}
+
+test "each well that a mistake moves is in exactly one cycle" {
+  shape = Shape { trays: each(1, 3), rows: each(1, 2, 5), columns: each(1, 3, 4) }
+  all_rows = Set.of(shape.wells().map(well => (well.tray, well.row)))
+  for mistake in mistakes.plausible(shape, all_rows) {
+    listed = well_cycles(shape, mistake).flat_map(cycle => copy cycle)
+    moved = shape.wells().filter(well => mistake.measured_at(shape, well) != well)
+    expect listed.sorted_by(well => (well.tray, well.row, well.column)) == moved
+  }
+}
+
+test "a code approves one correction only" {
+  plan = plans.parse(plan_text)
+  one = Correction {
+    number: 1,
+    mistake: "m",
+    evidence: ["1"],
+    cycles: cycles_to_undo(plan, :backward(0)),
+  }
+
+  expect one.code() != Correction { ..one, number: 2 }.code()
+  expect one.code() != Correction { ..one, evidence: ["2"] }.code()
+  expect one.code() != Correction { ..one, cycles: cycles_to_undo(plan, :skipped_row(0, 0)) }.code()
+}
