@@ -1,5 +1,5 @@
 // Plays the team and the instrument, for the tests that run the whole program.
-import server/scenarios { write_file }
+import server/scenarios { main_host, run_command, write_file }
 
 // Trays are drawn as in "Ha Lb __ / cH de fg", with a word for each row and a letter for each
 // sample. H and L are controls, and _ is an empty well. Returns each well's tray, name and sample.
@@ -43,4 +43,48 @@ pub fn measure(planned: Str, loaded: Str) {
   }
 
   write_file("plan.csv", plan)
+}
+
+// Returns the command with which `check` says to approve its proposal.
+pub fn approval() -> Text {
+  (_, some(command)) = run_command("check plan.csv run").stdout.cut_text("run: plate ")
+    else panic("nothing was proposed")
+  command.trim()
+}
+
+// Returns the contents of each file of the run, by its path.
+pub fn files() -> Map<Text, Text> {
+  main_host().edit_disk(disk => {
+    var found = Map<Text, Text>()
+    for path, contents in disk.files {
+      if path.strip_prefix("run/") is some(rest) { found[rest] = contents.utf8_lossy() }
+    }
+
+    found
+  })
+}
+
+// Expects each folder to be named and labeled for what was loaded in it, and to hold all that the
+// instrument wrote there. It goes by the spectra, which say where and what they were measured on.
+pub fn expect_corrected(planned: Str, loaded: Str) {
+  found = files()
+  var unclaimed = Map.of(wells(loaded), ((tray, well, sample)) => ("{tray}-{well}", sample))
+  labels = Map.of(wells(planned), ((tray, well, sample)) => ("{tray}-{well}", sample))
+  for folder, planned_sample in labels {
+    (_, some(origin)) = found["{folder}/raw/spectrum"].cut_text(" in ") else panic("not a spectrum")
+    sample = unclaimed.swap_remove(origin) else panic("{origin} is there twice")
+    expect sample == if loaded.contains(planned_sample) { planned_sample } else { "" }
+
+    var expected = Map<Text, Text>()
+    expected["{folder}/{folder}.label"] = "{sample}\n"
+    expected["{folder}/reading.txt"] = "{reading_of(sample)}\n"
+    expected["{folder}/raw/spectrum"] = "[{sample}] in {origin}"
+    if origin != folder {
+      expected["{folder}/{origin}.label.before-1"] = "{labels[origin]}\n"
+    }
+
+    var inside = copy found
+    inside.retain((path, _) => path.starts_with("{folder}/"))
+    expect inside == expected
+  }
 }

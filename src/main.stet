@@ -1,18 +1,24 @@
 // The command line of plate, which finds how a tray was misloaded and corrects its results.
 import cli
 import io
+import shlex
 import system
-import ./diagnosis
+import ./corrections { Correction }
+import ./diagnosis { Diagnosis }
+import ./journal
+import ./mistakes { Mistake }
+import ./mover
 import ./plans { Plan }
 import ./problem { Problem }
 import ./report
-import ./survey
+import ./survey { Survey }
 
 // Works out how a tray of samples was misloaded, and renames its result folders to match.
 data Options { command: Command }
 
 type Command =
   | check(plan: cli.File, run: cli.File, Check)  // score the mistakes, and propose a correction
+  | apply(plan: cli.File, run: cli.File, code: Text)  // approve the correction that has this code
 
 data Check {
   all: Bool,  // list every mistake that was tried
@@ -33,16 +39,41 @@ fn read_plan(file: cli.File) -> Plan {
   plans.parse(text) catch e { fail Problem("{file.text()}: {e}") }
 }
 
+fn examine(run: io.Folder, plan: Plan) -> (Survey, Diagnosis) {
+  seen = survey.read_run(run, plan)
+  found = diagnosis.diagnose(seen.plan, seen.readings, seen.plan.mistakes_to_try())
+  (seen, found)
+}
+
+// Folders that are partway through a correction mustn't be diagnosed.
+fn next_number(latest: journal.Entry?) -> Int {
+  entry = latest else return 1
+  number = entry.correction.number
+  if entry.stage is not :done { fail Problem("correction {number} was interrupted") }
+  number.checked_add(1) else fail Problem("there's no number left for another correction")
+}
+
+fn propose(seen: Survey, mistake: Mistake, number: Int) -> Correction {
+  Correction {
+    number,
+    mistake: seen.plan.describe(mistake),
+    evidence: report.evidence(seen, mistake),
+    cycles: corrections.cycles_to_undo(seen.plan, mistake),
+  }
+}
+
 fn check(plan_file: cli.File, run_folder: cli.File, options: Check) -> Outcome {
   plan = read_plan(plan_file)
   run = io.Folder.open_to_read(run_folder.path())
-  seen = survey.read_run(run, plan)
-  found = diagnosis.diagnose(seen.plan, seen.readings, seen.plan.mistakes_to_try())
+  lock = run.lock(shared: true)
+  number = next_number(journal.latest(run))
+  (seen, found) = examine(run, plan)
+  _ = take lock  // A pager that's left open shouldn't hold up a correction.
 
   Console.print(report.scores(seen, found, options.all))
   match found.verdict {
     :as_planned => {
-      Console.print("The trays were loaded as planned, so there's nothing to correct.")
+      Console.print("The folders match the plan, so there's nothing to correct.")
       :in_order
     }
     :undecided => {
@@ -50,16 +81,41 @@ fn check(plan_file: cli.File, run_folder: cli.File, options: Check) -> Outcome {
       :undecided
     }
     :correct(mistake) => {
-      Console.print("Proposed correction: {plan.describe(mistake)}.")
+      correction = propose(seen, mistake, number)
+      Console.print(report.proposal(seen, mistake, correction))
+      words: List<Text> = ["plate", "apply", plan_file.text(), run_folder.text(), correction.code()]
+      Console.print("To approve it, run: {shlex.join(words)}")
       :proposed
     }
   }
+}
+
+// Works the correction out again, so that a code is no use once the run or the plan has changed.
+fn apply(plan_file: cli.File, run_folder: cli.File, code: Str) -> Outcome {
+  run = io.Folder.open_to_edit(run_folder.path())
+  _lock = run.lock()
+  number = next_number(journal.latest(run))
+  (seen, found) = examine(run, read_plan(plan_file))
+  :correct(mistake) = found.verdict else fail Problem("no correction is proposed for this run")
+  correction = propose(seen, mistake, number)
+  if correction.code() != code {
+    fail Problem(
+      "that isn't the code of the correction that's proposed now, so check the run again"
+    )
+  }
+
+  mover.check_way_is_clear(run, correction)
+  journal.begin(run, correction)
+  mover.carry_out(run, correction)
+  Console.print("Correction {number} is done: {correction.mistake}.")
+  :in_order
 }
 
 fn main() -> u8 {
   options = cli.read<Options>("plate") catch e { return cli.report(e) }
   outcome = match options.command {
     :check(plan, run, flags) => check(plan, run, flags)
+    :apply(plan, run, code) => apply(plan, run, code)
   } catch e {
     return io.report(Outcome.failed.exit_code, "plate: {system.unquoted_line("{e}")}")
   }

@@ -26,7 +26,7 @@ test "a sound run is scored and left alone" with scenarios {
         2     2       0  row A of tray T2 was skipped
       The controls rule out 1 more, which --all lists.
 
-      The trays were loaded as planned, so there's nothing to correct.
+      The folders match the plan, so there's nothing to correct.
 
       """
     expect run_check() == CommandResult { stdout: expected }
@@ -103,5 +103,88 @@ test "bad arguments and a bad plan exit with 2" with scenarios {
     expect run_command("check plan.csv x") == refusal(`"x": no such file or folder`)
     write_file("plan.csv", "tray,well,sample,low,high\nT1,?,a,1,2\n")
     expect run_check() == refusal("plan.csv: line 2: expected a well such as B07")
+  })
+}
+
+table Mishap        | planned: Str            | loaded: Str {
+  backward          | "Hab Lcd efg"           | "gfe dcL baH"
+  spare_row_skipped | "Ha Lb cH __"           | "Ha __ Lb cH"
+  full_tray_skipped | "Ha Lb cd"              | "__ Ha Lb"
+  swapped           | "Ha Lb / cH dL / LH ef" | "LH ef / cH dL / Ha Lb"
+}
+
+test "an approved correction gives each folder its sample's name and label" with scenarios {
+  mishap = each(Mishap.all)
+  with_run(mishap.planned, mishap.loaded, () => {
+    before = lab.files()
+    approval = lab.approval()
+    expect lab.files() == before
+
+    expect run_command(approval).exit_code == 0
+    lab.expect_corrected(mishap.planned, mishap.loaded)
+    expect run_check().stdout.starts_with("fit  miss  unread  explanation\n")
+    expect run_check().stdout.lines()[1].ends_with(" 0       0  loaded as planned")
+  })
+}
+
+test "a proposal shows each move, and the samples that were never loaded" with scenarios {
+  with_run("H L c", "_ H L", () => {
+    expected = """
+      Proposed correction: row A of tray T1 was skipped.
+        T1-A1 H expects 85 to 95: T1-B1 read 90.5
+        T1-B1 L expects 5 to 15: T1-C1 read 10
+
+      folder  label  new name  new label
+      T1-A1   H      T1-C1     (empty)
+      T1-B1   L      T1-A1     H
+      T1-C1   c      T1-B1     L
+      c, planned for T1-C1, was never loaded.
+
+      To approve it, run: plate apply plan.csv run
+      """
+    expect run_check().stdout.contains(expected)
+    expect run_command(lab.approval())
+      == CommandResult { stdout: "Correction 1 is done: row A of tray T1 was skipped.\n" }
+    expect run_check().stdout.contains("Labeled as empty, though the plan has a sample: T1-C1\n")
+  })
+}
+
+test "a code is refused once the readings have changed" with scenarios {
+  with_run("Ha Lb", "bL aH", () => {
+    approval = lab.approval()
+    for (reading, message) in [
+      ("91", "that isn't the code of the correction that's proposed now, so check the run again"),
+      ("50", "no correction is proposed for this run"),
+    ] {
+      write_file("run/T1-B2/reading.txt", reading)
+      before = lab.files()
+      expect run_command(approval) == refusal(message)
+      expect lab.files() == before
+    }
+  })
+}
+
+test "nothing changes if a name that the correction needs is taken" with scenarios {
+  path = each("run/T1-A2.parked", "run/T1-B2/T1-A1.label", "run/T1-B2/T1-B2.label.before-1")
+  with_run("Ha Lb", "bL aH", () => {
+    write_file(path, "someone's work")
+    before = lab.files()
+    expect run_command(lab.approval()) == refusal("{path} is in the way")
+    expect lab.files() == before
+  })
+}
+
+test "a second correction keeps the original label too" with scenarios {
+  with_run("Ha Lb", "bL aH", () => {
+    expect run_command(lab.approval()).exit_code == 0
+    write_file(
+      "plan.csv",
+      "tray,well,sample,low,high\nT1,A1,H,49,51\nT1,A2,a,5,15\nT1,B1,L,,\nT1,B2,b,,",
+    )
+    expect run_command(lab.approval()).stdout == "Correction 2 is done: tray T1 went in backward.\n"
+    expect read_file("run/T1-A1/raw/spectrum") == "[b] in T1-A1"
+    expect read_file("run/T1-A1/T1-A1.label.before-1") == "H\n"
+    expect read_file("run/T1-A1/T1-B2.label.before-2") == "b\n"
+    expect read_file("run/T1-A1/T1-A1.label") == "H\n"
   })
 }

@@ -1,5 +1,6 @@
 // Words a diagnosis for the person who has to approve it.
 import unicode
+import ./corrections { Correction }
 import ./diagnosis { Diagnosis, Score }
 import ./mistakes { Mistake }
 import ./survey { Survey }
@@ -50,6 +51,30 @@ pub fn undecided(run: Survey, found: Diagnosis) -> Text {
   if closest.fits_every_control() { return text }
   lines = evidence(run, closest.mistake).map(line => "  {line}\n")
   "{text}The closest is \"{run.plan.describe(closest.mistake)}\":\n{lines.join("")}"
+}
+
+pub fn proposal(run: Survey, mistake: Mistake, correction: Correction) -> Text {
+  plan = run.plan
+  var text = "Proposed correction: {correction.mistake}.\n"
+  for line in correction.evidence { text.add("  {line}\n") }
+
+  labels = Map.of(plan.slots.values(), slot => (slot.folder, slot.sample))
+  var rows: List<List<Text>> = [["folder", "label", "new name", "new label"]]
+  for cycle in correction.cycles {
+    for origin, stop in cycle.stops {
+      to = cycle.destination(origin)
+      rows.push([stop.folder, shown(labels[stop.folder]), to.folder, shown(to.label)])
+    }
+  }
+
+  text.add("\n{unicode.format_table(rows, [])}")
+  for well, slot in plan.slots {
+    if plan.is_never_loaded(mistake, well) {
+      text.add("{slot.sample}, planned for {slot.folder}, was never loaded.\n")
+    }
+  }
+
+  text
 }
 
 // Returns a line for each control, with what it read if this was the mistake.

@@ -1,0 +1,39 @@
+// A run's record of its corrections, in its folder corrections/. Correction 1 is saved as 1.json
+// before anything else changes, and the empty files 1.labeled and 1.done mark its progress.
+import io
+import json
+import ./corrections { Correction }
+import ./problem { Problem }
+
+const folder = "corrections"
+
+// The last thing that a correction has completed.
+pub type Stage = approved | labeled | done
+
+pub data Entry { correction: Correction, stage: Stage }
+
+pub fn latest(run: io.Folder) -> Entry? {
+  names = run.list_names(folder) catch io.Error { reason: :missing, .. } { return none }
+  number = try names.filter_map(name => (try name.strip_suffix(".json")).to_int()).max()
+  path = "{folder}/{number}.json"
+  saved = run.read(path)
+  correction = json.decode_saved<Correction>(saved) catch e {
+    fail Problem("{run.name_of(path)} is damaged: {e}")
+  }
+
+  if correction.number != number {
+    fail Problem("{run.name_of(path)} has another number inside")
+  }
+
+  stage = Stage.all.last_where(stage => names.has("{number}.{stage.name}")) else :approved
+  Entry { correction, stage }
+}
+
+pub fn begin(run: io.Folder, correction: Correction) {
+  run.make_folders(folder)
+  run.save_new("{folder}/{correction.number}.json", json.pretty(json.encode(correction)) + "\n")
+}
+
+pub fn mark(run: io.Folder, correction: Correction, stage: Stage) {
+  run.save_new("{folder}/{correction.number}.{stage.name}", "")
+}
