@@ -29,11 +29,18 @@ pub fn latest(run: io.Folder) -> Entry? {
   Entry { correction, stage }
 }
 
-pub fn begin(run: io.Folder, correction: Correction) {
+pub fn begin(run: io.Folder, correction: Correction) -> Entry {
   run.make_folders(folder)
   run.save_new("{folder}/{correction.number}.json", json.pretty(json.encode(correction)) + "\n")
+  Entry { correction, stage: :approved }
 }
 
 pub fn mark(run: io.Folder, correction: Correction, stage: Stage) {
   run.save_new("{folder}/{correction.number}.{stage.name}", "")
+}
+
+// Makes the journal's names durable, and those of the run's folders.
+pub fn sync(run: io.Folder) {
+  run.sync(folder)
+  run.sync()
 }

@@ -1,6 +1,7 @@
 // The command line of plate, which finds how a tray was misloaded and corrects its results.
 import cli
 import io
+import printf
 import shlex
 import system
 import ./corrections { Correction }
@@ -19,6 +20,7 @@ data Options { command: Command }
 type Command =
   | check(plan: cli.File, run: cli.File, Check)  // score the mistakes, and propose a correction
   | apply(plan: cli.File, run: cli.File, code: Text)  // approve the correction that has this code
+  | finish(run: cli.File)  // finish a correction that was interrupted
 
 data Check {
   all: Bool,  // list every mistake that was tried
@@ -49,7 +51,10 @@ fn examine(run: io.Folder, plan: Plan) -> (Survey, Diagnosis) {
 fn next_number(latest: journal.Entry?) -> Int {
   entry = latest else return 1
   number = entry.correction.number
-  if entry.stage is not :done { fail Problem("correction {number} was interrupted") }
+  if entry.stage is not :done {
+    fail Problem("correction {number} was interrupted, and `plate finish` has to complete it first")
+  }
+
   number.checked_add(1) else fail Problem("there's no number left for another correction")
 }
 
@@ -90,12 +95,19 @@ fn check(plan_file: cli.File, run_folder: cli.File, options: Check) -> Outcome {
   }
 }
 
-// Works the correction out again, so that a code is no use once the run or the plan has changed.
 fn apply(plan_file: cli.File, run_folder: cli.File, code: Str) -> Outcome {
   run = io.Folder.open_to_edit(run_folder.path())
   _lock = run.lock()
-  number = next_number(journal.latest(run))
-  (seen, found) = examine(run, read_plan(plan_file))
+  latest = journal.latest(run)
+  if latest is some(entry) and entry.correction.code() == code { return complete(run, entry) }
+
+  number = next_number(latest)
+  complete(run, approve(run, read_plan(plan_file), number, code))
+}
+
+// Works the correction out again, so that a code is no use once the run or the plan has changed.
+fn approve(run: io.Folder, plan: Plan, number: Int, code: Str) -> journal.Entry {
+  (seen, found) = examine(run, plan)
   :correct(mistake) = found.verdict else fail Problem("no correction is proposed for this run")
   correction = propose(seen, mistake, number)
   if correction.code() != code {
@@ -106,8 +118,27 @@ fn apply(plan_file: cli.File, run_folder: cli.File, code: Str) -> Outcome {
 
   mover.check_way_is_clear(run, correction)
   journal.begin(run, correction)
-  mover.carry_out(run, correction)
-  Console.print("Correction {number} is done: {correction.mistake}.")
+}
+
+fn finish(run_folder: cli.File) -> Outcome {
+  run = io.Folder.open_to_edit(run_folder.path())
+  _lock = run.lock()
+  if journal.latest(run) is some(entry) { return complete(run, entry) }
+
+  Console.print("No correction has been approved, so there's nothing to finish.")
+  :in_order
+}
+
+fn complete(run: io.Folder, entry: journal.Entry) -> Outcome {
+  number = entry.correction.number
+  mover.carry_out(run, entry) catch e {
+    fail Problem("{e}. Correction {number} is unfinished: mend that, and run `plate finish`")
+  }
+
+  state = if entry.stage is :done { "was already done" } else { "is done" }
+  Console.print(
+    "Correction {number} {state}: {printf.replace_control_chars(entry.correction.mistake)}."
+  )
   :in_order
 }
 
@@ -116,6 +147,7 @@ fn main() -> u8 {
   outcome = match options.command {
     :check(plan, run, flags) => check(plan, run, flags)
     :apply(plan, run, code) => apply(plan, run, code)
+    :finish(run) => finish(run)
   } catch e {
     return io.report(Outcome.failed.exit_code, "plate: {system.unquoted_line("{e}")}")
   }

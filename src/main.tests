@@ -1,5 +1,9 @@
 // These tests run the real main on a simulated machine.
-import server/scenarios { CommandResult, read_file, remove_file, run_command, write_file }
+import io
+import server/scenarios {
+  CommandResult, check_concurrent, main_host, power_loss, read_file, remove_file, run_command,
+  write_file,
+}
 import ./lab
 
 fn with_run(planned: Str, loaded: Str, scene: fn()) {
@@ -186,5 +190,121 @@ test "a second correction keeps the original label too" with scenarios {
     expect read_file("run/T1-A1/T1-A1.label.before-1") == "H\n"
     expect read_file("run/T1-A1/T1-B2.label.before-2") == "b\n"
     expect read_file("run/T1-A1/T1-A1.label") == "H\n"
+  })
+}
+
+test "approving twice, or finishing what's done, moves nothing" with scenarios {
+  with_run("Ha Lb", "bL aH", () => {
+    expect run_command("finish run").stdout.ends_with("there's nothing to finish.\n")
+    approval = lab.approval()
+    expect run_command(approval).exit_code == 0
+    done = CommandResult { stdout: "Correction 1 was already done: tray T1 went in backward.\n" }
+    expect run_command(approval) == done and run_command("finish run") == done
+    lab.expect_corrected("Ha Lb", "bL aH")
+  })
+}
+
+// Cycles of three folders and of two.
+table Small | planned: Str | loaded: Str {
+  skipped   | "H L c"      | "_ H L"
+  backward  | "Ha Lb"      | "bL aH"
+}
+
+test "whatever fails, the same command finishes the correction for good" with scenarios {
+  set_time_limit(300s)
+  small = each(Small.all)
+  with_run(small.planned, small.loaded, () => {
+    approval = lab.approval()
+    first = simulate(() => run_command(approval))
+    if first.exit_code != 0 { expect run_command(approval).exit_code == 0 }
+    power_loss()
+    lab.expect_corrected(small.planned, small.loaded)
+    expect run_check().exit_code == 0
+  })
+}
+
+// Fails the run's change with this number, and returns whether that left the correction unfinished.
+fn interrupt(command: Str, change: Int) -> Bool {
+  main_host().edit_disk(disk => disk.failing_changes = [change])
+  code = run_command(command).exit_code
+  main_host().edit_disk(disk => disk.failing_changes = [])
+  code != 0
+    and read_file("run/corrections/1.json") is not none
+    and read_file("run/corrections/1.done") is none
+}
+
+// Approves the correction, and gets it just as far as making this file.
+fn stop_once_there_is(path: Str) {
+  approval = lab.approval()
+  for change in 0..100 {
+    _ = interrupt(approval, change)
+    if read_file(path) is not none { return }
+  }
+
+  panic("{path} was never made")
+}
+
+test "whatever fails while it's being finished, it can be finished without the plan"
+    with scenarios {
+  set_time_limit(300s)
+  path = each("run/T1-A1/T1-A1.label.before-1", "run/T1-A1.parked/reading.txt")
+  with_run("H L c", "_ H L", () => {
+    stop_once_there_is(path)
+    expect run_check()
+      == refusal("correction 1 was interrupted, and `plate finish` has to complete it first")
+    remove_file("plan.csv")
+    _ = simulate(() => run_command("finish run"))
+    expect run_command("finish run").exit_code == 0
+    power_loss()
+    lab.expect_corrected("H L c", "_ H L")
+  })
+}
+
+test "a correction is finished on a disk whose renames can't refuse to replace" with scenarios {
+  set_time_limit(300s)
+  with_run("Ha", "aH", () => {
+    main_host().edit_disk(disk => disk.supports_new_renames = false)
+    approval = lab.approval()
+    _ = simulate(() => run_command(approval))
+    expect run_command(approval).exit_code == 0
+    lab.expect_corrected("Ha", "aH")
+  })
+}
+
+test "nothing moves in a run that someone disturbed after the interruption" with scenarios {
+  with_run("H L c", "_ H L", () => {
+    stop_once_there_is("run/T1-A1.parked/reading.txt")
+    match each(0..3) {
+      0 => write_file("run/T1-A1/reading.txt", "a new measurement")
+      1 => remove_file("run/T1-B1/T1-B1.label.before-1")
+      else => main_host().run_function(() => io.rename("run/T1-C1", "run/T1-A1"))
+    }
+
+    before = lab.files()
+    result = run_command("finish run")
+    expect result.exit_code == 2
+      and result.stderr.contains("something else has changed the folders")
+    expect lab.files() == before
+  })
+}
+
+test "a damaged journal is refused" with scenarios {
+  with_run("H L c", "_ H L", () => {
+    stop_once_there_is("run/T1-A1.parked/reading.txt")
+    saved = read_file("run/corrections/1.json") else panic("it was approved")
+    write_file("run/corrections/1.json", each(saved[..40], saved.replace(`"T1-B1"`, `"../T1-B1"`)))
+    before = lab.files()
+    result = run_command("finish run")
+    expect result.exit_code == 2
+      and result.stderr.starts_with("plate: run/corrections/1.json is damaged")
+    expect lab.files() == before
+  })
+}
+
+test "two commands at once act as if one ran after the other" with scenarios {
+  set_time_limit(300s)
+  with_run("Ha", "aH", () => {
+    commands: List<Text> = [lab.approval(), "finish run", "check plan.csv run"]
+    check_concurrent(commands[each(0..3)], commands[each(0..3)])
   })
 }

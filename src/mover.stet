@@ -1,4 +1,7 @@
 // Carries out a correction. First every folder gets its new label, and then the folders move.
+//
+// No count of steps is saved, since a crash could come between a rename and its record. Each folder
+// carries its old label's file, whose name says where it started, and that shows what's left to do.
 import io
 import ./corrections { Correction, Cycle }
 import ./journal
@@ -32,33 +35,90 @@ fn check_is_written(run: io.Folder, folder: Str) {
   }
 }
 
-pub fn carry_out(run: io.Folder, correction: Correction) {
-  for cycle in correction.cycles {
-    for origin in 0..cycle.stops.size { relabel(run, correction.number, cycle, origin) }
+// Does whatever is left of a correction, from any point at which it was interrupted.
+pub fn carry_out(run: io.Folder, entry: journal.Entry) {
+  correction = entry.correction
+
+  // A run that was killed may have left a change that's visible, and not yet on the disk.
+  journal.sync(run)
+  if entry.stage is :done { return }
+
+  if entry.stage is :approved {
+    for cycle in correction.cycles {
+      for origin in 0..cycle.stops.size { relabel(run, correction.number, cycle, origin) }
+    }
+
+    journal.mark(run, correction, :labeled)
   }
 
-  journal.mark(run, correction, :labeled)
-  for cycle in correction.cycles { turn(run, cycle) }
+  // Every cycle is looked at before any is turned, so nothing moves in a run that was disturbed.
+  progress = correction.cycles.map(cycle => steps_done(run, correction.number, cycle))
+  for index, cycle in correction.cycles { turn(run, cycle, progress[index]) }
   journal.mark(run, correction, :done)
 }
 
 fn old_label_name(folder: Str, number: Int) -> Text { "{label_name(folder)}.before-{number}" }
 
+// Returns the stop at which the folder with this name started, or none if it hasn't been relabeled.
+fn origin_of(run: io.Folder, number: Int, cycle: Cycle, name: Str) -> Size? {
+  files = Set.of(run.list_names(name))
+  cycle.stops.find_where(stop => files.has(old_label_name(stop.folder, number)))
+}
+
+// This looks before it writes, in place of using `rename_new` and `save_new`. On NFS those name a
+// file by a link and a removal, so a crash could leave a second name among the results.
 fn relabel(run: io.Folder, number: Int, cycle: Cycle, origin: Size) {
   name = cycle.stops[origin].folder
-  destination = cycle.destination(origin)
   folder = run.subfolder(name)
-  folder.rename_new(label_name(name), old_label_name(name, number))
-  folder.save_new(label_name(destination.folder), "{destination.label}\n")
+  match origin_of(run, number, cycle, name) {
+    none => set_label_aside(folder, label_name(name), old_label_name(name, number))
+    some(found) => if found != origin { fail disturbed(cycle) }
+  }
+
+  destination = cycle.destination(origin)
+  file = label_name(destination.folder)
+  label = "{destination.label}\n"
+  if not folder.exists(file) {
+    folder.save(file, label)
+  } else if folder.read(file) != label.bytes {
+    fail Problem("{folder.name_of(file)} is in the way")
+  }
+
+  folder.sync()
+}
+
+fn set_label_aside(folder: io.Folder, from: Str, to: Str) {
+  check_is_free(folder, to)
+  folder.rename(from, to)
 }
 
 fn spot_name(cycle: Cycle, spot: Size) -> Text {
   if spot == cycle.stops.size { "{cycle.stops[0].folder}.parked" } else { cycle.stops[spot].folder }
 }
 
+fn steps_done(run: io.Folder, number: Int, cycle: Cycle) -> Size {
+  var seen = List<Size?>()
+  for spot in 0..=cycle.stops.size {
+    name = spot_name(cycle, spot)
+    if run.exists(name) {
+      origin = origin_of(run, number, cycle, name) else fail disturbed(cycle)
+      seen.push(origin)
+    } else {
+      seen.push(none)
+    }
+  }
+
+  rotation.steps_done(cycle.stops.size, seen) else fail disturbed(cycle)
+}
+
+fn disturbed(cycle: Cycle) -> Problem {
+  names = cycle.stops.map(stop => copy stop.folder).join(", ")
+  Problem("something else has changed the folders {names}, so put them back as they were left")
+}
+
 // Each rename is durable before the next begins, so a power cut can't keep them out of order.
-fn turn(run: io.Folder, cycle: Cycle) {
-  for number in 0..=cycle.stops.size {
+fn turn(run: io.Folder, cycle: Cycle, done: Size) {
+  for number in done..=cycle.stops.size {
     step = rotation.step(cycle.stops.size, number)
     run.rename_new(spot_name(cycle, step.from), spot_name(cycle, step.to))
   }

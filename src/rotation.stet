@@ -29,10 +29,10 @@ pub fn occupant(size: CycleSize, done: Int, spot: Size) -> Size? {
 
 // Given the folder that was seen in each spot, returns how many steps are done. Returns none if no
 // number of steps would leave them so.
-pub fn steps_done(size: CycleSize, seen: [Size?]) -> Int? {
+pub fn steps_done(size: CycleSize, seen: [Size?]) -> Size? {
   require seen.size == size + 1
 
-  claim if result is some(done) { 0 <= done <= size + 1 and is_after(size, done, seen) }
+  claim if result is some(done) { done <= size + 1 and is_after(size, done, seen) }
 
   // Wherever it was interrupted, it goes on from just that step.
   claim every done in 0..=size + 1 {
