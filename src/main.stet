@@ -14,6 +14,20 @@ import ./problem { Problem }
 import ./report
 import ./survey { Survey }
 
+// Measurements are never altered: nothing is removed or opened for writing, and the two calls that
+// could replace a file are only made on a name that was just seen to be free.
+claim never uses files except [
+  files.read,
+  io.Folder.open_to_edit,
+  io.Folder.lock,
+  io.Folder.sync,
+  io.Folder.make_folders,
+  io.Folder.save_new,
+  io.Folder.rename_new,
+  mover.rename_if_free,
+  mover.save_if_free,
+]
+
 // Works out how a tray of samples was misloaded, and renames its result folders to match.
 data Options { command: Command }
 
@@ -68,6 +82,8 @@ fn propose(seen: Survey, mistake: Mistake, number: Int) -> Correction {
 }
 
 fn check(plan_file: cli.File, run_folder: cli.File, options: Check) -> Outcome {
+  claim never uses files except [files.read, io.Folder.lock]
+
   plan = read_plan(plan_file)
   run = io.Folder.open_to_read(run_folder.path())
   lock = run.lock(shared: true)
@@ -107,6 +123,17 @@ fn apply(plan_file: cli.File, run_folder: cli.File, code: Str) -> Outcome {
 
 // Works the correction out again, so that a code is no use once the run or the plan has changed.
 fn approve(run: io.Folder, plan: Plan, number: Int, code: Str) -> journal.Entry {
+  claim before journal.begin(_, begun) {
+    last Correction.code(begun) returned its_code and its_code == code
+  }
+
+  claim before propose(_, proposed, _) {
+    last diagnosis.diagnose returned diagnosed and diagnosed.verdict == :correct(proposed)
+  }
+
+  claim before journal.begin(_, begun) { last propose returned proposal and proposal == begun }
+  claim never uses files except [files.read, journal.begin]
+
   (seen, found) = examine(run, plan)
   :correct(mistake) = found.verdict else fail Problem("no correction is proposed for this run")
   correction = propose(seen, mistake, number)

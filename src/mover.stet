@@ -22,7 +22,11 @@ pub fn check_way_is_clear(run: io.Folder, correction: Correction) {
 }
 
 fn check_is_free(run: io.Folder, path: Str) {
-  if run.exists(path) { fail Problem("{run.name_of(path)} is in the way") }
+  if run.exists(path) { fail in_the_way(run, path) }
+}
+
+fn in_the_way(folder: io.Folder, path: Str) -> Problem {
+  Problem("{folder.name_of(path)} is in the way")
 }
 
 // An instrument that's still at work would write its next file into another sample's folder.
@@ -65,31 +69,42 @@ fn origin_of(run: io.Folder, number: Int, cycle: Cycle, name: Str) -> Size? {
   cycle.stops.find_where(stop => files.has(old_label_name(stop.folder, number)))
 }
 
-// This looks before it writes, in place of using `rename_new` and `save_new`. On NFS those name a
-// file by a link and a removal, so a crash could leave a second name among the results.
 fn relabel(run: io.Folder, number: Int, cycle: Cycle, origin: Size) {
   name = cycle.stops[origin].folder
   folder = run.subfolder(name)
   match origin_of(run, number, cycle, name) {
-    none => set_label_aside(folder, label_name(name), old_label_name(name, number))
+    none => rename_if_free(folder, label_name(name), old_label_name(name, number))
     some(found) => if found != origin { fail disturbed(cycle) }
   }
 
   destination = cycle.destination(origin)
   file = label_name(destination.folder)
   label = "{destination.label}\n"
-  if not folder.exists(file) {
-    folder.save(file, label)
-  } else if folder.read(file) != label.bytes {
-    fail Problem("{folder.name_of(file)} is in the way")
+  if not save_if_free(folder, file, label) and folder.read(file) != label.bytes {
+    fail in_the_way(folder, file)
   }
 
   folder.sync()
 }
 
-fn set_label_aside(folder: io.Folder, from: Str, to: Str) {
+// This and `save_if_free` stand in for `rename_new` and `save_new`. On NFS those name a file by a
+// link and a removal, so a crash could leave a second name among the results.
+pub fn rename_if_free(folder: io.Folder, from: Str, to: Str) {
+  claim before io.Folder.rename(_, _, target) { last io.Folder.exists(_, target) returned false }
+  claim never uses files except [files.read, io.Folder.rename]
+
   check_is_free(folder, to)
   folder.rename(from, to)
+}
+
+// Returns false if the name is taken.
+pub fn save_if_free(folder: io.Folder, file: Str, contents: Str) -> Bool {
+  claim before io.Folder.save(_, target) { last io.Folder.exists(_, target) returned false }
+  claim never uses files except [files.read, io.Folder.save]
+
+  if folder.exists(file) { return false }
+  folder.save(file, contents)
+  true
 }
 
 fn spot_name(cycle: Cycle, spot: Size) -> Text {
@@ -118,8 +133,25 @@ fn disturbed(cycle: Cycle) -> Problem {
 
 // Each rename is durable before the next begins, so a power cut can't keep them out of order.
 fn turn(run: io.Folder, cycle: Cycle, done: Size) {
+  require done <= cycle.stops.size + 1
+
+  // It makes the steps that are left, each once and in order.
+  claim before io.Folder.rename_new(_, from, to) {
+    is_step(cycle, done + io.Folder.rename_new.calls.size, from, to)
+  }
+
+  claim if succeeds {
+    done + io.Folder.rename_new.calls.size == cycle.stops.size + 1
+  }
+
   for number in done..=cycle.stops.size {
     step = rotation.step(cycle.stops.size, number)
     run.rename_new(spot_name(cycle, step.from), spot_name(cycle, step.to))
   }
+}
+
+spec fn is_step(cycle: Cycle, number: Int, from: Str, to: Str) -> Bool {
+  0 <= number <= cycle.stops.size
+    and from == spot_name(cycle, rotation.step(cycle.stops.size, number).from)
+    and to == spot_name(cycle, rotation.step(cycle.stops.size, number).to)
 }
