@@ -47,9 +47,21 @@ fn well_cycles(shape: Shape, mistake: Mistake) -> List<List<Well>> {
   require mistake.is_within(shape)
 
   claim every cycle in result { follows(shape, mistake, cycle) }
+  claim every well in shape.wells() {
+    mistake.measured_at(shape, well) == well or any cycle in result { cycle.has(well) }
+  }
 
   var cycles = List<List<Well>>(), seen = Set<Well>()
-  for start in shape.wells() {
+  wells = shape.wells()
+  for at, start in wells {
+    invariant every well in seen {
+      any cycle in cycles { cycle.has(well) }
+    }
+
+    invariant every well in wells[..at] {
+      mistake.measured_at(shape, well) == well or seen.has(well)
+    }
+
     if seen.has(start) or mistake.measured_at(shape, start) == start { continue }
     cycle = cycle_from(shape, mistake, start)
     seen.extend(cycle)
@@ -62,7 +74,7 @@ fn well_cycles(shape: Shape, mistake: Mistake) -> List<List<Well>> {
 fn cycle_from(shape: Shape, mistake: Mistake, start: Well) -> List<Well> {
   require mistake.is_within(shape) and shape.has(start)
 
-  claim follows(shape, mistake, result)
+  claim follows(shape, mistake, result) and result[0] == start
 
   var cycle: List<Well> = [start]
   loop {

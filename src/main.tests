@@ -1,5 +1,6 @@
 // These tests run the real main on a simulated machine.
 import io
+import sim
 import server/scenarios {
   CommandResult, check_concurrent, main_host, power_loss, read_file, remove_file, run_command,
   write_file,
@@ -128,6 +129,52 @@ test "an approved correction gives each folder its sample's name and label" with
     lab.expect_corrected(mishap.planned, mishap.loaded)
     expect run_check().stdout.starts_with("fit  miss  unread  explanation\n")
     expect run_check().stdout.lines()[1].ends_with(" 0       0  loaded as planned")
+  })
+}
+
+type Filling = high | low | sample | empty
+
+// Misloads a tray by rearranging its picture, as a person would its samples.
+fn misloaded(trays: [List<Text>], kind: Int, tray: Size, row: Size) -> List<List<Text>> {
+  var loaded = copy trays
+  match kind {
+    0 => loaded[tray] = trays[tray].reversed().map(word => word.bytes.reversed().utf8_lossy())
+    1 => {
+      loaded[tray].insert(row, "__")
+      _ = loaded[tray].pop()
+    }
+    else => loaded.swap(0, 1)
+  }
+
+  loaded
+}
+
+test "in any layout, a proposal is never the wrong correction" (fillings: [Filling; 11])
+    with scenarios {
+  var letters = "H"
+  for index, filling in fillings {
+    letters.push(match filling {
+      :high => 'H'
+      :low => 'L'
+      :sample => "abcdefghijk"[index]
+      :empty => '_'
+    })
+  }
+
+  trays =
+    List.filled_by(2, tray => List.filled_by(3, row => "{letters[tray * 6 + row * 2..][..2]}"))
+  planned = trays.map(rows => rows.join(" ")).join(" / ")
+  loaded = misloaded(trays, Sim.below(3), Sim.below(2), Sim.below(2))
+    .map(rows => rows.join(" "))
+    .join(" / ")
+  with_run(planned, loaded, () => {
+    code = run_check().exit_code
+    expect code is 0 | 1 | 3
+    if code == 0 { expect loaded == planned }
+    if code == 1 {
+      expect run_command(lab.approval()).exit_code == 0
+      lab.expect_corrected(planned, loaded)
+    }
   })
 }
 
