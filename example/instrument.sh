@@ -9,10 +9,10 @@ while read -r folder reading label; do
   echo "$reading" > "$folder/reading.txt"
 done <<END
 T1-A1 61.2 Pt-ref
-T1-A2 48.9 Ni-01
-T1-B1 35.4 silica
-T1-B2 1.1 Ni-02
-T1-C1 22.7 Ni-03
+T1-A2 1.1 Ni-01
+T1-B1 35.4 Ni-02
+T1-B2 48.9 Ni-03
+T1-C1 22.7 silica
 T1-C2 90.3 Ni-04
 T2-A1 17.5 Co-01
 T2-A2 88.6 Pt-ref

@@ -61,6 +61,10 @@ test "a tray that reads the same both ways is neither corrected nor called sound
   expect verdict("H. .H", "95 59") == :undecided
 }
 
+test "a run isn't called sound if its last row may never have been loaded" {
+  expect verdict("HH HL HH / H_ __ ._", "99 91 99 / 90 00 00") == :undecided
+}
+
 test "a missing reading neither confirms a mistake nor rules one out" {
   expect verdict("H. ..", "55 5?") == :undecided
   expect verdict("H. ..", "?5 59") == :undecided

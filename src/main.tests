@@ -25,11 +25,11 @@ test "a sound run is scored and left alone" with scenarios {
     expected = """
       fit  miss  unread  explanation
         4     0       0  loaded as planned
+        3     1       0  row B of tray T1 was skipped
+        3     1       0  row B of tray T2 was skipped
         2     2       0  tray T1 went in backward
         2     2       0  row A of tray T1 was skipped
-        2     2       0  tray T2 went in backward
-        2     2       0  row A of tray T2 was skipped
-      The controls rule out 1 more, which --all lists.
+      The controls rule out 3 more, which --all lists.
 
       The folders match the plan, so there's nothing to correct.
 
@@ -143,7 +143,8 @@ fn misloaded(trays: [List<Text>], kind: Int, tray: Size, row: Size) -> List<List
       loaded[tray].insert(row, "__")
       _ = loaded[tray].pop()
     }
-    else => loaded.swap(0, 1)
+    2 => loaded.swap(0, 1)
+    else => {}
   }
 
   loaded
@@ -164,7 +165,7 @@ test "in any layout, a proposal is never the wrong correction" (fillings: [Filli
   trays =
     List.filled_by(2, tray => List.filled_by(3, row => "{letters[tray * 6 + row * 2..][..2]}"))
   planned = trays.map(rows => rows.join(" ")).join(" / ")
-  loaded = misloaded(trays, Sim.below(3), Sim.below(2), Sim.below(2))
+  loaded = misloaded(trays, Sim.below(4), Sim.below(2), Sim.below(3))
     .map(rows => rows.join(" "))
     .join(" / ")
   with_run(planned, loaded, () => {

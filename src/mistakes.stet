@@ -56,13 +56,13 @@ pub proof fn wells_stay_apart(mistake: Mistake, shape: Shape, one: Well, other: 
 // Returns the mistakes to try, given the rows that have a sample, each as (tray, row).
 //
 // Skipping an empty row puts the samples where skipping the next loaded row does, so the two would
-// always tie. Skipping the last row moves nothing.
+// always tie. Skipping the last row moves no folder, but it's tried because it loses samples.
 pub fn plausible(shape: Shape, loaded_rows: Set<(Size, Size)>) -> List<Mistake> {
   claim every mistake in result { mistake.is_within(shape) }
   claim result.has(:as_planned)
   claim every tray in 0..shape.trays { result.has(:backward(tray)) }
   claim every tray in 0..shape.trays {
-    every row in 0..shape.rows - 1 {
+    every row in 0..shape.rows {
       if loaded_rows.has((tray, row)) { result.has(:skipped_row(tray, row)) }
     }
   }
@@ -74,7 +74,7 @@ pub fn plausible(shape: Shape, loaded_rows: Set<(Size, Size)>) -> List<Mistake> 
   var mistakes: List<Mistake> = [:as_planned]
   for tray in 0..shape.trays {
     mistakes.push(:backward(tray))
-    for row in 0..shape.rows - 1 {
+    for row in 0..shape.rows {
       if loaded_rows.has((tray, row)) { mistakes.push(:skipped_row(tray, row)) }
     }
 

@@ -24,14 +24,16 @@ expect picture(:as_planned) == "ab cd ef / gh ij kl"
 expect picture(:backward(0)) == "fe dc ba / gh ij kl"
 expect picture(:skipped_row(0, 0)) == ".. ab cd / gh ij kl"
 expect picture(:skipped_row(1, 1)) == "ab cd ef / gh .. ij"
+expect picture(:skipped_row(1, 2)) == "ab cd ef / gh ij .."
 expect picture(:swapped(0, 1)) == "gh ij kl / ab cd ef"
 
-test "only a loaded row with another below it can be skipped" {
+test "only a loaded row can be skipped" {
   loaded_rows: List<(Size, Size)> = [(0, 1), (0, 2), (1, 0)]
   expected: List<Mistake> = [
     :as_planned,
     :backward(0),
     :skipped_row(0, 1),
+    :skipped_row(0, 2),
     :swapped(0, 1),
     :backward(1),
     :skipped_row(1, 0),
