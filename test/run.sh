@@ -7,10 +7,10 @@ example=$(dirname "$0")/../example
 expect_exit() {
   expected_code=$1
   shift
-  code=0
-  "$PROGRAM" "$@" > out 2> err || code=$?
-  if [ "$code" != "$expected_code" ]; then
-    echo "$*: expected exit code $expected_code, but got $code: $(cat err)"
+  exit_code=0
+  "$PROGRAM" "$@" > out 2> err || exit_code=$?
+  if [ "$exit_code" != "$expected_code" ]; then
+    echo "$*: expected exit code $expected_code, but got $exit_code: $(cat err)"
     exit 1
   fi
 }
@@ -24,3 +24,28 @@ sh "$example/instrument.sh" run
 
 expect_exit 1 check plan.csv run
 expect_text out 'Proposed correction: tray T1 went in backward.'
+code=$(tail -n 1 out | sed 's/.* //')
+
+# A measurement that's still open for writing stops the correction.
+exec 3>> run/T1-B2/spectrum
+expect_exit 2 apply plan.csv run "$code"
+expect_text err 'run/T1-B2/spectrum is still being written'
+exec 3>&-
+
+# A link isn't taken for a well's folder.
+mv run/T1-C2 elsewhere
+ln -s ../elsewhere run/T1-C2
+expect_exit 2 apply plan.csv run "$code"
+expect_text err 'the run has no folder T1-C2'
+rm run/T1-C2
+mv elsewhere run/T1-C2
+[ ! -e run/corrections ]
+
+# A measurement stays the same file, with the same times.
+before=$(stat -c '%i %y %z' run/T1-C2/reading.txt)
+expect_exit 0 apply plan.csv run "$code"
+[ "$(stat -c '%i %y %z' run/T1-A1/reading.txt)" = "$before" ]
+expect_text run/T1-A1/T1-A1.label Pt-ref
+expect_text run/T1-A1/T1-C2.label.before-1 Ni-04
+
+expect_exit 0 check plan.csv run
