@@ -19,3 +19,21 @@
 4. Measurements are never altered, and no folder is lost.
 5. Each folder keeps a record of its original label.
 6. An interrupted correction is finished without moving any folder twice.
+
+## Other rules
+- A reading that's missing or isn't a number neither confirms a mistake nor rules one out.
+- A run that fits its plan still exits with 3 if the controls can't rule out some mistake.
+- A folder whose label isn't the plan's sample stops the check. A blank label is accepted, and
+  reported, unless the well is a control: that's how a sample that was never loaded is left.
+- Folders of trays that the plan doesn't name are ignored, but a planned tray may have no extra wells.
+- Column names in the plan may be in any case, other columns are ignored, and a range may end in
+  `inf` or `-inf`.
+- No link inside a run is followed.
+- A code stops working if a control's reading or range, or a move or its label, changes.
+- A correction isn't begun while a file that would move is open for writing. Linux only tells that
+  of files on a local disk that belong to the user, or of anyone's to root.
+- Until an interrupted correction is finished, the run can't be checked. If something else has moved
+  its folders meanwhile, `finish` moves nothing and names them.
+- A run can be corrected again, as after a fix to its plan. There's no separate undo.
+- A new label file belongs to whoever approves the correction, and follows their umask.
+- Commands wait for each other by an flock on the run's folder.
