@@ -60,17 +60,19 @@ load, and that's what happened, clear their `low` and `high` in the plan and che
 - The cycles of wells follow the mistake, and leave out no well that it moved.
 - The program never asks to remove a file or to open one for writing. It saves or renames only onto
   a name that's free: the library refuses a taken one, or for labels, the program has just looked.
-- Given which folder is in each place of a cycle, it finds exactly how many renames are done, and
-  makes each of the rest once. No step moves a folder that has arrived. The only one that takes two
-  renames is the one in each cycle that waits as `NAME.parked`.
+- Given which folder is in each place of a cycle, it finds exactly how many renames are done. Given
+  that count, it makes each of the rest once. No step moves a folder that has arrived, and the only
+  one that takes two renames is the one in each cycle that waits as `NAME.parked`.
 
 **Checked on every run:** the labels and folders match the plan before a correction is approved, and
 each cycle is in a state that the program could have left before any folder moves.
 
 **Only tested**
-- Reading the plan, the labels and the readings, and that each mistake has the geometry given above.
+- Reading the plan, the labels and the readings, finding the loaded rows, and that each mistake moves
+  or loses samples as described above.
 - That no well is in two cycles, that each folder ends with the right name and label, and that it
   keeps its original label. Generated layouts are compared with what was really loaded.
-- Recognizing folders after an interruption. The tests simulate a kill, a power cut or a disk fault at
-  each file operation, and test/kills.py kills the real program while the kernel counts its renames.
+- Recognizing the folders after an interruption, and resuming each cycle from its own count. The
+  tests simulate a kill, a power cut or a disk fault at each file operation, and test/kills.py kills
+  the real program while the kernel reports its renames.
 - That commands which run at the same time take turns.

@@ -28,6 +28,9 @@ claim never uses files except [
   mover.save_if_free,
 ]
 
+// A correction begins only by being approved.
+claim never uses journal.begin except [approve]
+
 // Works out how a tray of samples was misloaded, and renames its result folders to match.
 data Options { command: Command }
 

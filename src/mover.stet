@@ -90,7 +90,10 @@ fn relabel(run: io.Folder, number: Int, cycle: Cycle, origin: Size) {
 // This and `save_if_free` stand in for `rename_new` and `save_new`. On NFS those name a file by a
 // link and a removal, so a crash could leave a second name among the results.
 pub fn rename_if_free(folder: io.Folder, from: Str, to: Str) {
-  claim before io.Folder.rename(_, _, target) { last io.Folder.exists(_, target) returned false }
+  claim before io.Folder.rename(place, _, target) {
+    last io.Folder.exists(place, target) returned false
+  }
+
   claim never uses files except [files.read, io.Folder.rename]
 
   check_is_free(folder, to)
@@ -99,7 +102,7 @@ pub fn rename_if_free(folder: io.Folder, from: Str, to: Str) {
 
 // Returns false if the name is taken.
 pub fn save_if_free(folder: io.Folder, file: Str, contents: Str) -> Bool {
-  claim before io.Folder.save(_, target) { last io.Folder.exists(_, target) returned false }
+  claim before io.Folder.save(place, target) { last io.Folder.exists(place, target) returned false }
   claim never uses files except [files.read, io.Folder.save]
 
   if folder.exists(file) { return false }
