@@ -45,6 +45,18 @@ pub fn measure(planned: Str, loaded: Str) {
   write_file("plan.csv", plan)
 }
 
+// Writes plan.csv with these lines, and run/ with a word of `readings` for each. ? is no reading.
+pub fn record(plan_lines: Str, readings: Str) {
+  write_file("plan.csv", "tray,well,sample,low,high\n{plan_lines}\n")
+  words = readings.words().list()
+  for index, line in plan_lines.lines() {
+    [tray, well, sample, _, _] = line.split(',').list() else panic("not a line of a plan")
+    folder = "{tray}-{well}"
+    write_file("run/{folder}/{folder}.label", "{sample}\n")
+    if words[index] != "?" { write_file("run/{folder}/reading.txt", "{words[index]}\n") }
+  }
+}
+
 // Returns the command with which `check` says to approve its proposal.
 pub fn approval() -> Text {
   (_, some(command)) = run_command("check plan.csv run").stdout.cut_text("run: plate ")

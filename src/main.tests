@@ -14,6 +14,13 @@ fn with_run(planned: Str, loaded: Str, scene: fn()) {
   })
 }
 
+fn with_readings(plan_lines: Str, readings: Str, scene: fn()) {
+  scenarios.run(main, autostart: false, () => {
+    lab.record(plan_lines, readings)
+    scene()
+  })
+}
+
 fn run_check() -> CommandResult { run_command("check plan.csv run") }
 
 fn refusal(message: Str) -> CommandResult {
@@ -67,6 +74,61 @@ test "when nothing fits, the closest explanation is shown with its controls" wit
       """
     result = run_check()
     expect result.exit_code == 3 and result.stdout.ends_with(expected)
+  })
+}
+
+const corner_controls = """
+  T1,A1,Pt-ref,85,95
+  T1,A2,Ni-01,,
+  T1,B1,Ni-02,,
+  T1,B2,Ni-03,,
+  T1,C1,Ni-04,,
+  T1,C2,silica,0,2
+  """
+
+test "a skipped row doesn't pass as sound when a dead catalyst reads like silica" with scenarios {
+  with_readings(corner_controls, "90 40  0 0  30 1.1", () => {
+    expected = """
+      fit  miss  unread  explanation
+        2     0       0  loaded as planned
+        1     0       1  row B of tray T1 was skipped
+        1     1       0  row C of tray T1 was skipped
+        0     2       0  tray T1 went in backward
+        0     2       0  row A of tray T1 was skipped
+
+      No correction is proposed: the controls leave 2 explanations open.
+
+      """
+    expect run_check() == CommandResult { exit_code: 3, stdout: expected }
+  })
+}
+
+const good_catalyst_in_last_well = "0 0  90 40  30 88"
+
+test "a skipped row doesn't pass as backward when a good catalyst reads like Pt-ref"
+    with scenarios {
+  with_readings(corner_controls, good_catalyst_in_last_well, () => {
+    expected = """
+      fit  miss  unread  explanation
+        2     0       0  tray T1 went in backward
+        1     0       1  row A of tray T1 was skipped
+        0     1       1  row B of tray T1 was skipped
+        0     1       1  row C of tray T1 was skipped
+        0     2       0  loaded as planned
+
+      No correction is proposed: the controls leave 2 explanations open.
+
+      """
+    expect run_check() == CommandResult { exit_code: 3, stdout: expected }
+  })
+}
+
+test "the code for a backward tray is refused while a skipped row is open" with scenarios {
+  with_readings(corner_controls, good_catalyst_in_last_well, () => {
+    before = lab.files()
+    expect run_command("apply plan.csv run 95a11d5ad599")
+      == refusal("no correction is proposed for this run")
+    expect lab.files() == before
   })
 }
 
