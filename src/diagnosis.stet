@@ -59,6 +59,13 @@ pub fn diagnose(plan: Plan, readings: Readings, tried: [Mistake]) -> Diagnosis {
   claim if result.verdict is :correct(mistake) { stands_alone(plan, readings, tried, mistake) }
   claim if result.verdict is :as_planned { stands_alone(plan, readings, tried, :as_planned) }
 
+  // A run isn't called sound, or corrected for something else, while a row may have been skipped.
+  claim every mistake in tried {
+    if is_possible_skip(plan, readings, mistake) {
+      result.verdict is :undecided or result.verdict == :correct(mistake)
+    }
+  }
+
   // If the controls do single something out, there's a verdict.
   claim if result.verdict is :undecided {
     every mistake in tried { not stands_alone(plan, readings, tried, mistake) }
@@ -93,6 +100,35 @@ spec fn is_ruled_out(plan: Plan, readings: Readings, mistake: Mistake) -> Bool {
       or (reading_of(plan, readings, mistake, control.well) is some(reading)
         and not (control.low <= reading <= control.high))
   }
+}
+
+// A skipped row that explains every control that it leaves on the tray, and isn't shown to be
+// loaded.
+spec fn is_possible_skip(plan: Plan, readings: Readings, mistake: Mistake) -> Bool {
+  mistake is :skipped_row(tray, row)
+    and not is_shown_loaded(plan, readings, tray, row)
+    and every control in plan.controls {
+      plan.is_never_loaded(mistake, control.well)
+        or reads_in_range(plan, readings, mistake, control)
+    }
+}
+
+spec fn is_shown_loaded(plan: Plan, readings: Readings, tray: Size, row: Size) -> Bool {
+  (any control in plan.controls { is_sample_in_row(plan, control.well, tray, row) })
+    and every control in plan.controls {
+      if is_sample_in_row(plan, control.well, tray, row) {
+        reads_in_range(plan, readings, :as_planned, control)
+      }
+    }
+}
+
+spec fn is_sample_in_row(plan: Plan, well: Well, tray: Size, row: Size) -> Bool {
+  well.tray == tray and well.row == row and plan.slots.get(well) is some(slot) and slot.sample != ""
+}
+
+spec fn reads_in_range(plan: Plan, readings: Readings, mistake: Mistake, control: Control) -> Bool {
+  reading_of(plan, readings, mistake, control.well) is some(reading)
+    and control.low <= reading <= control.high
 }
 
 spec fn reading_of(plan: Plan, readings: Readings, mistake: Mistake, planned: Well) -> F64? {

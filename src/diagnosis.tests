@@ -76,3 +76,35 @@ test "a control that was pushed off the tray doesn't fit, but an empty well may"
   expect verdict("H. 0.", "00 95") == :correct(:skipped_row(0, 0))
   expect verdict(".. HL", "19 55") == :correct(:backward(0))
 }
+
+// What's planned for a well, and what it reads wherever it's put. Samples may read like controls.
+table Filling   | planned: Str | reading: Str {
+  high          | "H"          | "9"
+  low           | "L"          | "1"
+  empty_control | "0"          | "0"
+  empty         | "_"          | "0"
+  good_sample   | "."          | "9"
+  poor_sample   | "."          | "1"
+  dead_sample   | "."          | "0"
+  other_sample  | "."          | "5"
+}
+
+fn draw(rows: [[Filling; 2]], cell: fn(Filling) -> Text) -> Text {
+  words = rows.map(row => cell(row[0]) + cell(row[1]))
+  "{words[..3].join(" ")} / {words[3..].join(" ")}"
+}
+
+test "whatever the samples read, a skipped row passes as nothing else" (rows: [[Filling; 2]; 6]) {
+  planned = draw(rows, filling => filling.planned)
+  if not planned.bytes.any(cell => cell is 'H' | 'L' | '0') { return }  // Such a plan is refused.
+
+  for index, skipped in rows {
+    if skipped.all(filling => filling is :empty | :empty_control) { continue }
+    (tray, row) = (index / 3, index % 3)
+    var loaded = copy rows[..]
+    _ = loaded.remove(tray * 3 + 2)
+    loaded.insert(index, [:empty, :empty])
+    found = verdict(planned, draw(loaded, filling => filling.reading))
+    expect found is :undecided or found == :correct(:skipped_row(tray, row))
+  }
+}
