@@ -1,16 +1,9 @@
 # Notes
 
 ## Open questions
-- **What does the instrument write?** The spec gives no formats, so README.md defines them: a
-  folder `TRAY-WELL` for each well, with a label file and one reading in it.
-- **Can a run have two mistakes at once?** Only single mistakes are tried, so such a run normally
-  gets no proposal. Trays with separate mistakes can be corrected by giving each its own plan.
-- **Where does the last row go when a row is skipped in a full tray?** We take it that those samples
-  were never loaded, so the skipped row's folders are labeled as empty. A control that was never
-  loaded doesn't fit.
-- **Does waiting under a temporary name count as moving twice?** A cycle has no free name to start
-  with, so one folder of each goes to its new name by way of `NAME.parked`. We read the spec as
-  saying that no rename is repeated, and that a folder that has arrived never moves again.
+- **Can a row with no samples be "skipped"?** We take it that it can't. Such a row is never shown to
+  be loaded, so under rule 7 a tray with a spare last row could never be called sound. Skipping one
+  puts the samples where skipping the next loaded row does, and that is tried.
 
 ## Rules that must always hold
 1. A correction is proposed only when it alone, among the mistakes tried, fits every control.
@@ -19,8 +12,17 @@
 4. Measurements are never altered, and no folder is lost.
 5. Each folder keeps a record of its original label.
 6. An interrupted correction is finished without moving any folder twice.
+7. A run is never called sound, or corrected for another mistake, while a skipped row explains every
+   control that it leaves on the tray and that row isn't shown to be loaded.
 
 ## Other rules
+- When a row is skipped, the last row's samples are never loaded, and its folders are labeled as
+  empty. A control with no sample in the last row isn't lost, and is read in the skipped row.
+- A run with two mistakes normally gets no proposal. Trays with separate mistakes can be corrected by
+  giving each its own plan.
+- Waiting as `NAME.parked` isn't moving twice: no rename is repeated, and a folder that has arrived
+  never moves again.
+- A correction that has been approved is finished as it was recorded, without being scored again.
 - A reading that's missing or isn't a number neither confirms a mistake nor rules one out.
 - A run that fits its plan still exits with 3 if the controls can't rule out some mistake.
 - A folder whose label isn't the plan's sample stops the check. A blank label is accepted, and

@@ -6,7 +6,7 @@ result folders and their labels to match what was really in each well. It runs o
     stet build && cp tmp/main tmp/plate
     sh example/instrument.sh tmp/run        # a run whose tray T1 went in backward
     tmp/plate check example/plan.csv tmp/run
-    tmp/plate apply example/plan.csv tmp/run 4324836cd62f
+    tmp/plate apply example/plan.csv tmp/run be3d44ceb088
 
 | Command | What it does |
 |-|-|
@@ -45,9 +45,21 @@ It compares the plan as it stands with each of these, one at a time:
   were never loaded.
 - Two trays were swapped.
 
-Controls tell the mistakes apart best if each loaded row has one, and no two trays have the same
-pattern of them. If `check` shows that a skipped row misses only controls that there was no room to
-load, and that's what happened, clear their `low` and `high` in the plan and check again.
+A control that a skipped row leaves no room for never fits that mistake. It counts as unread, unless
+the skipped row is *shown to be loaded*, and then it's a miss. A row, even the last, is shown to be
+loaded if the plan gives it at least one control that has a sample, and each such control reads
+within its range in its own planned well. That has two limits:
+- **A run that was loaded correctly can be undecided,** and so can one with another mistake. Controls
+  in just the first and last wells of a full tray can't rule out that a row between was skipped.
+- **A row whose only controls read like empty wells can pass as loaded,** as when silica's range is 0
+  to 2 and an empty well reads 0. Skipping that row can then go unnoticed, or pass as another mistake.
+
+So give each loaded row a control that has a sample, and a range that an empty well doesn't read in.
+Give no two trays the same pattern of controls.
+
+If you know that a row was skipped, and `check --all` shows no miss for it, clear the `low` and `high`
+of the controls that there was no room to load, and check again. It's then proposed if the other
+controls all fit it and rule out everything else. Otherwise nothing is proposed.
 
 ## What's proved, and what's tested
 **Proved**

@@ -10,7 +10,7 @@ while read -r folder reading label; do
 done <<END
 T1-A1 61.2 Pt-ref
 T1-A2 1.1 Ni-01
-T1-B1 35.4 Ni-02
+T1-B1 35.4 Pd-ref
 T1-B2 48.9 Ni-03
 T1-C1 22.7 silica
 T1-C2 90.3 Ni-04

@@ -1,7 +1,7 @@
 tray,well,sample,low,high
 T1,A1,Pt-ref,85,95
 T1,A2,Ni-01,,
-T1,B1,Ni-02,,
+T1,B1,Pd-ref,45,55
 T1,B2,Ni-03,,
 T1,C1,silica,0.5,2
 T1,C2,Ni-04,,

@@ -15,6 +15,21 @@ pub fn judge(plan: Plan, readings: Readings, mistake: Mistake, control: Control)
   if control.low <= reading <= control.high { :fits } else { :out_of_range }
 }
 
+// Whether the mistake skips a row that its own controls show to be loaded. Only then does a control
+// that was pushed off count against it, since another sample may read just as that control would.
+pub fn skips_loaded_row(plan: Plan, readings: Readings, mistake: Mistake) -> Bool {
+  claim result
+    == (mistake is :skipped_row(tray, row) and is_shown_loaded(plan, readings, tray, row))
+
+  :skipped_row(tray, row) = mistake else return false
+  witnesses = plan.controls.filter(control => {
+    control.well.tray == tray and control.well.row == row and plan.has_sample(control.well)
+  })
+
+  not witnesses.is_empty()
+    and witnesses.all(control => judge(plan, readings, :as_planned, control) is :fits)
+}
+
 // How many controls fit a mistake, how many rule it out, and how many have no reading to go by.
 pub data Score { mistake: Mistake, fits: Int, misses: Int, unread: Int }
 
@@ -25,12 +40,14 @@ fn score_of(plan: Plan, readings: Readings, mistake: Mistake) -> Score {
   claim result.fits_every_control() == fits_every_control(plan, readings, mistake)
   claim (result.misses != 0) == is_ruled_out(plan, readings, mistake)
 
+  is_pushed_off_a_miss = skips_loaded_row(plan, readings, mistake)
   var tally = Score { mistake, fits: 0, misses: 0, unread: 0 }
   for control in plan.controls {
     match judge(plan, readings, mistake, control) {
       :fits => tally.fits += 1
-      :out_of_range | :pushed_off => tally.misses += 1
-      :unread => tally.unread += 1
+      :out_of_range => tally.misses += 1
+      :pushed_off if is_pushed_off_a_miss => tally.misses += 1
+      :pushed_off | :unread => tally.unread += 1
     }
   }
 
@@ -96,9 +113,12 @@ spec fn fits_every_control(plan: Plan, readings: Readings, mistake: Mistake) -> 
 
 spec fn is_ruled_out(plan: Plan, readings: Readings, mistake: Mistake) -> Bool {
   any control in plan.controls {
-    plan.is_never_loaded(mistake, control.well)
-      or (reading_of(plan, readings, mistake, control.well) is some(reading)
-        and not (control.low <= reading <= control.high))
+    if plan.is_never_loaded(mistake, control.well) {
+      mistake is :skipped_row(tray, row) and is_shown_loaded(plan, readings, tray, row)
+    } else {
+      reading_of(plan, readings, mistake, control.well) is some(reading)
+        and not (control.low <= reading <= control.high)
+    }
   }
 }
 

@@ -74,7 +74,18 @@ test "a missing reading neither confirms a mistake nor rules one out" {
 test "a control that was pushed off the tray doesn't fit, but an empty well may" {
   expect verdict("H. L.", "15 95") == :undecided
   expect verdict("H. 0.", "00 95") == :correct(:skipped_row(0, 0))
-  expect verdict(".. HL", "19 55") == :correct(:backward(0))
+}
+
+test "a control that was pushed off doesn't rule out a row that isn't shown to be loaded" {
+  expect verdict(".. HL", "19 55") == :undecided
+  expect verdict("H. HL", "19 59") == :correct(:backward(0))  // Other controls still can.
+}
+
+test "a row is shown to be loaded only by its own controls that have a sample" {
+  expect verdict("H. H. H.", "95 95 95") == :as_planned
+  expect verdict("H. .. H.", "95 55 95") == :undecided
+  expect verdict("H. .0 H.", "95 50 90") == :undecided
+  expect verdict("H. .. H. / L. L. L.", "95 55 95 / 15 15 15") == :undecided
 }
 
 // What's planned for a well, and what it reads wherever it's put. Samples may read like controls.

@@ -69,11 +69,28 @@ test "when nothing fits, the closest explanation is shown with its controls" wit
       The closest is "row A of tray T1 was skipped":
         T1-A1 H expects 85 to 95: T1-B1 read 90.5
         T1-B1 L expects 5 to 15: T1-C1 read 10
-        T1-C2 H expects 85 to 95: there was no room to load it, a miss
+        T1-C2 H expects 85 to 95: there was no room to load it
 
       """
     result = run_check()
     expect result.exit_code == 3 and result.stdout.ends_with(expected)
+  })
+}
+
+test "a control with no room is a miss if the row is shown to be loaded" with scenarios {
+  plan_lines = """
+    T1,A1,Pt-ref,85,95
+    T1,A2,,0,0.5
+    T1,A3,,0,0.5
+    T1,B1,Pt-ref,85,95
+    T1,B2,Ni-01,,
+    T1,B3,Ni-02,,
+    """
+  with_readings(plan_lines, "90 30 30  90 0 0", () => {
+    result = run_check()
+    expect result.exit_code == 3
+    expect result.stdout.contains("The closest is \"row A of tray T1 was skipped\":\n")
+    expect result.stdout.ends_with("85 to 95: there was no room to load it, a miss\n")
   })
 }
 
@@ -372,12 +389,12 @@ test "whatever fails while it's being finished, it can be finished without the p
 
 test "a correction is finished on a disk whose renames can't refuse to replace" with scenarios {
   set_time_limit(300s)
-  with_run("Ha", "aH", () => {
+  with_run("H a b", "b a H", () => {
     main_host().edit_disk(disk => disk.supports_new_renames = false)
     approval = lab.approval()
     _ = simulate(() => run_command(approval))
     expect run_command(approval).exit_code == 0
-    lab.expect_corrected("Ha", "aH")
+    lab.expect_corrected("H a b", "b a H")
   })
 }
 
@@ -413,7 +430,7 @@ test "a damaged journal is refused" with scenarios {
 
 test "two commands at once act as if one ran after the other" with scenarios {
   set_time_limit(300s)
-  with_run("Ha", "aH", () => {
+  with_run("H a b", "b a H", () => {
     commands: List<Text> = [lab.approval(), "finish run", "check plan.csv run"]
     check_concurrent(commands[each(0..3)], commands[each(0..3)])
   })

@@ -27,9 +27,13 @@ pub fn Plan.mistakes_to_try(self) -> List<Mistake> {
   mistakes.plausible(@shape, loaded_rows)
 }
 
+pub fn Plan.has_sample(self, well: Well) -> Bool {
+  @slots.get(well) is some(slot) and not slot.sample.is_empty()
+}
+
 // Whether the mistake left no room for this well's sample. An empty well loses nothing by that.
 pub fn Plan.is_never_loaded(self, mistake: Mistake, well: Well) -> Bool {
-  mistake.pushes_off(@shape, well) and @slots.get(well) is some(slot) and not slot.sample.is_empty()
+  mistake.pushes_off(@shape, well) and @has_sample(well)
 }
 
 pub fn Plan.describe(self, mistake: Mistake) -> Text {

@@ -80,6 +80,7 @@ pub fn proposal(run: Survey, mistake: Mistake, correction: Correction) -> Text {
 // Returns a line for each control, with what it read if this was the mistake.
 pub fn evidence(run: Survey, mistake: Mistake) -> List<Text> {
   plan = run.plan
+  is_pushed_off_a_miss = diagnosis.skips_loaded_row(plan, run.readings, mistake)
   plan.controls.map(control => {
     slot = plan.slots[control.well]
     measured = mistake.measured_at(plan.shape, control.well)
@@ -87,7 +88,8 @@ pub fn evidence(run: Survey, mistake: Mistake) -> List<Text> {
     finding = match diagnosis.judge(plan, run.readings, mistake, control) {
       :fits => "{folder} read {run.readings[measured]}"
       :out_of_range => "{folder} read {run.readings[measured]}, a miss"
-      :pushed_off => "there was no room to load it, a miss"
+      :pushed_off if is_pushed_off_a_miss => "there was no room to load it, a miss"
+      :pushed_off => "there was no room to load it"
       :unread => "{folder} has no reading"
     }
 
