@@ -149,6 +149,27 @@ test "the code for a backward tray is refused while a skipped row is open" with 
   })
 }
 
+test "an approved correction is finished, even if it wouldn't be proposed now" with scenarios {
+  command = each("finish run", "apply plan.csv run 95a11d5ad599")
+  with_readings(corner_controls, good_catalyst_in_last_well, () => {
+    write_file(
+      "run/corrections/1.json",
+      [
+        `{"number": 1, "mistake": "tray T1 went in backward", "evidence": [`,
+        `"T1-A1 Pt-ref expects 85 to 95: T1-C2 read 88",`,
+        `"T1-C2 silica expects 0 to 2: T1-A1 read 0"], "cycles": [`,
+        `{"stops": [{"folder": "T1-A1", "label": "Pt-ref"}, {"folder": "T1-C2", "label": "silica"}]},`,
+        `{"stops": [{"folder": "T1-A2", "label": "Ni-01"}, {"folder": "T1-C1", "label": "Ni-04"}]},`,
+        `{"stops": [{"folder": "T1-B1", "label": "Ni-02"}, {"folder": "T1-B2", "label": "Ni-03"}]}]}`,
+      ].join("\n"),
+    )
+    expect run_command(command)
+      == CommandResult { stdout: "Correction 1 is done: tray T1 went in backward.\n" }
+    expect read_file("run/T1-A1/reading.txt") == "88\n"
+    expect read_file("run/T1-A1/T1-A1.label") == "Pt-ref\n"
+  })
+}
+
 test "a backward tray is still proposed if other controls rule the skipped rows out"
     with scenarios {
   with_readings(corner_controls, "1.1 61  35 48  22 90", () => {
