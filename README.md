@@ -63,10 +63,12 @@ controls all fit it and rule out everything else. Otherwise nothing is proposed.
 
 ## What's proved, and what's tested
 **Proved**
-- The mistakes tried include each backward tray, each skipped row among the loaded ones, and each
-  swap. None of them sends two wells to the same place.
+- The mistakes tried include each backward tray, each swap, and the skipping of each row that has a
+  sample. None of them sends two wells to the same place.
 - A mistake is singled out only if it fits every control and each other one tried is ruled out, which
   a missing reading can't do. If the controls do single one out, there is a verdict.
+- A run isn't found sound, and no other mistake is singled out, while a skipped row that was tried
+  explains every control that it leaves on the tray and isn't shown to be loaded.
 - A new correction is recorded only after such a verdict, and only if it has the code that was given.
   `check` only reads and locks.
 - The cycles of wells follow the mistake, and leave out no well that it moved.
@@ -80,8 +82,11 @@ controls all fit it and rule out everything else. Otherwise nothing is proposed.
 each cycle is in a state that the program could have left before any folder moves.
 
 **Only tested**
-- Reading the plan, the labels and the readings, finding the loaded rows, and that each mistake moves
-  or loses samples as described above.
+- Reading the plan, the labels and the readings, and that each mistake moves or loses samples as
+  described above.
+- The counts and words that `check` prints, and its exit code.
+- That a row which really was skipped passes as nothing else, whatever the samples read, in generated
+  layouts where no control with a sample reads like an empty well.
 - That no well is in two cycles, that each folder ends with the right name and label, and that it
   keeps its original label. Generated layouts are compared with what was really loaded.
 - Recognizing the folders after an interruption, and resuming each cycle from its own count. The

@@ -19,8 +19,17 @@ pub data Plan {
 }
 
 pub fn Plan.mistakes_to_try(self) -> List<Mistake> {
+  // Skipping a row is tried if any of its wells has a sample.
+  claim every well, slot in @slots {
+    if @shape.has(well) and slot.sample != "" { result.has(:skipped_row(well.tray, well.row)) }
+  }
+
   var loaded_rows = Set<(Size, Size)>()
   for well, slot in @slots {
+    invariant every seen, its in @slots {
+      _rest.has(seen) or its.sample == "" or loaded_rows.has((seen.tray, seen.row))
+    }
+
     if not slot.sample.is_empty() { _ = loaded_rows.add((well.tray, well.row)) }
   }
 
