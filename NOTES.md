@@ -34,6 +34,8 @@
 - A code stops working if a control's reading or range, or a move or its label, changes.
 - A correction isn't begun while a file that would move is open for writing. Linux only tells that
   of files on a local disk that belong to the user, or of anyone's to root.
+- A correction isn't begun if `corrections/` already has a mark with its number, such as `1.done`
+  without `1.json`.
 - Until an interrupted correction is finished, the run can't be checked. If something else has moved
   its folders meanwhile, `finish` moves nothing and names them.
 - A run can be corrected again, as after a fix to its plan. There's no separate undo.

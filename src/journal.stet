@@ -30,13 +30,23 @@ pub fn latest(run: io.Folder) -> Entry? {
 }
 
 pub fn begin(run: io.Folder, correction: Correction) -> Entry {
+  // A mark that has outlived its record would be taken for this correction's progress.
+  for stage in Stage.all {
+    path = mark_path(correction, stage)
+    if run.exists(path) { fail Problem("{run.name_of(path)} is in the way") }
+  }
+
   run.make_folders(folder)
   run.save_new("{folder}/{correction.number}.json", json.pretty(json.encode(correction)) + "\n")
   Entry { correction, stage: :approved }
 }
 
 pub fn mark(run: io.Folder, correction: Correction, stage: Stage) {
-  run.save_new("{folder}/{correction.number}.{stage.name}", "")
+  run.save_new(mark_path(correction, stage), "")
+}
+
+fn mark_path(correction: Correction, stage: Stage) -> Text {
+  "{folder}/{correction.number}.{stage.name}"
 }
 
 // Makes the journal's names durable, and those of the run's folders.

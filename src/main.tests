@@ -475,6 +475,16 @@ test "nothing changes if a name that the correction needs is taken" with scenari
   })
 }
 
+test "a mark that's left from a lost record doesn't pass for progress" with scenarios {
+  path = each("run/corrections/1.labeled", "run/corrections/1.done")
+  with_run("Ha Lb", "bL aH", () => {
+    write_file(path, "")
+    before = lab.files()
+    expect run_command(lab.approval()) == refusal("{path} is in the way")
+    expect lab.files() == before
+  })
+}
+
 test "a second correction keeps the original label too" with scenarios {
   with_run("Ha Lb", "bL aH", () => {
     expect run_command(lab.approval()).exit_code == 0
