@@ -35,7 +35,8 @@
 - A correction isn't begun while a file that would move is open for writing. Linux only tells that
   of files on a local disk that belong to the user, or of anyone's to root.
 - A correction isn't begun if `corrections/` already has a mark with its number, such as `1.done`
-  without `1.json`.
+  without `1.json`, or if a folder that would move has a `before-` label with that number or a higher
+  one. So a corrected run has to keep its `corrections/` to be corrected again.
 - Until an interrupted correction is finished, the run can't be checked. If something else has moved
   its folders meanwhile, `finish` moves nothing and names them.
 - A run can be corrected again, as after a fix to its plan. There's no separate undo.

@@ -485,6 +485,18 @@ test "a mark that's left from a lost record doesn't pass for progress" with scen
   })
 }
 
+test "an old label from a correction that isn't on record stops a new one" with scenarios {
+  // The first would pass for where the folder started, and the others would hide its original.
+  path = "run/T1-A1/" + each("T1-B2.label.before-1", "T1-A2.label.before-1", "T1-A1.label.before-2")
+  with_run("Ha Lb", "bL aH", () => {
+    write_file(path, "z\n")
+    before = lab.files()
+    expect run_command(lab.approval())
+      == refusal("{path} is from a correction that this run has no record of")
+    expect lab.files() == before
+  })
+}
+
 test "a second correction keeps the original label too" with scenarios {
   with_run("Ha Lb", "bL aH", () => {
     expect run_command(lab.approval()).exit_code == 0

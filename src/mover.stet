@@ -16,6 +16,7 @@ pub fn check_way_is_clear(run: io.Folder, correction: Correction) {
     for origin, stop in cycle.stops {
       check_is_free(run, "{stop.folder}/{old_label_name(stop.folder, correction.number)}")
       check_is_free(run, "{stop.folder}/{label_name(cycle.destination(origin).folder)}")
+      check_old_labels(run, stop.folder, correction.number)
       check_is_written(run, stop.folder)
     }
   }
@@ -27,6 +28,17 @@ fn check_is_free(run: io.Folder, path: Str) {
 
 fn in_the_way(folder: io.Folder, path: Str) -> Problem {
   Problem("{folder.name_of(path)} is in the way")
+}
+
+// An old label with this correction's number would pass for where the folder started, and one with
+// a higher number would make the label that's kept now look like the original.
+fn check_old_labels(run: io.Folder, folder: Str, number: Int) {
+  for file in run.list_names(folder) {
+    if kept_by(file) is some(other) and other >= number {
+      path = run.name_of("{folder}/{file}")
+      fail Problem("{path} is from a correction that this run has no record of")
+    }
+  }
 }
 
 // An instrument that's still at work would write its next file into another sample's folder.
@@ -62,6 +74,16 @@ pub fn carry_out(run: io.Folder, entry: journal.Entry) {
 }
 
 fn old_label_name(folder: Str, number: Int) -> Text { "{label_name(folder)}.before-{number}" }
+
+// If this is the name of an old label, returns the number of the correction that kept it.
+fn kept_by(file: Str) -> Int? {
+  (label, ending) = file.cut_last('.')
+  if not label.ends_with(".label") { return none }
+  (try (try ending).strip_prefix("before-")).to_int()
+}
+
+expect kept_by(old_label_name(each("T1-A1", "a.label.before-2.b-A1"), 12)) == 12
+expect kept_by(each("T1-A1.label", "notes.before-1", "T1-A1.label.before-x", "spectrum")) is none
 
 // Returns the stop at which the folder with this name started, or none if it hasn't been relabeled.
 fn origin_of(run: io.Folder, number: Int, cycle: Cycle, name: Str) -> Size? {
