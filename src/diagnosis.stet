@@ -83,6 +83,17 @@ pub fn diagnose(plan: Plan, readings: Readings, tried: [Mistake]) -> Diagnosis {
     }
   }
 
+  // Whichever of the mistakes was really made, the verdict is never another one.
+  claim every real in tried {
+    if could_be_measured(plan, readings, real) {
+      match result.verdict {
+        :as_planned => real is :as_planned
+        :correct(mistake) => real == mistake
+        :undecided => true
+      }
+    }
+  }
+
   // If the controls do single something out, there's a verdict.
   claim if result.verdict is :undecided {
     every mistake in tried { not stands_alone(plan, readings, tried, mistake) }
@@ -154,4 +165,24 @@ spec fn reads_in_range(plan: Plan, readings: Readings, mistake: Mistake, control
 spec fn reading_of(plan: Plan, readings: Readings, mistake: Mistake, planned: Well) -> F64? {
   if not (mistake.is_within(plan.shape) and plan.shape.has(planned)) { return none }
   readings.get(mistake.measured_at(plan.shape, planned))
+}
+
+// Whether trays that were loaded this way could give these readings, some of which may be missing.
+// This goes by where the samples really are, and shares nothing with the scoring. The samples that
+// aren't controls may read anything.
+spec fn could_be_measured(plan: Plan, readings: Readings, real: Mistake) -> Bool {
+  real.is_within(plan.shape) and every control in plan.controls {
+    every well, reading in readings {
+      is_true_of(plan, real, control, well, control.low <= reading <= control.high)
+    }
+  }
+}
+
+// A control reads within its range wherever it's put. A skipped row reads as a control with no
+// sample would, and not as the control that was meant to be there.
+spec fn is_true_of(plan: Plan, real: Mistake, control: Control, well: Well, fits: Bool) -> Bool {
+  if real.puts(plan.shape, control.well, well) { return fits }
+  if not real.skips(well) { return true }
+  has_sample = plan.slots.get(control.well) is some(slot) and slot.sample != ""
+  if has_sample { well != control.well or not fits } else { fits }
 }

@@ -16,6 +16,43 @@ pub fn Mistake.is_within(self, shape: Shape) -> Bool {
   }
 }
 
+// Whether the mistake puts what was planned for one well into another. This is README.md's
+// description, which the claims go by, so it mustn't call the code below.
+pub spec fn Mistake.puts(self, shape: Shape, planned: Well, well: Well) -> Bool {
+  shape.has(planned) and shape.has(well) and match self {
+    :as_planned => well == planned
+
+    // A half turn takes each well as far from the far edges as it was from the near ones.
+    :backward(tray) => if planned.tray == tray {
+      well.tray == tray
+        and planned.row + well.row + 1 == shape.rows
+        and planned.column + well.column + 1 == shape.columns
+    } else {
+      well == planned
+    }
+
+    // The row's samples and all below go in one row lower, if there is one.
+    :skipped_row(tray, row) => if planned.tray == tray and planned.row >= row {
+      well.tray == tray and well.row == planned.row + 1 and well.column == planned.column
+    } else {
+      well == planned
+    }
+
+    :swapped(first, second) => well.row == planned.row
+      and well.column == planned.column
+      and if planned.tray == first or planned.tray == second {
+        planned.tray + well.tray == first + second
+      } else {
+        well.tray == planned.tray
+      }
+  }
+}
+
+// Whether this well is in the row that was skipped.
+pub spec fn Mistake.skips(self, well: Well) -> Bool {
+  self is :skipped_row(tray, row) and well.tray == tray and well.row == row
+}
+
 // Returns the well in which the instrument measured what was planned for `planned`.
 //
 // A skipped row pushes the last row off the tray. Those wells are paired with the ones that stayed
@@ -24,6 +61,15 @@ pub fn Mistake.measured_at(self, shape: Shape, planned: Well) -> Well {
   require @is_within(shape) and shape.has(planned)
 
   claim shape.has(result)
+  claim if @pushes_off(shape, planned) {
+    @skips(result) and result.column == planned.column
+  } else {
+    @puts(shape, planned, result)
+  }
+
+  claim every well: Well {
+    if @puts(shape, planned, well) { result == well }
+  }
 
   match self {
     :backward(tray) if planned.tray == tray => Well {
@@ -44,6 +90,27 @@ pub fn Mistake.measured_at(self, shape: Shape, planned: Well) -> Well {
 // Whether there was no room left for what was planned for this well.
 pub fn Mistake.pushes_off(self, shape: Shape, planned: Well) -> Bool {
   self is :skipped_row(tray, _) and planned.tray == tray and planned.row == shape.rows - 1
+}
+
+// A sample is pushed off just when the mistake puts it in no well.
+pub proof fn only_what_has_no_well_is_lost(mistake: Mistake, shape: Shape, planned: Well) {
+  require mistake.is_within(shape) and shape.has(planned)
+
+  claim mistake.pushes_off(shape, planned)
+    == every well: Well { not mistake.puts(shape, planned, well) }
+
+  prove mistake.pushes_off(shape, planned)
+    or mistake.puts(shape, planned, mistake.measured_at(shape, planned))
+}
+
+// Nothing goes into a skipped row, and no well gets two samples.
+pub proof fn a_well_holds_one_sample(mistake: Mistake, shape: Shape, planned: Well, well: Well) {
+  require mistake.puts(shape, planned, well)
+
+  claim not mistake.skips(well)
+  claim every other: Well {
+    if mistake.puts(shape, other, well) { other == planned }
+  }
 }
 
 // No folder is ever given to two samples.

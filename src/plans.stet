@@ -42,6 +42,15 @@ pub fn Plan.has_sample(self, well: Well) -> Bool {
 
 // Whether the mistake left no room for this well's sample. An empty well loses nothing by that.
 pub fn Plan.is_never_loaded(self, mistake: Mistake, well: Well) -> Bool {
+  claim if mistake.is_within(@shape) and @shape.has(well) {
+    result
+      == (@slots.get(well) is some(slot)
+        and slot.sample != ""
+        and every other: Well { not mistake.puts(@shape, well, other) })
+  } by {
+    mistakes.only_what_has_no_well_is_lost(mistake, @shape, well)
+  }
+
   mistake.pushes_off(@shape, well) and @has_sample(well)
 }
 
