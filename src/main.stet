@@ -31,6 +31,22 @@ claim never uses files except [
 // A correction begins only by being approved.
 claim never uses journal.begin except [approve]
 
+// A correction is only worked out for the verdict's mistake, in the run that was judged.
+claim before propose(run, mistake, _) {
+  last diagnosis.diagnose returned diagnosed
+    and diagnosed.verdict == :correct(mistake)
+    and last survey.read_run returned seen
+    and identical(seen, run)
+}
+
+// Every command judges all the plausible mistakes, by the plan and the readings that it just read.
+claim before diagnosis.diagnose(plan, readings, tried) {
+  (every mistake: Mistake { tried.has(mistake) == plan.is_plausible(mistake) })
+    and last survey.read_run returned seen
+    and identical(seen.plan, plan)
+    and identical(seen.readings, readings)
+}
+
 // Works out how a tray of samples was misloaded, and renames its result folders to match.
 data Options { command: Command }
 
@@ -86,6 +102,13 @@ fn propose(seen: Survey, mistake: Mistake, number: Int) -> Correction {
 
 fn check(plan_file: cli.File, run_folder: cli.File, options: Check) -> Outcome {
   claim never uses files except [files.read, io.Folder.lock]
+  claim if succeeds {
+    last diagnosis.diagnose returned diagnosed and match diagnosed.verdict {
+      :as_planned => result is :in_order
+      :correct(_) => result is :proposed
+      :undecided => result is :undecided
+    }
+  }
 
   plan = read_plan(plan_file)
   run = io.Folder.open_to_read(run_folder.path())
@@ -173,6 +196,12 @@ fn complete(run: io.Folder, entry: journal.Entry) -> Outcome {
 }
 
 fn main() -> u8 {
+  // A check's exit code tells its verdict, and one that fails never passes for a verdict.
+  claim not check returned :in_order or result == 0
+  claim not check returned :proposed or result == 1
+  claim not check returned :undecided or result == 3
+  claim not check failed _ or result == 2
+
   options = cli.read<Options>("plate") catch e { return cli.report(e) }
   outcome = match options.command {
     :check(plan, run, flags) => check(plan, run, flags)

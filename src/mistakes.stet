@@ -126,27 +126,55 @@ pub proof fn wells_stay_apart(mistake: Mistake, shape: Shape, one: Well, other: 
 // always tie. Skipping the last row moves no folder, but it's tried because it loses samples.
 pub fn plausible(shape: Shape, loaded_rows: Set<(Size, Size)>) -> List<Mistake> {
   claim every mistake in result { mistake.is_within(shape) }
-  claim result.has(:as_planned)
-  claim every tray in 0..shape.trays { result.has(:backward(tray)) }
-  claim every tray in 0..shape.trays {
-    every row in 0..shape.rows {
-      if loaded_rows.has((tray, row)) { result.has(:skipped_row(tray, row)) }
-    }
-  }
-
-  claim every tray in 0..shape.trays {
-    every other in tray + 1..shape.trays { result.has(:swapped(tray, other)) }
+  claim every mistake in result { is_plausible(shape, loaded_rows, mistake) }
+  claim every mistake: Mistake {
+    if is_plausible(shape, loaded_rows, mistake) { result.has(mistake) }
   }
 
   var mistakes: List<Mistake> = [:as_planned]
   for tray in 0..shape.trays {
+    invariant every mistake: Mistake {
+      if is_plausible(shape, loaded_rows, mistake) and first_tray(mistake) < tray {
+        mistakes.has(mistake)
+      }
+    }
+
     mistakes.push(:backward(tray))
     for row in 0..shape.rows {
+      invariant every mistake: Mistake {
+        if mistake is :skipped_row(t, r) and t == tray and r < row and loaded_rows.has((t, r)) {
+          mistakes.has(mistake)
+        }
+      }
+
       if loaded_rows.has((tray, row)) { mistakes.push(:skipped_row(tray, row)) }
     }
 
-    for other in tray + 1..shape.trays { mistakes.push(:swapped(tray, other)) }
+    for other in tray + 1..shape.trays {
+      invariant every mistake: Mistake {
+        if mistake is :swapped(first, second) and first == tray and tray < second < other {
+          mistakes.has(mistake)
+        }
+      }
+
+      mistakes.push(:swapped(tray, other))
+    }
   }
 
   mistakes
+}
+
+pub spec fn is_plausible(shape: Shape, loaded_rows: Set<(Size, Size)>, mistake: Mistake) -> Bool {
+  mistake.is_within(shape) and match mistake {
+    :as_planned | :backward(_) => true
+    :skipped_row(tray, row) => loaded_rows.has((tray, row))
+    :swapped(first, second) => first < second
+  }
+}
+
+spec fn first_tray(mistake: Mistake) -> Int {
+  match mistake {
+    :as_planned => -1
+    :backward(tray) | :skipped_row(tray, _) | :swapped(tray, _) => tray
+  }
 }

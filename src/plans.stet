@@ -18,7 +18,23 @@ pub data Plan {
   controls: List<Control>,
 }
 
+// The mistakes that README.md says are tried, with each swap counted once.
+pub spec fn Plan.is_plausible(self, mistake: Mistake) -> Bool {
+  mistake.is_within(@shape) and match mistake {
+    :as_planned | :backward(_) => true
+    :skipped_row(tray, row) => any well, slot in @slots {
+      well.tray == tray and well.row == row and slot.sample != ""
+    }
+    :swapped(first, second) => first < second
+  }
+}
+
 pub fn Plan.mistakes_to_try(self) -> List<Mistake> {
+  claim every mistake in result { @is_plausible(mistake) }
+  claim every mistake: Mistake {
+    if @is_plausible(mistake) { result.has(mistake) }
+  }
+
   // Skipping a row is tried if any of its wells has a sample.
   claim every well, slot in @slots {
     if @shape.has(well) and slot.sample != "" { result.has(:skipped_row(well.tray, well.row)) }
@@ -28,6 +44,10 @@ pub fn Plan.mistakes_to_try(self) -> List<Mistake> {
   for well, slot in @slots {
     invariant every seen, its in @slots {
       _rest.has(seen) or its.sample == "" or loaded_rows.has((seen.tray, seen.row))
+    }
+
+    invariant every loaded in loaded_rows {
+      any seen, its in @slots { (seen.tray, seen.row) == loaded and its.sample != "" }
     }
 
     if not slot.sample.is_empty() { _ = loaded_rows.add((well.tray, well.row)) }
