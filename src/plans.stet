@@ -10,13 +10,34 @@ pub data Slot { folder: Text, sample: Text }
 // A well whose reading is known to lie from `low` to `high`, both included.
 pub data Control { well: Well, low: F64, high: F64 }
 
-// `slots` has every well of the shape, and each control is in one of them.
-pub data Plan {
-  shape: Shape,
-  tray_names: List<Text>,
-  slots: Map<Well, Slot>,
-  controls: List<Control>,
+// Once it's parsed, `slots` has every well of the shape.
+pub type Plan {
+  pub readonly shape: Shape,
+  pub readonly tray_names: List<Text>,
+  pub readonly slots: Map<Well, Slot>,
+  pub readonly controls: List<Control>,
 }
+  claim @tray_names.all_distinct(name => name)
+  claim every well, _ in @slots { @shape.has(well) }
+  claim every control in @controls { @slots.has(control.well) }
+  claim every well, slot in @slots { is_folder_of(slot.folder, @tray_names, well) }
+
+// Whether this is the tray's name, a hyphen, and a spelling of the well.
+spec fn is_folder_of(folder: Str, tray_names: [Text], well: Well) -> Bool {
+  folder.cut_last('-') is (tray, some(name))
+    and tray_names.get(well.tray) == tray
+    and trays.parse_well(well.tray, name) == well
+}
+
+// No two wells share a folder, however their trays are named.
+pub proof fn folders_differ(plan: Plan, one: Well, other: Well) {
+  require plan.slots.has(one) and plan.slots.has(other) and one != other
+
+  claim plan.slots[one].folder != plan.slots[other].folder
+}
+
+// Takes the sample out of a well.
+pub fn Plan.empty(edit self, well: Well) { @slots[well].sample = "" }
 
 // The mistakes that README.md says are tried, with each swap counted once.
 pub spec fn Plan.is_plausible(self, mistake: Mistake) -> Bool {

@@ -46,3 +46,8 @@ test "a damaged plan is refused, or has every well" (position: u16, byte: u8) {
   plan = parse(text.utf8_lossy()) catch _ { return }
   expect Set.of(plan.slots.keys()) == Set.of(plan.shape.wells())
 }
+
+test "a tray whose name looks like a folder's doesn't share that folder" {
+  plan = parse("{header}T,A1,a,1,2\nT-A1,A1,b,,\nT-,A01,c,,")
+  expect plan.slots.values().map(slot => copy slot.folder) == ["T-A1", "T-A1-A1", "T--A01"]
+}

@@ -23,7 +23,7 @@ pub fn read_run(run: io.Folder, plan: Plan) -> Survey {
         fail Problem("{slot.folder} is labeled \"{label}\", but the plan has \"{slot.sample}\"")
       }
 
-      survey.plan.slots[well].sample = ""
+      survey.plan.empty(well)
       survey.emptied.push(slot.folder)
     }
 

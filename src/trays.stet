@@ -38,6 +38,8 @@ pub fn row_letters(row: Size) -> Text {
 
 // Reads a well's name within its tray, such as B7 or B07.
 pub fn parse_well(tray: Size, name: Str) -> Well? {
+  claim if result is some(well) { well.tray == tray and not name.has('-') }
+
   letter_count = try name.bytes.find_where(byte => byte is not 'A'..='Z')
   var row_number: Size = 0
   for letter in name.bytes[..letter_count] {
