@@ -39,7 +39,12 @@ claim before propose(run, mistake, _) {
     and identical(seen, run)
 }
 
-// Every command judges all the plausible mistakes, by the plan and the readings that it just read.
+// A run is surveyed by the plan that was just parsed.
+claim before survey.read_run(_, plan) {
+  last plans.parse returned parsed and identical(parsed, plan)
+}
+
+// Every command judges all the plausible mistakes, by the plan and the readings of that survey.
 claim before diagnosis.diagnose(plan, readings, tried) {
   (every mistake: Mistake { tried.has(mistake) == plan.is_plausible(mistake) })
     and last survey.read_run returned seen

@@ -12,11 +12,27 @@ pub data Survey { plan: Plan, readings: Readings, emptied: List<Text> }
 pub fn label_name(folder: Str) -> Text { "{folder}.label" }
 
 pub fn read_run(run: io.Folder, plan: Plan) -> Survey {
+  claim if succeeds { is_same_but_emptied(plan, result.plan) }
+
+  // Each well has the reading from its own folder, or none if that has none.
+  claim if succeeds {
+    every well, slot in plan.slots { was_read_from(slot.folder, result.readings.get(well)) }
+  }
+
   check_folders(run, plan)
 
   control_wells = Set.of(plan.controls.map(control => control.well))
   var survey = Survey { plan, readings: Map(), emptied: [] }
   for well, slot in plan.slots {
+    invariant is_same_but_emptied(plan, survey.plan)
+    invariant every other, its in plan.slots {
+      if _rest.has(other) {
+        not survey.readings.has(other)
+      } else {
+        was_read_from(its.folder, survey.readings.get(other))
+      }
+    }
+
     label = without_padding(run.read_text("{slot.folder}/{label_name(slot.folder)}"))
     if label != slot.sample {
       if not label.is_empty() or control_wells.has(well) {
@@ -31,6 +47,23 @@ pub fn read_run(run: io.Folder, plan: Plan) -> Survey {
   }
 
   survey
+}
+
+// Nothing differs, except that wells which aren't controls may have lost their samples.
+spec fn is_same_but_emptied(given: Plan, plan: Plan) -> Bool {
+  plan.shape == given.shape
+    and identical(plan.controls, given.controls)
+    and (every well, _ in plan.slots { given.slots.has(well) })
+    and every well, slot in given.slots {
+      plan.slots.get(well) is some(kept)
+        and kept.folder == slot.folder
+        and (kept.sample == slot.sample
+          or (kept.sample == "" and every control in given.controls { control.well != well }))
+    }
+}
+
+spec fn was_read_from(folder: Str, reading: F64?) -> Bool {
+  any read_reading(_, from) returned found { from == folder and identical(found, reading) }
 }
 
 // A plan that left out a tray's last row or column would turn it about the wrong center, so a
