@@ -51,6 +51,9 @@ fn well_cycles(shape: Shape, mistake: Mistake) -> List<List<Well>> {
     mistake.measured_at(shape, well) == well or any cycle in result { cycle.has(well) }
   }
 
+  // No well is in two cycles, or twice in one.
+  claim are_apart(result)
+
   var cycles = List<List<Well>>(), seen = Set<Well>()
   wells = shape.wells()
   for at, start in wells {
@@ -58,12 +61,20 @@ fn well_cycles(shape: Shape, mistake: Mistake) -> List<List<Well>> {
       any cycle in cycles { cycle.has(well) }
     }
 
+    invariant are_apart(cycles)
+    invariant every cycle in cycles {
+      follows(shape, mistake, cycle) and every well in cycle { seen.has(well) }
+    }
+
+    invariant is_closed(shape, mistake, seen)
     invariant every well in wells[..at] {
       mistake.measured_at(shape, well) == well or seen.has(well)
     }
 
     if seen.has(start) or mistake.measured_at(shape, start) == start { continue }
     cycle = cycle_from(shape, mistake, start)
+    proof is_new(shape, mistake, seen, cycle, cycle.size - 1)
+    proof has_predecessors(shape, mistake, cycle)
     seen.extend(cycle)
     cycles.push(cycle)
   }
@@ -75,11 +86,20 @@ fn cycle_from(shape: Shape, mistake: Mistake, start: Well) -> List<Well> {
   require mistake.is_within(shape) and shape.has(start)
 
   claim follows(shape, mistake, result) and result[0] == start
+  claim result.all_distinct(well => well)
 
   var cycle: List<Well> = [start]
   loop {
+    invariant cycle.size >= 1 and cycle[0] == start and cycle.all_distinct(well => well)
+    invariant every well in cycle { shape.has(well) }
+    invariant every at in 1..cycle.size { mistake.measured_at(shape, cycle[at - 1]) == cycle[at] }
+
     next = mistake.measured_at(shape, cycle[cycle.size - 1])
     if next == start { return cycle }
+    prove every at in 1..cycle.size { cycle[at] != next } by {
+      mistakes.wells_stay_apart(mistake, shape, cycle[at - 1], cycle[cycle.size - 1])
+    }
+
     cycle.push(next)
   }
 }
@@ -91,4 +111,42 @@ spec fn follows(shape: Shape, mistake: Mistake, cycle: [Well]) -> Bool {
     and (every well in cycle { shape.has(well) })
     and (every at in 1..cycle.size { mistake.measured_at(shape, cycle[at - 1]) == cycle[at] })
     and mistake.measured_at(shape, cycle[cycle.size - 1]) == cycle[0]
+}
+
+spec fn are_apart(cycles: [List<Well>]) -> Bool {
+  every index, cycle in cycles {
+    cycle.all_distinct(well => well) and every earlier in 0..index {
+      every well in cycle { not cycles[earlier].has(well) }
+    }
+  }
+}
+
+// No sample from outside these wells was measured in them.
+spec fn is_closed(shape: Shape, mistake: Mistake, wells: Set<Well>) -> Bool {
+  mistake.is_within(shape) and every well: Well {
+    if shape.has(well) and wells.has(mistake.measured_at(shape, well)) { wells.has(well) }
+  }
+}
+
+// A cycle that starts outside the earlier ones never enters them.
+proof fn is_new(shape: Shape, mistake: Mistake, seen: Set<Well>, cycle: [Well], last: Int) {
+  require is_closed(shape, mistake, seen) and follows(shape, mistake, cycle)
+  require not seen.has(cycle[0]) and 0 <= last < cycle.size
+
+  claim every at in 0..=last { not seen.has(cycle[at]) }
+
+  if last > 0 { is_new(shape, mistake, seen, cycle, last - 1) }
+}
+
+proof fn has_predecessors(shape: Shape, mistake: Mistake, cycle: [Well]) {
+  require follows(shape, mistake, cycle)
+
+  claim every well: Well {
+    if shape.has(well) and cycle.has(mistake.measured_at(shape, well)) { cycle.has(well) }
+  } by {
+    if cycle.find(mistake.measured_at(shape, well)) is some(at) {
+      spec previous = cycle[if at == 0 { cycle.size - 1 } else { at - 1 }]
+      if previous != well { mistakes.wells_stay_apart(mistake, shape, previous, well) }
+    }
+  }
 }
