@@ -6,6 +6,8 @@ import ./mistakes { Mistake }
 import ./plans { Plan }
 import ./trays { Shape, Well }
 
+part proofs/corrections
+
 pub type FolderName = Text where not it.is_empty() and not it.has('/')
 
 // A name in a cycle, with the label for the folder that's going to have it.
@@ -30,8 +32,75 @@ pub Correction is Json { is_saved = true }
 pub fn Correction.code(self) -> Text { codec.hex(sha256.sha256(json.encode(self))[..6]) }
 
 pub fn cycles_to_undo(plan: Plan, mistake: Mistake) -> List<Cycle> {
-  well_cycles(plan.shape, mistake)
-    .map(wells => Cycle { stops: wells.map(well => stop_at(plan, mistake, well)) })
+  // Skipping the last row moves no folder, so the lost samples' names would stay on their labels.
+  proved require not mistake.skips_last_row(plan.shape)
+
+  // Each folder that moves gets the name and the label of what was really in it.
+  claim every cycle in result {
+    every origin, stop in cycle.stops {
+      is_right_move(plan, mistake, stop.folder, cycle.destination(origin))
+    }
+  }
+
+  // Each of the others holds what was planned for it.
+  claim every well, slot in plan.slots {
+    mistake.puts(plan.shape, well, well) or any cycle in result { cycle.has_folder(slot.folder) }
+  }
+
+  // No folder is moved by two stops, and no name is given twice.
+  claim has_no_folder_twice(result)
+
+  of_wells = well_cycles(plan.shape, mistake)
+  cycles = of_wells.map(wells => cycle_of(plan, mistake, wells))
+  prove every index, wells in of_wells { names(plan, cycles[index], wells) }
+  proof folders_stay_apart(plan, of_wells, cycles)
+  proof moved_folders_are_named(plan, mistake, of_wells, cycles)
+  cycles
+}
+
+spec fn has_no_folder_twice(cycles: [Cycle]) -> Bool {
+  every index, cycle in cycles {
+    cycle.stops.all_distinct(stop => stop.folder) and every earlier in 0..index {
+      every stop in cycle.stops { not cycles[earlier].has_folder(stop.folder) }
+    }
+  }
+}
+
+// Whether `to` has the planned name of the sample that went into this folder's well, and its label.
+// A skipped row's folders take the names of what had no room, and are labeled as empty.
+spec fn is_right_move(plan: Plan, mistake: Mistake, folder: Str, to: Stop) -> Bool {
+  any well, measured in plan.slots {
+    any planned, slot in plan.slots {
+      measured.folder == folder
+        and slot.folder == to.folder
+        and if mistake.skips(well) {
+          to.label == "" and every other: Well { not mistake.puts(plan.shape, planned, other) }
+        } else {
+          to.label == slot.sample and mistake.puts(plan.shape, planned, well)
+        }
+    }
+  }
+}
+
+spec fn Cycle.has_folder(self, folder: Str) -> Bool {
+  any stop in @stops { stop.folder == folder }
+}
+
+fn cycle_of(plan: Plan, mistake: Mistake, wells: [Well]) -> Cycle {
+  proved require follows(plan.shape, mistake, wells)
+
+  claim names(plan, result, wells)
+  claim every origin, stop in result.stops {
+    is_right_move(plan, mistake, stop.folder, result.destination(origin))
+  } by {
+    spec planned = wells[if origin == 0 { wells.size - 1 } else { origin - 1 }]
+    prove mistake.measured_at(plan.shape, planned) == wells[origin]
+    prove plan.slots.has(planned) and plan.slots.has(wells[origin])
+    prove result.destination(origin) == stop_at(plan, mistake, planned)
+    mistakes.only_what_has_no_well_is_lost(mistake, plan.shape, planned)
+  }
+
+  Cycle { stops: wells.map(well => stop_at(plan, mistake, well)) }
 }
 
 fn stop_at(plan: Plan, mistake: Mistake, well: Well) -> Stop {
@@ -47,8 +116,10 @@ fn well_cycles(shape: Shape, mistake: Mistake) -> List<List<Well>> {
   require mistake.is_within(shape)
 
   claim every cycle in result { follows(shape, mistake, cycle) }
-  claim every well in shape.wells() {
-    mistake.measured_at(shape, well) == well or any cycle in result { cycle.has(well) }
+  claim every well: Well {
+    if shape.has(well) {
+      mistake.measured_at(shape, well) == well or any cycle in result { cycle.has(well) }
+    }
   }
 
   // No well is in two cycles, or twice in one.
@@ -121,32 +192,9 @@ spec fn are_apart(cycles: [List<Well>]) -> Bool {
   }
 }
 
-// No sample from outside these wells was measured in them.
-spec fn is_closed(shape: Shape, mistake: Mistake, wells: Set<Well>) -> Bool {
-  mistake.is_within(shape) and every well: Well {
-    if shape.has(well) and wells.has(mistake.measured_at(shape, well)) { wells.has(well) }
-  }
-}
-
-// A cycle that starts outside the earlier ones never enters them.
-proof fn is_new(shape: Shape, mistake: Mistake, seen: Set<Well>, cycle: [Well], last: Int) {
-  require is_closed(shape, mistake, seen) and follows(shape, mistake, cycle)
-  require not seen.has(cycle[0]) and 0 <= last < cycle.size
-
-  claim every at in 0..=last { not seen.has(cycle[at]) }
-
-  if last > 0 { is_new(shape, mistake, seen, cycle, last - 1) }
-}
-
-proof fn has_predecessors(shape: Shape, mistake: Mistake, cycle: [Well]) {
-  require follows(shape, mistake, cycle)
-
-  claim every well: Well {
-    if shape.has(well) and cycle.has(mistake.measured_at(shape, well)) { cycle.has(well) }
-  } by {
-    if cycle.find(mistake.measured_at(shape, well)) is some(at) {
-      spec previous = cycle[if at == 0 { cycle.size - 1 } else { at - 1 }]
-      if previous != well { mistakes.wells_stay_apart(mistake, shape, previous, well) }
-    }
+// Whether the cycle's stops are the folders of these wells.
+spec fn names(plan: Plan, cycle: Cycle, wells: [Well]) -> Bool {
+  cycle.stops.size == wells.size and every at, well in wells {
+    plan.slots.get(well) is some(slot) and cycle.stops[at].folder == slot.folder
   }
 }

@@ -83,6 +83,11 @@ pub fn diagnose(plan: Plan, readings: Readings, tried: [Mistake]) -> Diagnosis {
     }
   }
 
+  // Skipping the last row never stands alone, as whatever fits it also fits the plan.
+  claim if result.verdict is :correct(mistake) and tried.has(:as_planned) {
+    not mistake.skips_last_row(plan.shape)
+  }
+
   // Whichever of the mistakes was really made, the verdict is never another one.
   claim every real in tried {
     if could_be_measured(plan, readings, real) {

@@ -97,6 +97,14 @@ fn next_number(latest: journal.Entry?) -> Int {
 }
 
 fn propose(seen: Survey, mistake: Mistake, number: Int) -> Correction {
+  proved require not mistake.skips_last_row(seen.plan.shape)
+
+  claim result.number == number
+  claim last corrections.cycles_to_undo(plan, undone) returned cycles
+    and identical(plan, seen.plan)
+    and undone == mistake
+    and result.cycles == cycles
+
   Correction {
     number,
     mistake: seen.plan.describe(mistake),

@@ -53,6 +53,10 @@ pub spec fn Mistake.skips(self, well: Well) -> Bool {
   self is :skipped_row(tray, row) and well.tray == tray and well.row == row
 }
 
+pub spec fn Mistake.skips_last_row(self, shape: Shape) -> Bool {
+  self is :skipped_row(_, row) and row == shape.rows - 1
+}
+
 // Returns the well in which the instrument measured what was planned for `planned`.
 //
 // A skipped row pushes the last row off the tray. Those wells are paired with the ones that stayed

@@ -20,6 +20,12 @@ pub fn Shape.wells(self) -> List<Well> {
     }
   }
 
+  claim every well: Well {
+    if @has(well) { result.has(well) }
+  } by {
+    prove result.has(Well { tray: well.tray, row: well.row, column: well.column })
+  }
+
   var wells = List<Well>()
   for tray in 0..@trays {
     for row in 0..@rows {

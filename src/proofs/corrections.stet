@@ -1,0 +1,75 @@
+// The lemmas behind the claims about cycles.
+part of corrections
+
+// No sample from outside these wells was measured in them.
+spec fn is_closed(shape: Shape, mistake: Mistake, wells: Set<Well>) -> Bool {
+  mistake.is_within(shape) and every well: Well {
+    if shape.has(well) and wells.has(mistake.measured_at(shape, well)) { wells.has(well) }
+  }
+}
+
+// A cycle that starts outside the earlier ones never enters them.
+proof fn is_new(shape: Shape, mistake: Mistake, seen: Set<Well>, cycle: [Well], last: Int) {
+  require is_closed(shape, mistake, seen) and follows(shape, mistake, cycle)
+  require not seen.has(cycle[0]) and 0 <= last < cycle.size
+
+  claim every at in 0..=last { not seen.has(cycle[at]) }
+
+  if last > 0 { is_new(shape, mistake, seen, cycle, last - 1) }
+}
+
+// Whatever was measured in a cycle was planned for that cycle.
+proof fn has_predecessors(shape: Shape, mistake: Mistake, cycle: [Well]) {
+  require follows(shape, mistake, cycle)
+
+  claim every well: Well {
+    if shape.has(well) and cycle.has(mistake.measured_at(shape, well)) { cycle.has(well) }
+  } by {
+    if cycle.find(mistake.measured_at(shape, well)) is some(at) {
+      spec previous = cycle[if at == 0 { cycle.size - 1 } else { at - 1 }]
+      if previous != well { mistakes.wells_stay_apart(mistake, shape, previous, well) }
+    }
+  }
+}
+
+proof fn folders_stay_apart(plan: Plan, of_wells: [List<Well>], cycles: [Cycle]) {
+  require cycles.size == of_wells.size and are_apart(of_wells)
+  require every index, wells in of_wells { names(plan, cycles[index], wells) }
+
+  claim has_no_folder_twice(cycles)
+
+  prove every index in 0..cycles.size {
+    every earlier in 0..=index {
+      every at in 0..of_wells[index].size {
+        every other in 0..of_wells[earlier].size {
+          if earlier != index or other != at {
+            cycles[index].stops[at].folder != cycles[earlier].stops[other].folder
+          }
+        }
+      }
+    }
+  } by {
+    plans.folders_differ(plan, of_wells[index][at], of_wells[earlier][other])
+  }
+}
+
+proof fn moved_folders_are_named(
+  plan: Plan,
+  mistake: Mistake,
+  of_wells: [List<Well>],
+  cycles: [Cycle],
+) {
+  require cycles.size == of_wells.size
+  require every index, wells in of_wells { names(plan, cycles[index], wells) }
+  require every well, _ in plan.slots {
+    mistake.puts(plan.shape, well, well) or any wells in of_wells { wells.has(well) }
+  }
+
+  claim every well, slot in plan.slots {
+    mistake.puts(plan.shape, well, well) or any cycle in cycles { cycle.has_folder(slot.folder) }
+  } by {
+    if of_wells.find_where(wells => wells.has(well)) is some(index) {
+      prove cycles[index].has_folder(slot.folder)
+    }
+  }
+}
