@@ -607,6 +607,34 @@ test "nothing moves in a run that someone disturbed after the interruption" with
   })
 }
 
+test "a label that someone wrote after the interruption is neither replaced nor accepted"
+    with scenarios {
+  with_run("H L c", "_ H L", () => {
+    stop_once_there_is("run/corrections/1.json")
+    write_file("run/T1-B1/T1-A1.label", "z\n")
+    expect run_command("finish run").stderr
+      .starts_with("plate: run/T1-B1/T1-A1.label is in the way")
+    expect read_file("run/T1-B1/T1-A1.label") == "z\n"
+    expect read_file("run/T1-A1/raw/spectrum") == "[] in T1-A1"
+
+    remove_file("run/T1-B1/T1-A1.label")
+    expect run_command("finish run").exit_code == 0
+    lab.expect_corrected("H L c", "_ H L")
+  })
+}
+
+test "folders that have moved aren't labeled again if the journal loses its marks" with scenarios {
+  with_run("H L c", "_ H L", () => {
+    expect run_command(lab.approval()).exit_code == 0
+    for mark in ["labeled", "done"] { remove_file("run/corrections/1.{mark}") }
+    before = lab.files()
+    result = run_command("finish run")
+    expect result.exit_code == 2
+      and result.stderr.contains("something else has changed the folders")
+    expect lab.files() == before
+  })
+}
+
 test "a damaged journal is refused" with scenarios {
   with_run("H L c", "_ H L", () => {
     stop_once_there_is("run/T1-A1.parked/reading.txt")

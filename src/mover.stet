@@ -92,6 +92,40 @@ fn origin_of(run: io.Folder, number: Int, cycle: Cycle, name: Str) -> Size? {
 }
 
 fn relabel(run: io.Folder, number: Int, cycle: Cycle, origin: Size) {
+  require origin < cycle.stops.size
+
+  spec own = cycle.stops[origin].folder
+  spec to_stop = cycle.destination(origin)
+
+  // The old label is set aside once, under a name that says where its folder started.
+  claim before rename_if_free(place, from, to) {
+    is_opened_as(place, own)
+      and from == label_name(own)
+      and to == old_label_name(own, number)
+      and last origin_of(_, number, cycle, own) returned none
+  }
+
+  // Only then is the new one saved.
+  claim before save_if_free(place, saved, contents) {
+    is_opened_as(place, own)
+      and saved == label_name(to_stop.folder)
+      and contents == "{to_stop.label}\n"
+      and (rename_if_free returned _
+        or last origin_of(_, number, cycle, own) returned some(found) and found == origin)
+  }
+
+  // A label that was already there has to be the very same.
+  claim if succeeds {
+    save_if_free returned true
+      or save_if_free returned false and any io.Folder.read(place, path) returned contents {
+        is_opened_as(place, own)
+          and path == label_name(to_stop.folder)
+          and contents == "{to_stop.label}\n".bytes
+      }
+  }
+
+  claim never uses files except [files.read, rename_if_free, save_if_free, io.Folder.sync]
+
   name = cycle.stops[origin].folder
   folder = run.subfolder(name)
   match origin_of(run, number, cycle, name) {
@@ -109,6 +143,10 @@ fn relabel(run: io.Folder, number: Int, cycle: Cycle, origin: Size) {
   folder.sync()
 }
 
+spec fn is_opened_as(folder: io.Folder, name: Str) -> Bool {
+  any io.Folder.subfolder(_, path) returned opened { path == name and identical(opened, folder) }
+}
+
 // This and `save_if_free` stand in for `rename_new` and `save_new`. On NFS those name a file by a
 // link and a removal, so a crash could leave a second name among the results.
 pub fn rename_if_free(folder: io.Folder, from: Str, to: Str) {
@@ -116,6 +154,8 @@ pub fn rename_if_free(folder: io.Folder, from: Str, to: Str) {
     last io.Folder.exists(place, target) returned false
   }
 
+  claim if succeeds { io.Folder.rename(folder, from, to) returned _ }
+  claim io.Folder.rename.calls.size <= 1
   claim never uses files except [files.read, io.Folder.rename]
 
   check_is_free(folder, to)
@@ -125,6 +165,8 @@ pub fn rename_if_free(folder: io.Folder, from: Str, to: Str) {
 // Returns false if the name is taken.
 pub fn save_if_free(folder: io.Folder, file: Str, contents: Str) -> Bool {
   claim before io.Folder.save(place, target) { last io.Folder.exists(place, target) returned false }
+  claim if succeeds and result { io.Folder.save(folder, file, contents) returned _ }
+  claim io.Folder.save.calls.size <= 1
   claim never uses files except [files.read, io.Folder.save]
 
   if folder.exists(file) { return false }
