@@ -30,6 +30,10 @@ pub fn latest(run: io.Folder) -> Entry? {
 }
 
 pub fn begin(run: io.Folder, correction: Correction) -> Entry {
+  claim if succeeds {
+    result.correction == correction and result.stage is :approved
+  }
+
   // A mark that has outlived its record would be taken for this correction's progress.
   for stage in Stage.all {
     path = mark_path(correction, stage)

@@ -31,6 +31,19 @@ claim never uses files except [
 // A correction begins only by being approved.
 claim never uses journal.begin except [approve]
 
+// Nothing else changes a run's folders, or marks a correction's progress.
+claim never uses mover.rename_if_free except [mover.carry_out]
+claim never uses mover.save_if_free except [mover.carry_out]
+claim never uses journal.mark except [mover.carry_out]
+claim never uses io.Folder.rename_new except [mover.carry_out, journal.begin]
+claim never uses io.Folder.save_new except [mover.carry_out, journal.begin]
+
+// What's carried out was just approved, or else is the latest correction on record.
+claim before mover.carry_out(_, entry) {
+  last journal.begin returned entry
+    or (last journal.latest returned some(latest) and latest == entry)
+}
+
 // A correction is only worked out for the verdict's mistake, in the run that was judged.
 claim before propose(run, mistake, _) {
   last diagnosis.diagnose returned diagnosed

@@ -53,6 +53,37 @@ fn check_is_written(run: io.Folder, folder: Str) {
 
 // Does whatever is left of a correction, from any point at which it was interrupted.
 pub fn carry_out(run: io.Folder, entry: journal.Entry) {
+  spec cycles = entry.correction.cycles
+
+  // Labels are only touched until they're marked as done, which is once every folder has its own.
+  claim before relabel(_, number, cycle, _) {
+    entry.stage is :approved
+      and number == entry.correction.number
+      and cycles.has(cycle)
+      and journal.mark never called
+  }
+
+  claim before journal.mark(_, marked, stage) {
+    marked == entry.correction and match stage {
+      :approved => false
+      :labeled => every cycle in cycles {
+        every origin in 0..cycle.stops.size { relabel(_, _, cycle, origin) returned _ }
+      }
+      :done => turn.calls.size == cycles.size and turn never failed
+    }
+  }
+
+  // Then each cycle is turned once, from the count that was found in its own folders.
+  claim before turn(_, cycle, done) {
+    (entry.stage is :labeled or journal.mark(_, _, :labeled) returned _)
+      and cycles.get(turn.calls.size) == cycle
+      and steps_done(_, entry.correction.number, cycle) returned done
+  }
+
+  claim before steps_done { turn never called }
+  claim if succeeds { entry.stage is :done or journal.mark(_, _, :done) returned _ }
+  claim never uses files except [files.read, journal.sync, journal.mark, relabel, turn]
+
   correction = entry.correction
 
   // A run that was killed may have left a change that's visible, and not yet on the disk.
