@@ -512,6 +512,32 @@ test "a second correction keeps the original label too" with scenarios {
   })
 }
 
+test "a later correction is resumed by its own old labels, whatever earlier ones left"
+    with scenarios {
+  with_run("H a b", "H a b", () => {
+    // Correction 9 is on record, and correction 1 turned the tray, so each folder has the other's.
+    for number in [1, 9] {
+      write_file(
+        "run/corrections/{number}.json",
+        `{"number": N, "mistake": "m", "evidence": [], "cycles": []}`.replace("N", "{number}"),
+      )
+      write_file("run/corrections/{number}.done", "")
+    }
+
+    write_file("run/T1-A1/T1-C1.label.before-1", "first\n")
+    write_file("run/T1-C1/T1-A1.label.before-1", "second\n")
+    write_file("run/T1-A1/reading.txt", "50")
+    write_file("run/T1-C1/reading.txt", "90")
+    stop_once_there_is(each("run/T1-A1/T1-C1.label", "run/T1-A1.parked/reading.txt"))
+    expect run_command("finish run")
+      == CommandResult { stdout: "Correction 10 is done: tray T1 went in backward.\n" }
+    expect read_file("run/T1-A1/reading.txt") == "90"
+    expect read_file("run/T1-A1/T1-A1.label") == "H\n"
+    expect read_file("run/T1-A1/T1-A1.label.before-1") == "second\n"
+    expect read_file("run/T1-A1/T1-C1.label.before-10") == "b\n"
+  })
+}
+
 test "approving twice, or finishing what's done, moves nothing" with scenarios {
   with_run("Ha Lb", "bL aH", () => {
     expect run_command("finish run").stdout.ends_with("there's nothing to finish.\n")

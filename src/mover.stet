@@ -118,6 +118,25 @@ expect kept_by(each("T1-A1.label", "notes.before-1", "T1-A1.label.before-x", "sp
 
 // Returns the stop at which the folder with this name started, or none if it hasn't been relabeled.
 fn origin_of(run: io.Folder, number: Int, cycle: Cycle, name: Str) -> Size? {
+  claim if succeeds and result is some(origin) { was_seen_from(number, cycle, name, origin) }
+  claim if succeeds and cycle.stops.all_distinct(stop => stop.folder) {
+    any io.Folder.list_names(_, listed) returned names {
+      listed == name and every origin, stop in cycle.stops {
+        if is_marked_as(names, stop.folder, number) { result == origin }
+      }
+    }
+  }
+
+  prove every one in cycle.stops {
+    every other in cycle.stops {
+      kept_by(old_label_name(one.folder, number)) == number
+        and (old_label_name(one.folder, number) != old_label_name(other.folder, number)
+          or one.folder == other.folder)
+    }
+  } by {
+    old_labels_read_back(one.folder, other.folder, number)
+  }
+
   files = Set.of(run.list_names(name))
   cycle.stops.find_where(stop => files.has(old_label_name(stop.folder, number)))
 }
@@ -210,8 +229,34 @@ fn spot_name(cycle: Cycle, spot: Size) -> Text {
 }
 
 fn steps_done(run: io.Folder, number: Int, cycle: Cycle) -> Size {
+  spec size = cycle.stops.size
+
+  // Wherever the cycle was interrupted, it finds just that count, unless the disk fails.
+  claim every done in 0..=size + 1 {
+    if cycle.stops.all_distinct(stop => stop.folder) and is_left_after(number, cycle, done) {
+      fails io.Error or (succeeds and result == done)
+    }
+  }
+
+  // It only gives a count if it saw each folder where that many steps would leave it.
+  claim if succeeds {
+    result <= size + 1 and every spot in 0..=size {
+      was_seen_at(number, cycle, spot, rotation.occupant(size, result, spot))
+    }
+  }
+
+  claim never uses files except [files.read]
+
   var seen = List<Size?>()
-  for spot in 0..=cycle.stops.size {
+  for spot in 0..cycle.stops.size + 1 {
+    invariant seen.size == spot
+    invariant every at, folder in seen { was_seen_at(number, cycle, at, folder) }
+    invariant every done in 0..=size + 1 {
+      if cycle.stops.all_distinct(stop => stop.folder) and is_left_after(number, cycle, done) {
+        every at, folder in seen { folder == rotation.occupant(size, done, at) }
+      }
+    }
+
     name = spot_name(cycle, spot)
     if run.exists(name) {
       origin = origin_of(run, number, cycle, name) else fail disturbed(cycle)
@@ -222,6 +267,54 @@ fn steps_done(run: io.Folder, number: Int, cycle: Cycle) -> Size {
   }
 
   rotation.steps_done(cycle.stops.size, seen) else fail disturbed(cycle)
+}
+
+// Whether all that the disk has shown is what this many steps would have left.
+spec fn is_left_after(number: Int, cycle: Cycle, done: Int) -> Bool {
+  (every io.Folder.exists(_, name) returned is_there {
+    every spot in 0..=cycle.stops.size {
+      if name == spot_name(cycle, spot) {
+        is_there == (rotation.occupant(cycle.stops.size, done, spot) is not none)
+      }
+    }
+  })
+    and every io.Folder.list_names(_, name) returned files {
+      every spot in 0..=cycle.stops.size {
+        if name == spot_name(cycle, spot)
+            and rotation.occupant(cycle.stops.size, done, spot) is some(origin) {
+          cycle.stops.get(origin) is some(stop) and is_marked_as(files, stop.folder, number)
+        }
+      }
+    }
+}
+
+// Whether a folder with these files has one old label from this correction, which was `folder`'s.
+// It may have any other files, and any old labels from other corrections.
+spec fn is_marked_as(files: [Text], folder: Str, number: Int) -> Bool {
+  files.has(old_label_name(folder, number)) and every file in files {
+    if kept_by(file) == number { file == old_label_name(folder, number) }
+  }
+}
+
+spec fn was_seen_at(number: Int, cycle: Cycle, spot: Int, folder: Size?) -> Bool {
+  0 <= spot <= cycle.stops.size and match folder {
+    none => io.Folder.exists(_, spot_name(cycle, spot)) returned false
+    some(origin) => was_seen_from(number, cycle, spot_name(cycle, spot), origin)
+  }
+}
+
+spec fn was_seen_from(number: Int, cycle: Cycle, name: Str, origin: Size) -> Bool {
+  any io.Folder.list_names(_, listed) returned files {
+    listed == name
+      and cycle.stops.get(origin) is some(stop)
+      and files.has(old_label_name(stop.folder, number))
+  }
+}
+
+// An old label's name tells which correction kept it, and which folder it was in.
+pub proof fn old_labels_read_back(folder: Str, other: Str, number: Int) {
+  claim kept_by(old_label_name(folder, number)) == number
+  claim if old_label_name(folder, number) == old_label_name(other, number) { folder == other }
 }
 
 fn disturbed(cycle: Cycle) -> Problem {
