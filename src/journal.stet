@@ -13,6 +13,13 @@ pub type Stage = approved | labeled | done
 pub data Entry { correction: Correction, stage: Stage }
 
 pub fn latest(run: io.Folder) -> Entry? {
+  // A correction has only reached a stage if it has the mark for that.
+  claim if succeeds and result is some(entry) {
+    last io.Folder.list_names(_, listed) returned files
+      and listed == folder
+      and entry.stage == stage_shown(files, entry.correction.number)
+  }
+
   names = run.list_names(folder) catch io.Error { reason: :missing, .. } { return none }
   number = try names.filter_map(name => (try name.strip_suffix(".json")).to_int()).max()
   path = "{folder}/{number}.json"
@@ -27,6 +34,16 @@ pub fn latest(run: io.Folder) -> Entry? {
 
   stage = Stage.all.last_where(stage => names.has("{number}.{stage.name}")) else :approved
   Entry { correction, stage }
+}
+
+spec fn stage_shown(files: [Text], number: Int) -> Stage {
+  if files.has("{number}.done") {
+    :done
+  } else if files.has("{number}.labeled") {
+    :labeled
+  } else {
+    :approved
+  }
 }
 
 pub fn begin(run: io.Folder, correction: Correction) -> Entry {

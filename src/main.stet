@@ -184,6 +184,7 @@ fn approve(run: io.Folder, plan: Plan, number: Int, code: Str) -> journal.Entry 
   }
 
   claim before journal.begin(_, begun) { last propose returned proposal and proposal == begun }
+  claim before journal.begin(_, begun) { mover.check_way_is_clear(_, begun) returned _ }
   claim never uses files except [files.read, journal.begin]
 
   (seen, found) = examine(run, plan)

@@ -11,6 +11,15 @@ import ./survey { label_name }
 
 // Refuses a correction that couldn't be finished, while nothing has changed yet.
 pub fn check_way_is_clear(run: io.Folder, correction: Correction) {
+  claim if succeeds {
+    every cycle in correction.cycles {
+      every stop in cycle.stops {
+        check_old_labels(_, stop.folder, correction.number) returned _
+          and check_is_written(_, stop.folder) returned _
+      }
+    }
+  }
+
   for cycle in correction.cycles {
     check_is_free(run, spot_name(cycle, cycle.stops.size))
     for origin, stop in cycle.stops {
@@ -33,6 +42,14 @@ fn in_the_way(folder: io.Folder, path: Str) -> Problem {
 // An old label with this correction's number would pass for where the folder started, and one with
 // a higher number would make the label that's kept now look like the original.
 fn check_old_labels(run: io.Folder, folder: Str, number: Int) {
+  claim if succeeds {
+    any io.Folder.list_names(_, listed) returned files {
+      listed == folder and every file in files {
+        if kept_by(file) is some(other) { other < number }
+      }
+    }
+  }
+
   for file in run.list_names(folder) {
     if kept_by(file) is some(other) and other >= number {
       path = run.name_of("{folder}/{file}")
