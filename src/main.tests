@@ -515,7 +515,8 @@ test "a second correction keeps the original label too" with scenarios {
 test "a later correction is resumed by its own old labels, whatever earlier ones left"
     with scenarios {
   with_run("H a b", "H a b", () => {
-    // Correction 9 is on record, and correction 1 turned the tray, so each folder has the other's.
+    // Correction 1 turned the tray, so each folder has the other's old label. The next is the
+    // tenth.
     for number in [1, 9] {
       write_file(
         "run/corrections/{number}.json",
@@ -605,6 +606,31 @@ test "whatever fails while it's being finished, it can be finished without the p
   })
 }
 
+test "what an interrupted command left unsynced is synced by the one that finishes" with scenarios {
+  set_time_limit(300s)
+  change = each(0..change_count)
+  with_run("H L c", "_ H L", () => {
+    approval = lab.approval()
+    _ = interrupt(approval, change)
+    expect run_command(approval).exit_code == 0
+    main_host().edit_disk(disk => disk.restart(0))  // This loses all that wasn't synced.
+    lab.expect_corrected("H L c", "_ H L")
+    expect run_check().exit_code == 0
+  })
+}
+
+// More than the changes that the test above makes, so that it fails each of them.
+const change_count = 60
+
+test "correcting a tray of three wells takes few enough changes to fail each" with scenarios {
+  with_run("H L c", "_ H L", () => {
+    approval = lab.approval()
+    before = main_host().edit_disk(disk => disk.changes_tried)
+    expect run_command(approval).exit_code == 0
+    expect main_host().edit_disk(disk => disk.changes_tried) - before < change_count
+  })
+}
+
 test "a correction is finished on a disk whose renames can't refuse to replace" with scenarios {
   set_time_limit(300s)
   with_run("H a b", "b a H", () => {
@@ -670,6 +696,38 @@ test "a damaged journal is refused" with scenarios {
     result = run_command("finish run")
     expect result.exit_code == 2
       and result.stderr.starts_with("plate: run/corrections/1.json is damaged")
+    expect lab.files() == before
+  })
+}
+
+test "a record that was copied under another number is refused" with scenarios {
+  with_run("Ha Lb", "bL aH", () => {
+    expect run_command(lab.approval()).exit_code == 0
+    write_file(
+      "run/corrections/2.json",
+      read_file("run/corrections/1.json") else panic("it's done"),
+    )
+    before = lab.files()
+    expect run_command("finish run") == refusal("run/corrections/2.json has another number inside")
+    expect lab.files() == before
+  })
+}
+
+test "a journal that can't be read isn't taken for an empty one" with scenarios {
+  with_run("H L c", "_ H L", () => {
+    stop_once_there_is("run/T1-A1.parked/reading.txt")
+    main_host().edit_disk(disk => disk.denied = ["run/corrections"])
+    expect run_command(each("finish run", "check plan.csv run"))
+      == refusal(`"run/corrections": access is denied`)
+  })
+}
+
+test "another code doesn't finish an interrupted correction" with scenarios {
+  with_run("H L c", "_ H L", () => {
+    stop_once_there_is("run/T1-A1.parked/reading.txt")
+    before = lab.files()
+    expect run_command("apply plan.csv run 000000000000")
+      == refusal("correction 1 was interrupted, and `plate finish` has to complete it first")
     expect lab.files() == before
   })
 }

@@ -191,6 +191,11 @@ fn relabel(run: io.Folder, number: Int, cycle: Cycle, origin: Size) {
       }
   }
 
+  // A command that was killed may have left the label unsynced, so it's synced either way.
+  claim if succeeds {
+    any io.Folder.sync(place) returned _ { is_opened_as(place, own) }
+  }
+
   claim never uses files except [files.read, rename_if_free, save_if_free, io.Folder.sync]
 
   name = cycle.stops[origin].folder
