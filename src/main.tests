@@ -283,6 +283,26 @@ test "a run is sound if each row is shown to be loaded" with scenarios {
   })
 }
 
+test "a control that's out of range is shown as a miss" with scenarios {
+  with_run("Ha Lb", "Ha Lb", () => {
+    write_file("run/T1-A1/reading.txt", "96")
+    result = run_check()
+    expect result.exit_code == 3
+    expect result.stdout.contains("  T1-A1 H expects 85 to 95: T1-A1 read 96, a miss\n")
+  })
+}
+
+test "an explanation that's still open is listed, however many there are" with scenarios {
+  with_run("H a b c d e", "H a b c d e", () => {
+    output = run_check().stdout
+    for row in ["B", "C", "D", "E", "F"] {
+      expect output.contains("row {row} of tray T1 was skipped")
+    }
+
+    expect output.contains("The controls rule out 2 more, which --all lists.\n")
+  })
+}
+
 const row_b_skipped = "90 40 1  0 0 0  91 30 1.5"
 
 test "a row isn't shown to be loaded by only some of its controls" with scenarios {
@@ -326,6 +346,20 @@ test "a reading that's missing or isn't a number confirms nothing" with scenario
     if contents is some(text) { write_file("run/T1-B2/reading.txt", text) }
     result = run_check()
     expect result.exit_code == 3 and result.stdout.contains("95: T1-B2 has no reading\n")
+  })
+}
+
+test "a reading that can't be opened stops the check" with scenarios {
+  with_run("Ha Lb", "bL aH", () => {
+    main_host().edit_disk(disk => disk.denied = ["run/T1-B2/reading.txt"])
+    expect run_check() == refusal(`"run/T1-B2/reading.txt": access is denied`)
+  })
+}
+
+test "a well that's planned to be empty can't be labeled with a sample" with scenarios {
+  with_run("Ha L_", "_L aH", () => {
+    write_file("run/T1-B2/T1-B2.label", "z")
+    expect run_check() == refusal(`T1-B2 is labeled "z", but the plan has ""`)
   })
 }
 
@@ -462,6 +496,29 @@ test "a code is refused once the readings have changed" with scenarios {
       expect run_command(approval) == refusal(message)
       expect lab.files() == before
     }
+  })
+}
+
+test "a code is refused after the least change to a reading, a range or a label" with scenarios {
+  with_run("Ha Lb", "bL aH", () => {
+    approval = lab.approval()
+    plan = read_file("plan.csv") else panic("it was just written")
+    match each(0..5) {
+      0 => write_file("run/T1-B2/reading.txt", "90.50000000001")
+      1 => write_file("plan.csv", plan.replace("85,95", "85.00000000001,95"))
+      2 => write_file("plan.csv", plan.replace("85,95", "85,95.00000000001"))
+      3 => write_file("run/T1-A2/T1-A2.label", "")
+      else => {
+        write_file("plan.csv", plan.replace("A2,a,", "A2,A,"))
+        write_file("run/T1-A2/T1-A2.label", "A")
+      }
+    }
+
+    before = lab.files()
+    expect run_command(approval) == refusal(
+      "that isn't the code of the correction that's proposed now, so check the run again"
+    )
+    expect lab.files() == before
   })
 }
 

@@ -32,6 +32,13 @@ expect_exit 2 apply plan.csv run "$code"
 expect_text err 'run/T1-B2/spectrum is still being written'
 exec 3>&-
 
+# So does one in a folder of its own.
+mkdir run/T1-B2/raw
+exec 3>> run/T1-B2/raw/scan
+expect_exit 2 apply plan.csv run "$code"
+expect_text err 'run/T1-B2/raw/scan is still being written'
+exec 3>&-
+
 # A link isn't taken for a well's folder.
 mv run/T1-C2 elsewhere
 ln -s ../elsewhere run/T1-C2
