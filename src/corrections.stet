@@ -52,7 +52,6 @@ pub fn cycles_to_undo(plan: Plan, mistake: Mistake) -> List<Cycle> {
 
   of_wells = well_cycles(plan.shape, mistake)
   cycles = of_wells.map(wells => cycle_of(plan, mistake, wells))
-  prove every index, wells in of_wells { names(plan, cycles[index], wells) }
   proof folders_stay_apart(plan, of_wells, cycles)
   proof moved_folders_are_named(plan, mistake, of_wells, cycles)
   cycles

@@ -22,8 +22,6 @@ pub fn Shape.wells(self) -> List<Well> {
 
   claim every well: Well {
     if @has(well) { result.has(well) }
-  } by {
-    prove result.has(Well { tray: well.tray, row: well.row, column: well.column })
   }
 
   var wells = List<Well>()

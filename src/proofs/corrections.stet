@@ -37,20 +37,6 @@ proof fn folders_stay_apart(plan: Plan, of_wells: [List<Well>], cycles: [Cycle])
   require every index, wells in of_wells { names(plan, cycles[index], wells) }
 
   claim has_no_folder_twice(cycles)
-
-  prove every index in 0..cycles.size {
-    every earlier in 0..=index {
-      every at in 0..of_wells[index].size {
-        every other in 0..of_wells[earlier].size {
-          if earlier != index or other != at {
-            cycles[index].stops[at].folder != cycles[earlier].stops[other].folder
-          }
-        }
-      }
-    }
-  } by {
-    plans.folders_differ(plan, of_wells[index][at], of_wells[earlier][other])
-  }
 }
 
 proof fn moved_folders_are_named(
@@ -67,9 +53,5 @@ proof fn moved_folders_are_named(
 
   claim every well, slot in plan.slots {
     mistake.puts(plan.shape, well, well) or any cycle in cycles { cycle.has_folder(slot.folder) }
-  } by {
-    if of_wells.find_where(wells => wells.has(well)) is some(index) {
-      prove cycles[index].has_folder(slot.folder)
-    }
   }
 }
