@@ -97,6 +97,11 @@ pub fn carry_out(run: io.Folder, entry: journal.Entry) {
       and steps_done(_, entry.correction.number, cycle) returned done
   }
 
+  // Nothing moves until every cycle has been counted.
+  claim before turn {
+    every cycle in cycles { steps_done(_, _, cycle) returned _ }
+  }
+
   claim before steps_done { turn never called }
   claim if succeeds { entry.stage is :done or journal.mark(_, _, :done) returned _ }
   claim never uses files except [files.read, journal.sync, journal.mark, relabel, turn]
