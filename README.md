@@ -62,34 +62,57 @@ of the controls that there was no room to load, and check again. It's then propo
 controls all fit it and rule out everything else. Otherwise nothing is proposed.
 
 ## What's proved, and what's tested
-**Proved**
-- The mistakes tried include each backward tray, each swap, and the skipping of each row that has a
-  sample. None of them sends two wells to the same place.
+**Proved of the verdict**
+- A backward tray, a skipped row and a swap move or lose samples as described above. The claims go by
+  a description of their own, which shares no code with the scoring.
+- `check` and `apply` judge exactly these: the plan as it stands, each backward tray, each swap, and
+  the skipping of each row that has a sample. They use the plan that was parsed, except that a well
+  which isn't a control may be taken as empty, and each well's reading is from its own folder.
 - A mistake is singled out only if it fits every control and each other one tried is ruled out, which
   a missing reading can't do. If the controls do single one out, there is a verdict.
 - A run isn't found sound, and no other mistake is singled out, while a skipped row that was tried
   explains every control that it leaves on the tray and isn't shown to be loaded.
-- A new correction is recorded only after such a verdict, and only if it has the code that was given.
-  `check` only reads and locks.
-- The cycles of wells follow the mistake, and leave out no well that it moved.
+- Whichever of those really happened, the verdict is never another one, whatever the other samples
+  read and whichever readings are missing. That supposes that each control reads within its range
+  wherever it's put, and that a skipped row reads within the range of the controls that have no
+  sample, and outside that of its own controls that have one.
+- `check` exits with 0, 1 or 3 by that verdict alone, or with 2 if it fails. It only reads and locks.
+
+**Proved of a correction**
+- A new one is recorded only after such a verdict, and only if it has the code that was given. Only
+  that one, or the one that's read from the journal, is carried out, and nothing else moves or
+  labels a folder.
+- It gives each folder that moves the name and label of the sample that was really in it, or an empty
+  label if it's from a skipped row. Each other folder of the plan already holds what was planned for
+  it. No folder is in it twice, and no two wells of a plan share a folder.
+- Each folder's old label is renamed aside, or found to have been, before its new one is saved. No
+  folder moves until all have their new labels, or the journal has the mark that says so.
 - The program never asks to remove a file or to open one for writing. It saves or renames only onto
   a name that's free: the library refuses a taken one, or for labels, the program has just looked.
-- Given which folder is in each place of a cycle, it finds exactly how many renames are done. Given
-  that count, it makes each of the rest once. No step moves a folder that has arrived, and the only
-  one that takes two renames is the one in each cycle that waits as `NAME.parked`.
+- If the disk shows a cycle as some number of its renames would leave it, and each of its folders has
+  just its own old label from this correction, the program finds exactly that number, unless the
+  disk fails. It accepts no number unless it saw each folder where that would leave it.
+- Every cycle is counted before any is turned. Each is then turned once, from its own count, and the
+  correction is marked as done only after the last. No step moves a folder that has arrived, and the
+  only one that takes two renames is the one in each cycle that waits as `NAME.parked`.
 
-**Checked on every run:** the labels and folders match the plan before a correction is approved, and
-each cycle is in a state that the program could have left before any folder moves.
+These proofs stop at the calls that one command makes to the file system, and at what those return.
+They don't say what a crash leaves on the disk, or that a command gets to its end.
+
+**Checked on every run:** before a correction is recorded, the labels and folders match the plan, the
+names that it needs are free, and no folder that would move has an old label with its number or a
+higher one.
 
 **Only tested**
-- Reading the plan, the labels and the readings, and that each mistake moves or loses samples as
-  described above.
-- The counts and words that `check` prints, and its exit code.
-- That a row which really was skipped passes as nothing else, whatever the samples read, in generated
-  layouts where no control with a sample reads like an empty well.
-- That no well is in two cycles, that each folder ends with the right name and label, and that it
-  keeps its original label. Generated layouts are compared with what was really loaded.
-- Recognizing the folders after an interruption, and resuming each cycle from its own count. The
-  tests simulate a kill, a power cut or a disk fault at each file operation, and test/kills.py kills
-  the real program while the kernel reports its renames.
-- That commands which run at the same time take turns.
+- Reading the plan's lines, a label's text and a reading's number, and which wells are taken as empty.
+- The counts and words that `check` prints, what a code covers, and the exit codes of `apply` and
+  `finish`.
+- How the label files, the parked folder and the journal's files are spelled.
+- That a correction reads back from the journal as it was recorded, and that the latest is found.
+- That the calls add up to the right folders on a disk, each with its original label. Generated
+  layouts are corrected, and compared with what was really loaded.
+- That an interruption leaves a state that the proofs above cover, and that a finished correction
+  survives a power cut. The tests simulate a kill, a power cut or a disk fault at each file
+  operation, and test/kills.py kills the real program while the kernel reports its renames.
+- That a file which is open for writing stops a correction, and that commands which run at the same
+  time take turns.
