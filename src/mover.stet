@@ -5,9 +5,9 @@
 import io
 import ./corrections { Correction, Cycle }
 import ./journal
+import ./labels { kept_by, label_name, old_label_name }
 import ./problem { Problem }
 import ./rotation
-import ./survey { label_name }
 
 // Refuses a correction that couldn't be finished, while nothing has changed yet.
 pub fn check_way_is_clear(run: io.Folder, correction: Correction) {
@@ -126,18 +126,6 @@ pub fn carry_out(run: io.Folder, entry: journal.Entry) {
   journal.mark(run, correction, :done)
 }
 
-fn old_label_name(folder: Str, number: Int) -> Text { "{label_name(folder)}.before-{number}" }
-
-// If this is the name of an old label, returns the number of the correction that kept it.
-fn kept_by(file: Str) -> Int? {
-  (label, ending) = file.cut_last('.')
-  if not label.ends_with(".label") { return none }
-  (try (try ending).strip_prefix("before-")).to_int()
-}
-
-expect kept_by(old_label_name(each("T1-A1", "a.label.before-2.b-A1"), 12)) == 12
-expect kept_by(each("T1-A1.label", "notes.before-1", "T1-A1.label.before-x", "spectrum")) is none
-
 // Returns the stop at which the folder with this name started, or none if it hasn't been relabeled.
 fn origin_of(run: io.Folder, number: Int, cycle: Cycle, name: Str) -> Size? {
   claim if succeeds and result is some(origin) { was_seen_from(number, cycle, name, origin) }
@@ -156,7 +144,7 @@ fn origin_of(run: io.Folder, number: Int, cycle: Cycle, name: Str) -> Size? {
           or one.folder == other.folder)
     }
   } by {
-    old_labels_read_back(one.folder, other.folder, number)
+    labels.old_labels_read_back(one.folder, other.folder, number)
   }
 
   files = Set.of(run.list_names(name))
@@ -336,12 +324,6 @@ spec fn was_seen_from(number: Int, cycle: Cycle, name: Str, origin: Size) -> Boo
       and cycle.stops.get(origin) is some(stop)
       and files.has(old_label_name(stop.folder, number))
   }
-}
-
-// An old label's name tells which correction kept it, and which folder it was in.
-pub proof fn old_labels_read_back(folder: Str, other: Str, number: Int) {
-  claim kept_by(old_label_name(folder, number)) == number
-  claim if old_label_name(folder, number) == old_label_name(other, number) { folder == other }
 }
 
 fn disturbed(cycle: Cycle) -> Problem {

@@ -1,6 +1,7 @@
 // Reads what the instrument wrote, and checks that it belongs to the plan.
 import io
 import ./diagnosis { Readings }
+import ./labels { label_name }
 import ./plans { Plan }
 import ./problem { Problem }
 import ./trays
@@ -8,8 +9,6 @@ import ./trays
 // `plan` is the one that was given, less the samples of the folders in `emptied`. Those are labeled
 // as empty, as they are after a skipped row has been corrected.
 pub data Survey { plan: Plan, readings: Readings, emptied: List<Text> }
-
-pub fn label_name(folder: Str) -> Text { "{folder}.label" }
 
 pub fn read_run(run: io.Folder, plan: Plan) -> Survey {
   claim if succeeds { is_same_but_emptied(plan, result.plan) }
