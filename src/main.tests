@@ -363,6 +363,21 @@ test "a well that's planned to be empty can't be labeled with a sample" with sce
   })
 }
 
+test "blank labels don't let a skipped row pass as sound" with scenarios {
+  with_run("Ha Lb cd", "Ha Lb __", () => {
+    expect run_check().exit_code == 3
+    for folder in ["T1-C1", "T1-C2"] { write_file("run/{folder}/{folder}.label", "") }
+    expect run_check() == refusal(`T1-C1 is labeled "", but the plan has "c"`)
+  })
+}
+
+test "a blank label doesn't take a sample's name out of a correction" with scenarios {
+  with_run("Ha Lb", "bL aH", () => {
+    write_file("run/T1-A2/T1-A2.label", "")
+    expect run_check() == refusal(`T1-A2 is labeled "", but the plan has "a"`)
+  })
+}
+
 test "files from Windows are read, and other trays are ignored" with scenarios {
   with_run("Ha Lb", "Ha Lb", () => {
     write_file("run/T1-A1/reading.txt", "\u{feff}9.05E+1\r\n")
