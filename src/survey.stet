@@ -1,10 +1,10 @@
 // Reads what the instrument wrote, and checks that it belongs to the plan.
 import io
 import ./diagnosis { Readings }
-import ./labels { label_name }
-import ./plans { Plan }
+import ./labels { kept_by, label_name }
+import ./plans { Plan, Slot }
 import ./problem { Problem }
-import ./trays
+import ./trays { Well }
 
 // `plan` is the one that was given, less the samples of the folders in `emptied`. Those are labeled
 // as empty, as they are after a skipped row has been corrected.
@@ -12,6 +12,13 @@ pub data Survey { plan: Plan, readings: Readings, emptied: List<Text> }
 
 pub fn read_run(run: io.Folder, plan: Plan) -> Survey {
   claim if succeeds { is_same_but_emptied(plan, result.plan) }
+
+  // No sample drops out of the plan, unless correcting a skipped row could have left it so.
+  claim if succeeds {
+    every well, slot in plan.slots {
+      has_sample_as_given(result.plan, well, slot) or may_be_lost(plan, well, slot)
+    }
+  }
 
   // Each well has the reading from its own folder, or none if that has none.
   claim if succeeds {
@@ -24,6 +31,10 @@ pub fn read_run(run: io.Folder, plan: Plan) -> Survey {
   var survey = Survey { plan, readings: Map(), emptied: [] }
   for well, slot in plan.slots {
     invariant is_same_but_emptied(plan, survey.plan)
+    invariant every other, its in plan.slots {
+      has_sample_as_given(survey.plan, other, its) or may_be_lost(plan, other, its)
+    }
+
     invariant every other, its in plan.slots {
       if _rest.has(other) {
         not survey.readings.has(other)
@@ -59,6 +70,17 @@ spec fn is_same_but_emptied(given: Plan, plan: Plan) -> Bool {
         and (kept.sample == slot.sample
           or (kept.sample == "" and every control in given.controls { control.well != well }))
     }
+}
+
+spec fn has_sample_as_given(plan: Plan, well: Well, given: Slot) -> Bool {
+  plan.slots.get(well) is some(slot) and slot.sample == given.sample
+}
+
+// Whether a skipped row could push this well's sample off, and its folder has been corrected.
+spec fn may_be_lost(plan: Plan, well: Well, slot: Slot) -> Bool {
+  well.row == plan.shape.rows - 1 and any io.Folder.list_names(_, listed) returned files {
+    listed == slot.folder and any file in files { kept_by(file) is not none }
+  }
 }
 
 spec fn was_read_from(folder: Str, reading: F64?) -> Bool {
