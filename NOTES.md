@@ -26,7 +26,8 @@
 - A reading that's missing or isn't a number neither confirms a mistake nor rules one out.
 - A run that fits its plan still exits with 3 if the controls can't rule out some mistake.
 - A folder whose label isn't the plan's sample stops the check. A blank label is accepted, and
-  reported, unless the well is a control: that's how a sample that was never loaded is left.
+  reported, only as correcting a skipped row leaves it: in the last row, in a folder that has a
+  `before-` label, and not for a control.
 - Folders of trays that the plan doesn't name are ignored, but a planned tray may have no extra wells.
 - Column names in the plan may be in any case, other columns are ignored, and a range may end in
   `inf` or `-inf`.

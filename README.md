@@ -66,8 +66,9 @@ controls all fit it and rule out everything else. Otherwise nothing is proposed.
 - A backward tray, a skipped row and a swap move or lose samples as described above. The claims go by
   a description of their own, which shares no code with the scoring.
 - `check` and `apply` judge exactly these: the plan as it stands, each backward tray, each swap, and
-  the skipping of each row that has a sample. They use the plan that was parsed, except that a well
-  which isn't a control may be taken as empty, and each well's reading is from its own folder.
+  the skipping of each row that has a sample. Each well's reading is from its own folder.
+- They use the plan that was parsed. A planned sample is taken as never loaded only if it's in the
+  last row, isn't a control, and its folder has an old label from a correction.
 - A mistake is singled out only if it fits every control and each other one tried is ruled out, which
   a missing reading can't do. If the controls do single one out, there is a verdict.
 - A run isn't found sound, and no other mistake is singled out, while a skipped row that was tried
@@ -104,7 +105,8 @@ names that it needs are free, and no folder that would move has an old label wit
 higher one.
 
 **Only tested**
-- Reading the plan's lines, a label's text and a reading's number, and which wells are taken as empty.
+- Reading the plan's lines, a label's text and a reading's number, and that a sample is taken as
+  never loaded only if its label is blank.
 - The counts and words that `check` prints, what a code covers, and the exit codes of `apply` and
   `finish`.
 - How the label files, the parked folder and the journal's files are spelled.

@@ -378,6 +378,26 @@ test "a blank label doesn't take a sample's name out of a correction" with scena
   })
 }
 
+test "a corrected folder's label may be blank only in the last row, and not for a control"
+    with scenarios {
+  (folder, sample) = each(("T1-A2", "a"), ("T1-B1", "L"))
+  with_run("Ha Lb", "bL aH", () => {
+    expect run_command(lab.approval()).exit_code == 0
+    write_file("run/{folder}/{folder}.label", "")
+    expect run_check() == refusal("{folder} is labeled \"\", but the plan has \"{sample}\"")
+  })
+}
+
+test "a sample that was never loaded stays so through a second correction" with scenarios {
+  with_run("H L c", "_ H L", () => {
+    expect run_command(lab.approval()).exit_code == 0
+    write_file("plan.csv", "tray,well,sample,low,high\nT1,A1,H,0,0\nT1,B1,L,5,15\nT1,C1,c,,")
+    expect run_command(lab.approval()).stdout == "Correction 2 is done: tray T1 went in backward.\n"
+    expect read_file("run/T1-C1/T1-C1.label") == "\n"
+    expect run_check().exit_code == 0
+  })
+}
+
 test "files from Windows are read, and other trays are ignored" with scenarios {
   with_run("Ha Lb", "Ha Lb", () => {
     write_file("run/T1-A1/reading.txt", "\u{feff}9.05E+1\r\n")
@@ -522,7 +542,10 @@ test "a code is refused after the least change to a reading, a range or a label"
       0 => write_file("run/T1-B2/reading.txt", "90.50000000001")
       1 => write_file("plan.csv", plan.replace("85,95", "85.00000000001,95"))
       2 => write_file("plan.csv", plan.replace("85,95", "85,95.00000000001"))
-      3 => write_file("run/T1-A2/T1-A2.label", "")
+      3 => {
+        write_file("run/T1-B2/T1-B2.label", "")
+        write_file("run/T1-B2/T1-A2.label.before-1", "a")
+      }
       else => {
         write_file("plan.csv", plan.replace("A2,a,", "A2,A,"))
         write_file("run/T1-A2/T1-A2.label", "A")

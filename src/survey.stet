@@ -45,7 +45,12 @@ pub fn read_run(run: io.Folder, plan: Plan) -> Survey {
 
     label = without_padding(run.read_text("{slot.folder}/{label_name(slot.folder)}"))
     if label != slot.sample {
-      if not label.is_empty() or control_wells.has(well) {
+      // Correcting a skipped row blanks the last row's labels. Any other blank may hide a sample.
+      is_lost = label.is_empty()
+        and not control_wells.has(well)
+        and well.row == plan.shape.rows - 1
+        and has_old_label(run, slot.folder)
+      if not is_lost {
         fail Problem("{slot.folder} is labeled \"{label}\", but the plan has \"{slot.sample}\"")
       }
 
@@ -103,6 +108,10 @@ fn check_folders(run: io.Folder, plan: Plan) {
   for name in planned {
     if run.stat(name)?.kind != :folder { fail Problem("the run has no folder {name}") }
   }
+}
+
+fn has_old_label(run: io.Folder, folder: Str) -> Bool {
+  run.list_names(folder).any(file => kept_by(file) is not none)
 }
 
 // An instrument may write nothing, or a word such as OVER, for a well that it couldn't measure.
