@@ -56,3 +56,18 @@ expect_text run/T1-A1/T1-A1.label Pt-ref
 expect_text run/T1-A1/T1-C2.label.before-1 Ni-04
 
 expect_exit 0 check plan.csv run
+
+# A report that can't be written is a failure, and doesn't pass for a verdict.
+expect_lost_output() {
+  exit_code=0
+  "$PROGRAM" "$@" > /dev/full 2> err || exit_code=$?
+  [ "$exit_code" = 2 ] || { echo "$* > /dev/full: expected 2, but got $exit_code"; exit 1; }
+  expect_text err 'the command ran to its end, but its output was lost'
+}
+
+sh "$example/instrument.sh" unseen
+expect_lost_output check plan.csv unseen
+expect_lost_output finish unseen
+expect_lost_output apply plan.csv unseen "$code"
+[ -e unseen/corrections/1.done ]
+expect_lost_output check plan.csv unseen
