@@ -229,6 +229,9 @@ fn main() -> u8 {
   claim not check returned :undecided or result == 3
   claim not check failed _ or result == 2
 
+  // Nor does any command whose output was lost.
+  claim result == 2 or cli.report called or last Stdout.flush returned :done
+
   options = cli.read<Options>("plate") catch e { return cli.report(e) }
   outcome = match options.command {
     :check(plan, run, flags) => check(plan, run, flags)
