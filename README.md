@@ -15,7 +15,8 @@ result folders and their labels to match what was really in each well. It runs o
 | `finish RUN` | Finishes a correction that was interrupted, without the plan or the code. |
 
 It exits with 0 if the folders match the plan or have been corrected, 1 if a correction is proposed,
-2 for a failure or a refusal, and 3 if the controls don't decide.
+2 for a failure or a refusal, and 3 if the controls don't decide. Output that can't be written is a
+failure, though a closed pipe just ends it with 141, as it does other tools.
 
 ## The plan and the run
 The plan is CSV, with a line for every well of each tray. Its trays are all of one size. A well with
@@ -77,7 +78,8 @@ controls all fit it and rule out everything else. Otherwise nothing is proposed.
   read and whichever readings are missing. That supposes that each control reads within its range
   wherever it's put, and that a skipped row reads within the range of the controls that have no
   sample, and outside that of its own controls that have one.
-- `check` exits with 0, 1 or 3 by that verdict alone, or with 2 if it fails. It only reads and locks.
+- `check` exits with 0, 1 or 3 by that verdict alone, or with 2 if it fails or its output is lost.
+  It only reads and locks.
 
 **Proved of a correction**
 - A new one is recorded only after such a verdict, and only if it has the code that was given. Only

@@ -224,13 +224,14 @@ fn complete(run: io.Folder, entry: journal.Entry) -> Outcome {
 
 fn main() -> u8 {
   // A check's exit code tells its verdict, and one that fails never passes for a verdict.
-  claim not check returned :in_order or result == 0
-  claim not check returned :proposed or result == 1
-  claim not check returned :undecided or result == 3
+  claim not check returned :in_order or result == unless_lost(0)
+  claim not check returned :proposed or result == unless_lost(1)
+  claim not check returned :undecided or result == unless_lost(3)
   claim not check failed _ or result == 2
 
   // Nor does any command whose output was lost.
   claim result == 2 or cli.report called or last Stdout.flush returned :done
+  claim before Console.print { Stdout.flush never called }
 
   options = cli.read<Options>("plate") catch e { return cli.report(e) }
   outcome = match options.command {
@@ -238,8 +239,20 @@ fn main() -> u8 {
     :apply(plan, run, code) => apply(plan, run, code)
     :finish(run) => finish(run)
   } catch e {
-    return io.report(Outcome.failed.exit_code, "plate: {system.unquoted_line("{e}")}")
+    return report_failure("{e}")
+  }
+
+  if Stdout.flush() is :failed(reason) {
+    return report_failure("the command ran to its end, but its output was lost: {reason}")
   }
 
   outcome.exit_code
+}
+
+spec fn unless_lost(exit_code: u8) -> u8 {
+  if last Stdout.flush returned :done { exit_code } else { 2 }
+}
+
+fn report_failure(message: Str) -> u8 {
+  io.report(Outcome.failed.exit_code, "plate: {system.unquoted_line(message)}")
 }
