@@ -58,8 +58,8 @@ pub fn record(plan_lines: Str, readings: Str) {
 }
 
 // Returns the command with which `check` says to approve its proposal.
-pub fn approval() -> Text {
-  (_, some(command)) = run_command("check plan.csv run").stdout.cut_text("run: plate ")
+pub fn approval(operands: Str = "plan.csv run") -> Text {
+  (_, some(command)) = run_command("check {operands}").stdout.cut_text("run: plate ")
     else panic("nothing was proposed")
   command.trim()
 }

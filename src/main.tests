@@ -519,6 +519,13 @@ test "a proposal shows each move, and the samples that were never loaded" with s
   })
 }
 
+test "the command that's printed works for a run whose name begins with a dash" with scenarios {
+  with_run("Ha Lb", "bL aH", () => {
+    main_host().run_function(() => io.rename("run", "-run"))
+    expect run_command(lab.approval("-- plan.csv -run")).exit_code == 0
+  })
+}
+
 test "a code is refused once the readings have changed" with scenarios {
   with_run("Ha Lb", "bL aH", () => {
     approval = lab.approval()

@@ -71,3 +71,10 @@ expect_lost_output finish unseen
 expect_lost_output apply plan.csv unseen "$code"
 [ -e unseen/corrections/1.done ]
 expect_lost_output check plan.csv unseen
+
+# The command that's printed works in a shell, even for a name that isn't UTF-8.
+plate() { "$PROGRAM" "$@"; }
+latin1=$(printf 'r\351sultats')
+sh "$example/instrument.sh" "$latin1"
+expect_exit 1 check plan.csv "$latin1"
+eval "$(tail -n 1 out | cut -d : -f 2)"
