@@ -72,9 +72,14 @@ expect_lost_output apply plan.csv unseen "$code"
 [ -e unseen/corrections/1.done ]
 expect_lost_output check plan.csv unseen
 
-# The command that's printed works in a shell, even for a name that isn't UTF-8.
+# The command that's printed works in a shell, whatever byte the names begin with.
 plate() { "$PROGRAM" "$@"; }
-latin1=$(printf 'r\351sultats')
-sh "$example/instrument.sh" "$latin1"
-expect_exit 1 check plan.csv "$latin1"
-eval "$(tail -n 1 out | cut -d : -f 2)"
+sh "$example/instrument.sh" original
+for byte in $(seq 1 46) $(seq 48 255); do
+  name=$(printf "\\$(printf %03o "$byte")x")
+  cp plan.csv "./$name.csv"
+  cp -R original "./$name"
+  expect_exit 1 check -- "$name.csv" "$name"
+  eval "$(LC_ALL=C sed '1,/^To approve it/{s/^To approve it, run: //p;d;}' out)" > /dev/null
+  [ -e "./$name/corrections/1.done" ]
+done
