@@ -2,7 +2,6 @@
 import cli
 import io
 import printf
-import shlex
 import system
 import ./corrections { Correction }
 import ./diagnosis { Diagnosis }
@@ -156,8 +155,7 @@ fn check(plan_file: cli.File, run_folder: cli.File, options: Check) -> Outcome {
     :correct(mistake) => {
       correction = propose(seen, mistake, number)
       Console.print(report.proposal(seen, mistake, correction))
-      words: List<Text> = ["plate", "apply", plan_file.text(), run_folder.text(), correction.code()]
-      Console.print("To approve it, run: {shlex.join(words)}")
+      Stdout.write(report.how_to_approve(plan_file.text(), run_folder.text(), correction))
       :proposed
     }
   }

@@ -1,4 +1,6 @@
 // Words a diagnosis for the person who has to approve it.
+import shlex
+import system
 import unicode
 import ./corrections { Correction }
 import ./diagnosis { Diagnosis, Score }
@@ -75,6 +77,14 @@ pub fn proposal(run: Survey, mistake: Mistake, correction: Correction) -> Text {
   }
 
   text
+}
+
+// Returns a line to paste into a shell. It's bytes, since a file's name needn't be UTF-8.
+pub fn how_to_approve(plan_file: Str, run_folder: Str, correction: Correction) -> List<u8> {
+  var words: List<Text> = ["plate", "apply"]
+  if plan_file.starts_with("-") or run_folder.starts_with("-") { words.push("--") }
+  words.append([plan_file, run_folder, correction.code()])
+  system.raw_name_bytes("To approve it, run: {shlex.join(words)}\n")
 }
 
 // Returns a line for each control, with what it read if this was the mistake.
