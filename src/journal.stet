@@ -51,6 +51,11 @@ pub fn begin(run: io.Folder, correction: Correction) -> Entry {
     result.correction == correction and result.stage is :approved
   }
 
+  // It saves the record, and no other file.
+  claim never uses files except [files.read, io.Folder.make_folders, io.Folder.save_new]
+  claim before io.Folder.save_new(_, path) { path == "{folder}/{correction.number}.json" }
+  claim if succeeds { io.Folder.save_new returned _ }
+
   // A mark that has outlived its record would be taken for this correction's progress.
   for stage in Stage.all {
     path = mark_path(correction, stage)
@@ -63,6 +68,11 @@ pub fn begin(run: io.Folder, correction: Correction) -> Entry {
 }
 
 pub fn mark(run: io.Folder, correction: Correction, stage: Stage) {
+  // It saves the one file that shows this stage.
+  claim never uses files except [io.Folder.save_new]
+  claim before io.Folder.save_new(_, path) { path == "{folder}/{correction.number}.{stage.name}" }
+  claim if succeeds { io.Folder.save_new returned _ }
+
   run.save_new(mark_path(correction, stage), "")
 }
 
@@ -72,6 +82,8 @@ fn mark_path(correction: Correction, stage: Stage) -> Text {
 
 // Makes the journal's names durable, and those of the run's folders.
 pub fn sync(run: io.Folder) {
+  claim never uses files except [io.Folder.sync]
+
   run.sync(folder)
   run.sync()
 }

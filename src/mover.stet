@@ -335,9 +335,13 @@ fn disturbed(cycle: Cycle) -> Problem {
 fn turn(run: io.Folder, cycle: Cycle, done: Size) {
   require done <= cycle.stops.size + 1
 
-  // It makes the steps that are left, each once and in order.
-  claim before io.Folder.rename_new(_, from, to) {
-    is_step(cycle, done + io.Folder.rename_new.calls.size, from, to)
+  // It makes the steps that are left, each once and in order, and does nothing else.
+  claim never uses files except [io.Folder.rename_new]
+  claim before io.Folder.rename_new(place, from, to, is_durable, into) {
+    identical(place, run)
+      and into is none
+      and is_durable
+      and is_step(cycle, done + io.Folder.rename_new.calls.size, from, to)
   }
 
   claim if succeeds {
