@@ -68,8 +68,9 @@ controls all fit it and rule out everything else. Otherwise nothing is proposed.
   a description of their own, which shares no code with the scoring.
 - `check` and `apply` judge exactly these: the plan as it stands, each backward tray, each swap, and
   the skipping of each row that has a sample. Each well's reading is from its own folder.
-- They use the plan that was parsed. A planned sample is taken as never loaded only if it's in the
-  last row, isn't a control, and its folder has an old label from a correction.
+- They use the plan that was parsed. Each folder's label has to name its planned sample, or be blank
+  if that's taken as never loaded. That's only done in the last row, for a sample that isn't a
+  control and whose folder has an old label from a correction.
 - A mistake is singled out only if it fits every control and each other one tried is ruled out, which
   a missing reading can't do. If the controls do single one out, there is a verdict.
 - A run isn't found sound, and no other mistake is singled out, while a skipped row that was tried
@@ -102,13 +103,11 @@ controls all fit it and rule out everything else. Otherwise nothing is proposed.
 These proofs stop at the calls that one command makes to the file system, and at what those return.
 They don't say what a crash leaves on the disk, or that a command gets to its end.
 
-**Checked on every run:** before a correction is recorded, the labels and folders match the plan, the
-names that it needs are free, and no folder that would move has an old label with its number or a
-higher one.
+**Checked on every run:** before a correction is recorded, the folders match the plan, the names that
+it needs are free, and no folder that would move has an old label with its number or a higher one.
 
 **Only tested**
-- Reading the plan's lines, a label's text and a reading's number, and that a sample is taken as
-  never loaded only if its label is blank.
+- Reading the plan's lines, a label's text and a reading's number.
 - The counts and words that `check` prints, what a code covers, and the exit codes of `apply` and
   `finish`.
 - How the label files, the parked folder and the journal's files are spelled.

@@ -20,6 +20,11 @@ pub fn read_run(run: io.Folder, plan: Plan) -> Survey {
     }
   }
 
+  // Each folder is labeled with the sample that its well is taken to have.
+  claim if succeeds {
+    every well, slot in plan.slots { was_labeled_for(result.plan, well, slot.folder) }
+  }
+
   // Each well has the reading from its own folder, or none if that has none.
   claim if succeeds {
     every well, slot in plan.slots { was_read_from(slot.folder, result.readings.get(well)) }
@@ -37,13 +42,14 @@ pub fn read_run(run: io.Folder, plan: Plan) -> Survey {
 
     invariant every other, its in plan.slots {
       if _rest.has(other) {
-        not survey.readings.has(other)
+        not survey.readings.has(other) and has_sample_as_given(survey.plan, other, its)
       } else {
         was_read_from(its.folder, survey.readings.get(other))
+          and was_labeled_for(survey.plan, other, its.folder)
       }
     }
 
-    label = without_padding(run.read_text("{slot.folder}/{label_name(slot.folder)}"))
+    label = read_label(run, slot.folder)
     if label != slot.sample {
       // Correcting a skipped row blanks the last row's labels. Any other blank may hide a sample.
       is_lost = label.is_empty()
@@ -88,6 +94,11 @@ spec fn may_be_lost(plan: Plan, well: Well, slot: Slot) -> Bool {
   }
 }
 
+spec fn was_labeled_for(plan: Plan, well: Well, folder: Str) -> Bool {
+  plan.slots.get(well) is some(slot)
+    and any read_label(_, from) returned label { from == folder and label == slot.sample }
+}
+
 spec fn was_read_from(folder: Str, reading: F64?) -> Bool {
   any read_reading(_, from) returned found { from == folder and identical(found, reading) }
 }
@@ -110,12 +121,21 @@ fn check_folders(run: io.Folder, plan: Plan) {
   }
 }
 
+fn read_label(run: io.Folder, folder: Str) -> Text {
+  claim if succeeds { io.Folder.read_text(_, "{folder}/{folder}.label") returned _ }
+
+  without_padding(run.read_text("{folder}/{label_name(folder)}"))
+}
+
 fn has_old_label(run: io.Folder, folder: Str) -> Bool {
   run.list_names(folder).any(file => kept_by(file) is not none)
 }
 
 // An instrument may write nothing, or a word such as OVER, for a well that it couldn't measure.
 fn read_reading(run: io.Folder, folder: Str) -> F64? {
+  claim before io.Folder.read(_, path) { path == "{folder}/reading.txt" }
+  claim if succeeds and result is not none { io.Folder.read returned _ }
+
   contents = run.read("{folder}/reading.txt") catch io.Error { reason: :missing, .. } {
     return none
   }
