@@ -1,4 +1,5 @@
 // These tests run the real main on a simulated machine.
+import file_details
 import io
 import sim
 import server/scenarios {
@@ -741,6 +742,19 @@ test "a correction is finished on a disk whose renames can't refuse to replace" 
     _ = simulate(() => run_command(approval))
     expect run_command(approval).exit_code == 0
     lab.expect_corrected("H a b", "b a H")
+  })
+}
+
+test "a correction that meets a read-only folder is finished once that's mended" with scenarios {
+  with_run("Ha Lb", "bL aH", () => {
+    main_host().run_function(() => file_details.chmod("run/T1-B2", 0o555))
+    expect run_command(lab.approval()) == refusal(
+      `"run/T1-B2/T1-B2.label": access is denied. `
+        + "Correction 1 is unfinished: mend that, and run `plate finish`"
+    )
+    main_host().run_function(() => file_details.chmod("run/T1-B2", 0o755))
+    expect run_command("finish run").exit_code == 0
+    lab.expect_corrected("Ha Lb", "bL aH")
   })
 }
 
