@@ -4,6 +4,18 @@
 - **Can a row with no samples be "skipped"?** We take it that it can't. Such a row is never shown to
   be loaded, so under rule 7 a tray with a spare last row could never be called sound. Skipping one
   puts the samples where skipping the next loaded row does, and that is tried.
+- **Should `finish` notice that a tray was measured again?** It goes by the label files alone. If a
+  tray is measured again, or put right by hand, after an approval and before the last label is
+  written, `finish` still moves its folders, and a sound tray ends up wrong. A `check` afterward
+  shows that. The journal could record each folder's reading so that `finish` refuses, but there
+  would then have to be a way to withdraw an approval.
+- **Should `apply` first ask whether it may write in every folder?** It doesn't, so a read-only
+  folder stops it partway, and the run can't be checked until someone with the rights finishes it.
+- **Should `finish` refuse when a correction's record has been deleted?** It goes by the records
+  that are left, and exits with 0 even if a folder is still parked. `check` does refuse such a run.
+- **Is the approver the user who owns the results?** If not, and they aren't root, files that are
+  still being written go unnoticed. And under a umask such as 077, nobody else can read the new
+  labels or check the run. The new files could take the permissions of the old labels instead.
 
 ## Rules that must always hold
 1. A correction is proposed only when it alone, among the mistakes tried, fits every control.
@@ -29,17 +41,17 @@
   reported, only as correcting a skipped row leaves it: in the last row, in a folder that has a
   `before-` label, and not for a control.
 - Folders of trays that the plan doesn't name are ignored, but a planned tray may have no extra wells.
-- Column names in the plan may be in any case, other columns are ignored, and a range may end in
-  `inf` or `-inf`.
+- Column names in the plan may be in any case, but no two may be the same. Other columns are
+  ignored, and a range may end in `inf` or `-inf`. A blank line is skipped, but not one of commas.
 - No link inside a run is followed.
 - A code stops working if a control's reading or range, or a move or its label, changes.
 - A correction isn't begun while a file that would move is open for writing. Linux only tells that
-  of files on a local disk that belong to the user, or of anyone's to root.
+  of files on a local disk that belong to the user, or of anyone's to root. `finish` doesn't look.
 - A correction isn't begun if `corrections/` already has a mark with its number, such as `1.done`
   without `1.json`, or if a folder that would move has a `before-` label with that number or a higher
   one. So a corrected run has to keep its `corrections/` to be corrected again.
-- Until an interrupted correction is finished, the run can't be checked. If something else has moved
-  its folders meanwhile, `finish` moves nothing and names them.
+- Until an interrupted correction is finished, the run can't be checked. If its label files show
+  that something else has moved its folders meanwhile, `finish` moves nothing and says where.
 - A run can be corrected again, as after a fix to its plan. There's no separate undo.
-- A new label file belongs to whoever approves the correction, and follows their umask.
+- The new label files and `corrections/` belong to whoever approves, and follow their umask.
 - Commands wait for each other by an flock on the run's folder.

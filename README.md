@@ -14,9 +14,10 @@ result folders and their labels to match what was really in each well. It runs o
 | `apply PLAN RUN CODE` | Approves the proposal that has this code, and carries it out. It's safe to repeat. |
 | `finish RUN` | Finishes a correction that was interrupted, without the plan or the code. |
 
-It exits with 0 if the folders match the plan or have been corrected, 1 if a correction is proposed,
-2 for a failure or a refusal, and 3 if the controls don't decide. Output that can't be written is a
-failure, though a closed pipe just ends it with 141, as it does other tools.
+It exits with 0 if the folders match the plan, have been corrected or there's nothing to finish, 1 if
+a correction is proposed, 2 for a failure or a refusal, and 3 if the controls don't decide. Output
+that can't be written is a failure, though a closed pipe just ends it with 141, as it does other
+tools.
 
 ## The plan and the run
 The plan is CSV, with a line for every well of each tray. Its trays are all of one size. A well with
@@ -110,7 +111,7 @@ it needs are free, and no folder that would move has an old label with its numbe
 - Reading the plan's lines, a label's text and a reading's number.
 - The counts and words that `check` prints, what a code covers, and the exit codes of `apply` and
   `finish`.
-- How the label files, the parked folder and the journal's files are spelled.
+- How the new and old label files and the parked folder are spelled.
 - That a correction reads back from the journal as it was recorded, and that the latest is found.
 - That the calls add up to the right folders on a disk, each with its original label. Generated
   layouts are corrected, and compared with what was really loaded.
