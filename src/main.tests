@@ -848,6 +848,47 @@ test "another code doesn't finish an interrupted correction" with scenarios {
   })
 }
 
+// The README's example. T1 went in backward.
+const example_t1 = """
+  T1,A1,Pt-ref,85,95
+  T1,A2,Ni-01,,
+  T1,B1,Pd-ref,45,55
+  T1,B2,Ni-03,,
+  T1,C1,silica,0.5,2
+  T1,C2,Ni-04,,
+  """
+
+const example_t2 = """
+  T2,A1,Co-01,,
+  T2,A2,Pt-ref,85,95
+  T2,B1,Co-02,,
+  T2,B2,silica,0.5,2
+  T2,C1,,,
+  T2,C2,,,
+  """
+
+fn with_example(scene: fn()) {
+  readings = "61.2 1.1  35.4 48.9  22.7 90.3    17.5 88.6  41.8 0.9  0 0"
+  with_readings("{example_t1}\n{example_t2}", readings, scene)
+}
+
+const example_approval = "apply plan.csv run be3d44ceb088"
+
+fn unfinished(reason: Str) -> CommandResult {
+  refusal("{reason}. Correction 1 is unfinished: mend that, and run `plate finish`")
+}
+
+test "a tray that was measured again isn't turned around" with scenarios {
+  with_example(() => {
+    stop_once_there_is("run/corrections/1.json")
+    lab.record(example_t1, "90.1 60.8  49.2 35.0  1.2 22.9")
+    before = lab.files()
+    expect run_command(each("finish run", example_approval))
+      == unfinished("run/T1-A1 has the reading 90.1, but was approved with the reading 61.2")
+    expect lab.files() == before
+  })
+}
+
 test "two commands at once act as if one ran after the other" with scenarios {
   set_time_limit(300s)
   with_run("H a b", "b a H", () => {
