@@ -722,11 +722,12 @@ test "what an interrupted command left unsynced is synced by the one that finish
   })
 }
 
-// More than the changes that the test above makes, so that it fails each of them.
-const change_count = 60
+// More than the changes that a small correction makes, so that a test can fail each of them.
+const change_count = 80
 
-test "correcting a tray of three wells takes few enough changes to fail each" with scenarios {
-  with_run("H L c", "_ H L", () => {
+test "correcting a small tray takes few enough changes to fail each" with scenarios {
+  small = each(Small.all)
+  with_run(small.planned, small.loaded, () => {
     approval = lab.approval()
     before = main_host().edit_disk(disk => disk.changes_tried)
     expect run_command(approval).exit_code == 0
@@ -886,6 +887,31 @@ test "a tray that was measured again isn't turned around" with scenarios {
     expect run_command(each("finish run", example_approval))
       == unfinished("run/T1-A1 has the reading 90.1, but was approved with the reading 61.2")
     expect lab.files() == before
+  })
+}
+
+test "wherever it was interrupted, a correction waits until each folder reads as approved"
+    with scenarios {
+  set_time_limit(300s)
+  small = each(Small.all)
+  change = each(0..change_count)
+  with_run(small.planned, small.loaded, () => {
+    approval = lab.approval()
+    if not interrupt(approval, change) { return }
+    for path, approved in lab.files() {
+      folder = path.strip_suffix("/reading.txt") else continue
+      write_file("run/{path}", "7.25")
+      before = lab.files()
+      expected = unfinished(
+        "run/{folder} has the reading 7.25, but was approved with the reading {approved.trim()}"
+      )
+      expect run_command("finish run") == expected and run_command(approval) == expected
+      expect lab.files() == before
+      write_file("run/{path}", approved)
+    }
+
+    expect run_command("finish run").exit_code == 0
+    lab.expect_corrected(small.planned, small.loaded)
   })
 }
 

@@ -57,6 +57,34 @@ expect_text run/T1-A1/T1-C2.label.before-1 Ni-04
 
 expect_exit 0 check plan.csv run
 
+# An interrupted correction waits for an open file too, wherever its folder has got to.
+expect_wait_for() {
+  files_before=$(ls -R stopped)
+  exec 3>> "stopped/$1/reading.txt"
+  expect_exit 2 finish stopped
+  expect_text err "stopped/$1/reading.txt is still being written"
+  expect_exit 2 apply plan.csv stopped "$code"
+  expect_text err "stopped/$1/reading.txt is still being written"
+  exec 3>&-
+  [ "$(ls -R stopped)" = "$files_before" ]
+  expect_exit 0 finish stopped
+}
+
+sh "$example/instrument.sh" stopped
+mkdir stopped/corrections
+cp run/corrections/1.json stopped/corrections
+expect_wait_for T1-B2
+for folder in T1-A1 T1-B1 T1-B1.parked; do
+  rm stopped/corrections/1.done
+  mv stopped/T1-B2 stopped/T1-B1.parked
+  expect_wait_for $folder
+done
+
+# It doesn't wait for a folder that stays put, or once it's done.
+rm stopped/corrections/1.done
+expect_exit 0 finish stopped 3>> stopped/T2-A1/reading.txt
+expect_exit 0 finish stopped 3>> stopped/T1-A1/reading.txt
+
 # A report that can't be written is a failure, and doesn't pass for a verdict.
 expect_lost_output() {
   exit_code=0
