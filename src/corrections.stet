@@ -2,6 +2,7 @@
 import codec
 import json { Json }
 import sha256
+import ./diagnosis { Readings }
 import ./mistakes { Mistake }
 import ./plans { Plan }
 import ./trays { Shape, Well }
@@ -23,13 +24,71 @@ pub fn Cycle.destination(self, origin: Size) -> Stop {
 
 // All that's needed to carry out a correction, and the grounds for it. A run's corrections are
 // numbered from 1.
-pub data Correction { number: Int, mistake: Text, evidence: List<Text>, cycles: List<Cycle> }
+pub data Correction {
+  number: Int,
+  mistake: Text,
+  evidence: List<Text>,
+  cycles: List<Cycle>,
+
+  // What each folder that moves read, by the name that it started with. One with no reading is left
+  // out. It's none in a record from before readings were kept.
+  readings: Map<Text, F64>?,
+}
 
 pub Correction is Json { is_saved = true }
 
 // What a person gives to approve this correction. It covers the evidence and the number, so it
-// won't approve the same moves in a run with other readings, or a second time in this one.
-pub fn Correction.code(self) -> Text { codec.hex(sha256.sha256(json.encode(self))[..6]) }
+// won't approve the same moves in a run whose controls read otherwise, or a second time in this
+// one. It leaves `readings` out, so that a record without them has the same code.
+pub fn Correction.code(self) -> Text {
+  codec.hex(sha256.sha256(json.encode(Correction { ..self, readings: none }))[..6])
+}
+
+pub fn readings_to_record(plan: Plan, readings: Readings, cycles: [Cycle]) -> Map<Text, F64> {
+  // Each folder that moves has its own well's reading, control or not.
+  claim every well, slot in plan.slots {
+    if any cycle in cycles { cycle.has_folder(slot.folder) } {
+      identical(result.get(slot.folder), readings.get(well))
+    }
+  }
+
+  prove every one, first in plan.slots {
+    every other, second in plan.slots { one == other or first.folder != second.folder }
+  } by {
+    if one != other { plans.folders_differ(plan, one, other) }
+  }
+
+  moved = moved_folders(cycles)
+  var recorded = Map<Text, F64>()
+  for well, slot in plan.slots {
+    invariant every other, its in plan.slots {
+      if _rest.has(other) {
+        not recorded.has(its.folder)
+      } else {
+        not moved.has(its.folder) or identical(recorded.get(its.folder), readings.get(other))
+      }
+    }
+
+    if moved.has(slot.folder) and readings.get(well) is some(reading) {
+      recorded[slot.folder] = reading
+    }
+  }
+
+  recorded
+}
+
+fn moved_folders(cycles: [Cycle]) -> Set<Text> {
+  claim every cycle in cycles {
+    every stop in cycle.stops { result.has(stop.folder) }
+  }
+
+  var folders = Set<Text>()
+  for cycle in cycles {
+    for stop in cycle.stops { _ = folders.add(stop.folder) }
+  }
+
+  folders
+}
 
 pub fn cycles_to_undo(plan: Plan, mistake: Mistake) -> List<Cycle> {
   // Skipping the last row moves no folder, so the lost samples' names would stay on their labels.

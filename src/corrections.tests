@@ -39,9 +39,16 @@ test "a code approves one correction only" {
     mistake: "m",
     evidence: ["1"],
     cycles: cycles_to_undo(plan, :backward(0)),
+    readings: none,
   }
 
   expect one.code() != Correction { ..one, number: 2 }.code()
   expect one.code() != Correction { ..one, evidence: ["2"] }.code()
   expect one.code() != Correction { ..one, cycles: cycles_to_undo(plan, :skipped_row(0, 0)) }.code()
+}
+
+test "any reading comes back from a record as the same number" (reading: F64) {
+  readings = Map<Text, F64>.of_pairs(if reading.is_finite() { [("T-A1", reading)] } else { [] })
+  correction = Correction { number: 1, mistake: "m", evidence: [], cycles: [], readings }
+  expect json.decode_saved<Correction>(json.pretty(json.encode(correction))) == correction
 }

@@ -48,7 +48,7 @@ spec fn stage_shown(files: [Text], number: Int) -> Stage {
 
 pub fn begin(run: io.Folder, correction: Correction) -> Entry {
   claim if succeeds {
-    result.correction == correction and result.stage is :approved
+    identical(result.correction, correction) and result.stage is :approved
   }
 
   // It saves the record, and no other file.

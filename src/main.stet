@@ -39,8 +39,8 @@ claim never uses io.Folder.save_new except [mover.carry_out, journal.begin]
 
 // What's carried out was just approved, or else is the latest correction on record.
 claim before mover.carry_out(_, entry) {
-  last journal.begin returned entry
-    or (last journal.latest returned some(latest) and latest == entry)
+  (last journal.begin returned begun and identical(begun, entry))
+    or (last journal.latest returned some(latest) and identical(latest, entry))
 }
 
 // A correction is only worked out for the verdict's mistake, in the run that was judged.
@@ -112,16 +112,23 @@ fn propose(seen: Survey, mistake: Mistake, number: Int) -> Correction {
   proved require not mistake.skips_last_row(seen.plan.shape)
 
   claim result.number == number
-  claim last corrections.cycles_to_undo(plan, undone) returned cycles
+  claim last corrections.cycles_to_undo(plan, undone) returned found
     and identical(plan, seen.plan)
     and undone == mistake
-    and result.cycles == cycles
+    and result.cycles == found
+  claim last corrections.readings_to_record(plan, readings, moves) returned recorded
+    and identical(plan, seen.plan)
+    and identical(readings, seen.readings)
+    and moves == result.cycles
+    and identical(result.readings, some(recorded))
 
+  cycles = corrections.cycles_to_undo(seen.plan, mistake)
   Correction {
     number,
     mistake: seen.plan.describe(mistake),
     evidence: report.evidence(seen, mistake),
-    cycles: corrections.cycles_to_undo(seen.plan, mistake),
+    cycles,
+    readings: corrections.readings_to_record(seen.plan, seen.readings, cycles),
   }
 }
 
@@ -181,7 +188,10 @@ fn approve(run: io.Folder, plan: Plan, number: Int, code: Str) -> journal.Entry 
     last diagnosis.diagnose returned diagnosed and diagnosed.verdict == :correct(proposed)
   }
 
-  claim before journal.begin(_, begun) { last propose returned proposal and proposal == begun }
+  claim before journal.begin(_, begun) {
+    last propose returned proposal and identical(proposal, begun)
+  }
+
   claim before journal.begin(_, begun) { mover.check_way_is_clear(_, begun) returned _ }
   claim never uses files except [files.read, journal.begin]
 

@@ -1,11 +1,13 @@
 // These tests run the real main on a simulated machine.
 import file_details
 import io
+import json
 import sim
 import server/scenarios {
   CommandResult, check_concurrent, main_host, power_loss, read_file, remove_file, run_command,
   write_file,
 }
+import ./corrections { Correction }
 import ./lab
 
 fn with_run(planned: Str, loaded: Str, scene: fn()) {
@@ -874,9 +876,66 @@ fn with_example(scene: fn()) {
 }
 
 const example_approval = "apply plan.csv run be3d44ceb088"
+const example_done = CommandResult { stdout: "Correction 1 is done: tray T1 went in backward.\n" }
 
 fn unfinished(reason: Str) -> CommandResult {
   refusal("{reason}. Correction 1 is unfinished: mend that, and run `plate finish`")
+}
+
+test "the example's proposal and code are as they've always been" with scenarios {
+  with_example(() => {
+    expected = """
+      fit  miss  unread  explanation
+        5     0       0  tray T1 went in backward
+        2     2       1  row A of tray T1 was skipped
+        2     2       1  row B of tray T1 was skipped
+        2     2       1  row C of tray T1 was skipped
+        2     3       0  loaded as planned
+        1     4       0  row B of tray T2 was skipped
+        0     5       0  trays T1 and T2 were swapped
+        0     5       0  tray T2 went in backward
+        0     5       0  row A of tray T2 was skipped
+
+      Proposed correction: tray T1 went in backward.
+        T1-A1 Pt-ref expects 85 to 95: T1-C2 read 90.3
+        T1-B1 Pd-ref expects 45 to 55: T1-B2 read 48.9
+        T1-C1 silica expects 0.5 to 2: T1-A2 read 1.1
+        T2-A2 Pt-ref expects 85 to 95: T2-A2 read 88.6
+        T2-B2 silica expects 0.5 to 2: T2-B2 read 0.9
+
+      folder  label   new name  new label
+      T1-A1   Pt-ref  T1-C2     Ni-04
+      T1-C2   Ni-04   T1-A1     Pt-ref
+      T1-A2   Ni-01   T1-C1     silica
+      T1-C1   silica  T1-A2     Ni-01
+      T1-B1   Pd-ref  T1-B2     Ni-03
+      T1-B2   Ni-03   T1-B1     Pd-ref
+
+      To approve it, run: plate apply plan.csv run be3d44ceb088
+
+      """
+    expect run_command("check plan.csv run --all")
+      == CommandResult { exit_code: 1, stdout: expected }
+    expect run_command(example_approval) == example_done
+  })
+}
+
+test "an approval records what each folder that moves reads then" with scenarios {
+  with_example(() => {
+    // No control was measured in these, so the code still works.
+    write_file("run/T1-A1/reading.txt", "62")
+    write_file("run/T1-B1/reading.txt", "OVER")
+    expect run_command(example_approval) == example_done
+
+    saved = read_file("run/corrections/1.json") else panic("it was approved")
+    expect json.decode_saved<Correction>(saved).readings == Map<Text, F64>.of_pairs([
+      ("T1-A1", 62.0),
+      ("T1-A2", 1.1),
+      ("T1-B2", 48.9),
+      ("T1-C1", 22.7),
+      ("T1-C2", 90.3),
+    ])
+  })
 }
 
 test "a tray that was measured again isn't turned around" with scenarios {

@@ -81,7 +81,7 @@ pub fn carry_out(run: io.Folder, entry: journal.Entry) {
   }
 
   claim before journal.mark(_, marked, stage) {
-    marked == entry.correction and match stage {
+    identical(marked, entry.correction) and match stage {
       :approved => false
       :labeled => every cycle in cycles {
         every origin in 0..cycle.stops.size { relabel(_, _, cycle, origin) returned _ }
