@@ -8,6 +8,7 @@ import ./journal
 import ./labels { kept_by, label_name, old_label_name }
 import ./problem { Problem }
 import ./rotation
+import ./survey
 
 // Refuses a correction that couldn't be finished, while nothing has changed yet.
 pub fn check_way_is_clear(run: io.Folder, correction: Correction) {
@@ -72,6 +73,11 @@ fn check_is_written(run: io.Folder, folder: Str) {
 pub fn carry_out(run: io.Folder, entry: journal.Entry) {
   spec cycles = entry.correction.cycles
 
+  // Nothing changes until each folder that moves has been found, and seen to be as it was approved.
+  claim before relabel { is_as_approved(entry) }
+  claim before turn { is_as_approved(entry) }
+  claim before journal.mark { is_as_approved(entry) }
+
   // Labels are only touched until they're marked as done, which is once every folder has its own.
   claim before relabel(_, number, cycle, _) {
     entry.stage is :approved
@@ -124,6 +130,32 @@ pub fn carry_out(run: io.Folder, entry: journal.Entry) {
   progress = correction.cycles.map(cycle => steps_done(run, correction.number, cycle))
   for index, cycle in correction.cycles { turn(run, cycle, progress[index]) }
   journal.mark(run, correction, :done)
+}
+
+spec fn is_as_approved(entry: journal.Entry) -> Bool {
+  every cycle in entry.correction.cycles {
+    every origin in 0..cycle.stops.size { was_found_unchanged(entry, cycle, origin) }
+  }
+}
+
+// Whether the folder that started at this stop has no file open, and reads as any record says.
+spec fn was_found_unchanged(entry: journal.Entry, cycle: Cycle, origin: Size) -> Bool {
+  cycle.stops.get(origin) is some(stop) and any check_is_written(_, name) returned _ {
+    is_now_called(entry, cycle, origin, name) and match entry.correction.readings {
+      none => true
+      some(approved) => any survey.read_reading(_, from) returned reading {
+        from == name and reading == approved.get(stop.folder)
+      }
+    }
+  }
+}
+
+// A folder is known by its old label, or by its name if it's still waiting to be relabeled.
+spec fn is_now_called(entry: journal.Entry, cycle: Cycle, origin: Size, name: Str) -> Bool {
+  was_seen_from(entry.correction.number, cycle, name, origin)
+    or (entry.stage is :approved
+      and cycle.stops.get(origin)?.folder == name
+      and origin_of(_, entry.correction.number, cycle, name) returned none)
 }
 
 // Returns the stop at which the folder with this name started, or none if it hasn't been relabeled.
