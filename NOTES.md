@@ -4,11 +4,6 @@
 - **Can a row with no samples be "skipped"?** We take it that it can't. Such a row is never shown to
   be loaded, so under rule 7 a tray with a spare last row could never be called sound. Skipping one
   puts the samples where skipping the next loaded row does, and that is tried.
-- **Should `finish` notice that a tray was measured again?** It goes by the label files alone. If a
-  tray is measured again, or put right by hand, after an approval and before the last label is
-  written, `finish` still moves its folders, and a sound tray ends up wrong. A `check` afterward
-  shows that. The journal could record each folder's reading so that `finish` refuses, but there
-  would then have to be a way to withdraw an approval.
 - **Should `apply` first ask whether it may write in every folder?** It doesn't, so a read-only
   folder stops it partway, and the run can't be checked until someone with the rights finishes it.
 - **Should `finish` refuse when a correction's record has been deleted?** It goes by the records
@@ -26,6 +21,8 @@
 6. An interrupted correction is finished without moving any folder twice.
 7. A run is never called sound, or corrected for another mistake, while a skipped row explains every
    control that it leaves on the tray and that row isn't shown to be loaded.
+8. An unfinished correction changes nothing while a folder that it moves reads otherwise than its
+   record says.
 
 ## Other rules
 - When a row is skipped, the last row's samples are never loaded, and its folders are labeled as
@@ -45,13 +42,15 @@
   ignored, and a range may end in `inf` or `-inf`. A blank line is skipped, but not one of commas.
 - No link inside a run is followed.
 - A code stops working if a control's reading or range, or a move or its label, changes.
-- A correction isn't begun while a file that would move is open for writing. Linux only tells that
-  of files on a local disk that belong to the user, or of anyone's to root. `finish` doesn't look.
+- A reading that changes between `check` and `apply`, in a folder where no control was measured,
+  leaves the code working. The record has the reading at `apply`.
+- An unfinished correction with a record that has no readings still waits for open files.
 - A correction isn't begun if `corrections/` already has a mark with its number, such as `1.done`
   without `1.json`, or if a folder that would move has a `before-` label with that number or a higher
   one. So a corrected run has to keep its `corrections/` to be corrected again.
-- Until an interrupted correction is finished, the run can't be checked. If its label files show
-  that something else has moved its folders meanwhile, `finish` moves nothing and says where.
+- Until an interrupted correction is finished, the run can't be checked. If one of its folders is
+  gone, or its label files show that something else has moved them, `finish` moves nothing and says
+  where.
 - A run can be corrected again, as after a fix to its plan. There's no separate undo.
 - The new label files and `corrections/` belong to whoever approves, and follow their umask.
 - Commands wait for each other by an flock on the run's folder.

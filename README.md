@@ -33,12 +33,26 @@ The run has a folder for each well, named as the plan spells it. Other files in 
     T1-A1/T1-A1.label    the planned sample's name
     T1-A1/reading.txt    one number
 
-After a correction, the folder that was T1-C2 looks like this, and corrections/1.json has the moves
-and the evidence. The label with the lowest `before-` number is always the original.
+After a correction, the folder that was T1-C2 looks like this, and corrections/1.json has the moves,
+the evidence and the reading of each folder that moves. The label with the lowest `before-` number
+is always the original.
 
     T1-A1/T1-A1.label             the sample that was really there
     T1-A1/T1-C2.label.before-1    the original label file, renamed and unchanged
     T1-A1/reading.txt
+
+## If a correction is interrupted
+Run `finish`, or the same `apply` again. Before either changes anything, it compares the reading of
+each folder that the correction moves with the record, wherever that folder has got to. If one
+differs, it names that folder and both readings, and exits with 2. Once the approved readings are
+back, it finishes as usual. Readings compare as numbers, so 90.30 is 90.3, and one that's missing or
+isn't a number is "no reading". A record from an earlier version has no readings, and is finished
+without comparing them.
+
+**An approval can't be withdrawn.** To measure a tray again, measure it into a new run folder.
+
+No correction is begun or resumed while a file in a folder that it moves is open for writing. Both
+checks are made as a command starts its work, so keep the instrument out of the run until it ends.
 
 ## The mistakes that it tries
 It compares the plan as it stands with each of these, one at a time:
@@ -90,6 +104,9 @@ controls all fit it and rule out everything else. Otherwise nothing is proposed.
 - It gives each folder that moves the name and label of the sample that was really in it, or an empty
   label if it's from a skipped row. Each other folder of the plan already holds what was planned for
   it. No folder is in it twice, and no two wells of a plan share a folder.
+- The correction that's recorded has the reading that was surveyed in each folder that moves.
+- A command labels, moves and marks nothing until it has found each of the correction's folders,
+  looked for open files in it, and seen it read as the record says, if that has readings.
 - Each folder's old label is renamed aside, or found to have been, before its new one is saved. No
   folder moves until all have their new labels, or the journal has the mark that says so.
 - The program never asks to remove a file or to open one for writing. It saves or renames only onto
@@ -118,5 +135,6 @@ it needs are free, and no folder that would move has an old label with its numbe
 - That an interruption leaves a state that the proofs above cover, and that a finished correction
   survives a power cut. The tests simulate a kill, a power cut or a disk fault at each file
   operation, and test/kills.py kills the real program while the kernel reports its renames.
+- That a correction whose readings are unchanged, or have been put back, isn't refused.
 - That a file which is open for writing stops a correction, and that commands which run at the same
   time take turns.

@@ -949,6 +949,116 @@ test "a tray that was measured again isn't turned around" with scenarios {
   })
 }
 
+test "readings are compared as numbers, and whatever isn't one is no reading" with scenarios {
+  (approved, approved_words) = each(
+    (some("0"), "the reading 0"),
+    (some("61.2"), "the reading 61.2"),
+    (some("OVER"), "no reading"),
+    (none, "no reading"),
+  )
+  (now, now_words) = each(
+    (some("-0.0"), "the reading 0"),
+    (some("\u{feff}+6.120E1\r\n"), "the reading 61.2"),
+    (some("61.20000000001"), "the reading 61.20000000001"),
+    (some("nan"), "no reading"),
+    (some(""), "no reading"),
+    (none, "no reading"),
+  )
+  with_example(() => {
+    set_reading("T1-A1", approved)
+    stop_once_there_is("run/corrections/1.json")
+    set_reading("T1-A1", now)
+    refused = unfinished("run/T1-A1 has {now_words}, but was approved with {approved_words}")
+    expect run_command("finish run")
+      == if now_words == approved_words { example_done } else { refused }
+  })
+}
+
+fn set_reading(folder: Str, reading: Str?) {
+  path = "run/{folder}/reading.txt"
+  if reading is some(text) { write_file(path, text) } else { remove_file(path) }
+}
+
+test "a reading doesn't matter in a folder that stays put, or once it's done" with scenarios {
+  with_example(() => {
+    stop_once_there_is("run/corrections/1.json")
+    set_reading("T2-A2", "5")
+    expect run_command("finish run") == example_done
+    set_reading("T1-A1", "5")
+    expect run_command(each("finish run", example_approval))
+      == CommandResult { stdout: "Correction 1 was already done: tray T1 went in backward.\n" }
+  })
+}
+
+test "a changed reading is named, even if measuring again has filled the free spot" with scenarios {
+  with_run("H L c", "_ H L", () => {
+    stop_once_there_is("run/T1-A1.parked/reading.txt")
+    lab.measure("H L c", "H L c")
+    before = lab.files()
+    expect run_command("finish run")
+      == unfinished("run/T1-B1 has the reading 10, but was approved with the reading 90.5")
+    expect lab.files() == before
+  })
+}
+
+test "nothing is labeled while one of the correction's folders is gone" with scenarios {
+  with_example(() => {
+    stop_once_there_is("run/corrections/1.json")
+    main_host().run_function(() => io.rename("run/T1-B2", "run/elsewhere"))
+    before = lab.files()
+    expect run_command("finish run") == unfinished(
+      "something else has changed the folders T1-B1, T1-B2, so put them back as they were left"
+    )
+    expect lab.files() == before
+  })
+}
+
+// The example's record, as it was saved before records had readings.
+const record_without_readings = [
+  `{"number": 1, "mistake": "tray T1 went in backward", "evidence": [`,
+  `"T1-A1 Pt-ref expects 85 to 95: T1-C2 read 90.3",`,
+  `"T1-B1 Pd-ref expects 45 to 55: T1-B2 read 48.9",`,
+  `"T1-C1 silica expects 0.5 to 2: T1-A2 read 1.1"], "cycles": [`,
+  `{"stops": [{"folder": "T1-A1", "label": "Pt-ref"}, {"folder": "T1-C2", "label": "Ni-04"}]},`,
+  `{"stops": [{"folder": "T1-A2", "label": "Ni-01"}, {"folder": "T1-C1", "label": "silica"}]},`,
+  `{"stops": [{"folder": "T1-B1", "label": "Pd-ref"}, {"folder": "T1-B2", "label": "Ni-03"}]}]}`,
+].join("\n")
+
+// Corrects the example's T1, on its own.
+fn with_t1_corrected(scene: fn()) {
+  with_readings(example_t1, "61.2 1.1  35.4 48.9  22.7 90.3", () => {
+    expect run_command(lab.approval()) == example_done
+    scene()
+  })
+}
+
+fn undo_last_rename() {
+  remove_file("run/corrections/1.done")
+  main_host().run_function(() => io.rename("run/T1-B2", "run/T1-B1.parked"))
+}
+
+test "a record without readings is finished without comparing them" with scenarios {
+  with_t1_corrected(() => {
+    undo_last_rename()
+    write_file("run/corrections/1.json", record_without_readings)
+    set_reading("T1-B1.parked", each("35.4", "36"))
+    expect run_command("finish run") == example_done
+
+    expected = """
+      fit  miss  unread  explanation
+        3     0       0  loaded as planned
+        2     1       0  row C of tray T1 was skipped
+        1     2       0  row B of tray T1 was skipped
+        0     3       0  tray T1 went in backward
+        0     3       0  row A of tray T1 was skipped
+
+      The folders match the plan, so there's nothing to correct.
+
+      """
+    expect run_check() == CommandResult { stdout: expected }
+  })
+}
+
 test "wherever it was interrupted, a correction waits until each folder reads as approved"
     with scenarios {
   set_time_limit(300s)

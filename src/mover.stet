@@ -118,6 +118,7 @@ pub fn carry_out(run: io.Folder, entry: journal.Entry) {
   journal.sync(run)
   if entry.stage is :done { return }
 
+  check_is_as_approved(run, entry)
   if entry.stage is :approved {
     for cycle in correction.cycles {
       for origin in 0..cycle.stops.size { relabel(run, correction.number, cycle, origin) }
@@ -130,6 +131,65 @@ pub fn carry_out(run: io.Folder, entry: journal.Entry) {
   progress = correction.cycles.map(cycle => steps_done(run, correction.number, cycle))
   for index, cycle in correction.cycles { turn(run, cycle, progress[index]) }
   journal.mark(run, correction, :done)
+}
+
+// Nobody can tell how a tray was loaded if it's been measured again, so the moves may not suit it.
+fn check_is_as_approved(run: io.Folder, entry: journal.Entry) {
+  claim if succeeds { is_as_approved(entry) }
+
+  for cycle in entry.correction.cycles { check_folders_of(run, entry, cycle) }
+}
+
+fn check_folders_of(run: io.Folder, entry: journal.Entry, cycle: Cycle) {
+  claim if succeeds {
+    every origin in 0..cycle.stops.size { was_found_unchanged(entry, cycle, origin) }
+  }
+
+  var is_found = List.filled(cycle.stops.size, false)
+  for spot in 0..cycle.stops.size + 1 {
+    invariant is_found.size == cycle.stops.size
+    invariant every origin in 0..cycle.stops.size {
+      if is_found[origin] { was_found_unchanged(entry, cycle, origin) }
+    }
+
+    origin = folder_at(run, entry, cycle, spot) else continue
+    name = spot_name(cycle, spot)
+    check_is_written(run, name)
+    if entry.correction.readings is some(approved) {
+      check_reads(run, name, approved.get(cycle.stops[origin].folder))
+    }
+
+    is_found[origin] = true
+  }
+
+  if is_found.has(false) { fail disturbed(cycle) }
+}
+
+// Returns the stop at which the folder in this spot started, or none if the cycle has none there.
+fn folder_at(run: io.Folder, entry: journal.Entry, cycle: Cycle, spot: Size) -> Size? {
+  require spot <= cycle.stops.size
+
+  claim if succeeds and result is some(origin) {
+    origin < cycle.stops.size and is_now_called(entry, cycle, origin, spot_name(cycle, spot))
+  }
+
+  name = spot_name(cycle, spot)
+  if not run.exists(name) { return none }
+  if origin_of(run, entry.correction.number, cycle, name) is some(origin) { return origin }
+  if entry.stage is :approved and spot < cycle.stops.size { spot } else { none }
+}
+
+fn check_reads(run: io.Folder, folder: Str, approved: F64?) {
+  reading = survey.read_reading(run, folder)
+  if reading != approved {
+    fail Problem(
+      "{run.name_of(folder)} has {shown(reading)}, but was approved with {shown(approved)}"
+    )
+  }
+}
+
+fn shown(reading: F64?) -> Text {
+  reading.map(number => "the reading {number}") else "no reading"
 }
 
 spec fn is_as_approved(entry: journal.Entry) -> Bool {

@@ -132,7 +132,7 @@ fn has_old_label(run: io.Folder, folder: Str) -> Bool {
 }
 
 // An instrument may write nothing, or a word such as OVER, for a well that it couldn't measure.
-fn read_reading(run: io.Folder, folder: Str) -> F64? {
+pub fn read_reading(run: io.Folder, folder: Str) -> F64? {
   claim before io.Folder.read(_, path) { path == "{folder}/reading.txt" }
   claim if succeeds and result is not none { io.Folder.read returned _ }
 
