@@ -748,14 +748,29 @@ test "a correction is finished on a disk whose renames can't refuse to replace" 
   })
 }
 
-test "a correction that meets a read-only folder is finished once that's mended" with scenarios {
+fn set_mode(path: Str, mode: Int) {
+  main_host().run_function(() => {
+    file_details.set_metadata(io.Folder.open_to_edit("."), path, mode: mode)
+  })
+}
+
+test "one read-only folder doesn't leave the run half relabeled" with scenarios {
+  with_example(() => {
+    set_mode("run/T1-B2", 0o555)
+    before = lab.files()
+    expect run_command(example_approval) == refusal("can't write in run/T1-B2: access is denied")
+    expect lab.files() == before
+    expect run_check().exit_code == 1
+  })
+}
+
+test "a correction whose folder turns read-only is finished once that's mended" with scenarios {
   with_run("Ha Lb", "bL aH", () => {
-    main_host().run_function(() => file_details.chmod("run/T1-B2", 0o555))
-    expect run_command(lab.approval()) == refusal(
-      `"run/T1-B2/T1-B2.label": access is denied. `
-        + "Correction 1 is unfinished: mend that, and run `plate finish`"
-    )
-    main_host().run_function(() => file_details.chmod("run/T1-B2", 0o755))
+    stop_once_there_is("run/corrections/1.json")
+    set_mode("run/T1-B2", 0o555)
+    expect run_command(each("finish run", "apply plan.csv run 188cf3a98141"))
+      == unfinished(`"run/T1-B2/T1-B2.label": access is denied`)
+    set_mode("run/T1-B2", 0o755)
     expect run_command("finish run").exit_code == 0
     lab.expect_corrected("Ha Lb", "bL aH")
   })
