@@ -764,6 +764,37 @@ test "one read-only folder doesn't leave the run half relabeled" with scenarios 
   })
 }
 
+test "whatever is read-only, a correction is either done or not begun" with scenarios {
+  set_time_limit(300s)
+  (planned, loaded) = ("H a b / L c d", "b a H / L c d")
+  needed: List<Text> = ["run", "run/corrections", "run/T1-A1", "run/T1-C1"]
+  with_run(planned, loaded, () => {
+    approval = lab.approval()
+    if each(false, true) {
+      main_host().run_function(() => io.make_folders("run/corrections"))
+    }
+
+    paths = paths_in_run()
+    before = lab.files()
+    path = paths[each(0..paths.size)]
+    set_mode(path, 0o555)
+    result = run_command(approval)
+    if needed.has(path) {
+      expect result == refusal("can't write in {path}: access is denied")
+      expect lab.files() == before and paths_in_run() == paths
+    } else {
+      expect result.exit_code == 0
+      lab.expect_corrected(planned, loaded)
+    }
+  })
+}
+
+// Returns the run's own path, and that of each file and folder in it.
+fn paths_in_run() -> List<Text> {
+  entries = main_host().run_function(() => io.walk("run", _ => true))
+  ["run"] + entries.map(entry => "run/{entry.name}")
+}
+
 test "a correction whose folder turns read-only is finished once that's mended" with scenarios {
   with_run("Ha Lb", "bL aH", () => {
     stop_once_there_is("run/corrections/1.json")
