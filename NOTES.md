@@ -4,8 +4,6 @@
 - **Can a row with no samples be "skipped"?** We take it that it can't. Such a row is never shown to
   be loaded, so under rule 7 a tray with a spare last row could never be called sound. Skipping one
   puts the samples where skipping the next loaded row does, and that is tried.
-- **Should `apply` first ask whether it may write in every folder?** It doesn't, so a read-only
-  folder stops it partway, and the run can't be checked until someone with the rights finishes it.
 - **Should `finish` refuse when a correction's record has been deleted?** It goes by the records
   that are left, and exits with 0 even if a folder is still parked. `check` does refuse such a run.
 - **Is the approver the user who owns the results?** If not, and they aren't root, files that are
@@ -45,6 +43,8 @@
 - A reading that changes between `check` and `apply`, in a folder where no control was measured,
   leaves the code working. The record has the reading at `apply`.
 - An unfinished correction with a record that has no readings still waits for open files.
+- Only a new approval asks where the user may write. It goes ahead if the system can't be asked, as
+  before Linux 5.8. Nor does it foresee that a run with the sticky bit won't let others' folders move.
 - A correction isn't begun if `corrections/` already has a mark with its number, such as `1.done`
   without `1.json`, or if a folder that would move has a `before-` label with that number or a higher
   one. So a corrected run has to keep its `corrections/` to be corrected again.

@@ -41,6 +41,11 @@ is always the original.
     T1-A1/T1-C2.label.before-1    the original label file, renamed and unchanged
     T1-A1/reading.txt
 
+## Who can approve
+`apply` names the folder and exits with 2, before it records or changes anything, if you may not
+write in the run, in an existing corrections/ or in a folder that would move. Measurements, and
+folders that stay put, may be read-only. If a folder turns read-only later, mend that and `finish`.
+
 ## If a correction is interrupted
 Run `finish`, or the same `apply` again. Before either changes anything, it compares the reading of
 each folder that the correction moves with the record, wherever that folder has got to. If one
@@ -122,7 +127,8 @@ These proofs stop at the calls that one command makes to the file system, and at
 They don't say what a crash leaves on the disk, or that a command gets to its end.
 
 **Checked on every run:** before a correction is recorded, the folders match the plan, the names that
-it needs are free, and no folder that would move has an old label with its number or a higher one.
+it needs are free, no folder that would move has an old label with its number or a higher one, and
+the system doesn't deny writing in the run, corrections/ or a folder that would move.
 
 **Only tested**
 - Reading the plan's lines, a label's text and a reading's number.

@@ -3,6 +3,7 @@
 import io
 import json
 import ./corrections { Correction }
+import ./permissions { check_may_write_in, was_found_writable }
 import ./problem { Problem }
 
 const folder = "corrections"
@@ -52,9 +53,21 @@ pub fn begin(run: io.Folder, correction: Correction) -> Entry {
   }
 
   // It saves the record, and no other file.
-  claim never uses files except [files.read, io.Folder.make_folders, io.Folder.save_new]
+  claim never uses files except [
+    files.read,
+    check_may_write_in,
+    io.Folder.make_folders,
+    io.Folder.save_new,
+  ]
   claim before io.Folder.save_new(_, path) { path == "{folder}/{correction.number}.json" }
   claim if succeeds { io.Folder.save_new returned _ }
+
+  // It doesn't try to, in a folder that it may not write in.
+  claim before io.Folder.save_new {
+    io.Folder.exists(_, folder) returned false or was_found_writable(folder)
+  }
+
+  if run.exists(folder) { check_may_write_in(run.subfolder(folder)) }
 
   // A mark that has outlived its record would be taken for this correction's progress.
   for stage in Stage.all {

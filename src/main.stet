@@ -8,6 +8,7 @@ import ./diagnosis { Diagnosis }
 import ./journal
 import ./mistakes { Mistake }
 import ./mover
+import ./permissions
 import ./plans { Plan }
 import ./problem { Problem }
 import ./report
@@ -25,6 +26,7 @@ claim never uses files except [
   io.Folder.rename_new,
   mover.rename_if_free,
   mover.save_if_free,
+  permissions.check_may_write_in,
 ]
 
 // A correction begins only by being approved.
@@ -193,7 +195,7 @@ fn approve(run: io.Folder, plan: Plan, number: Int, code: Str) -> journal.Entry 
   }
 
   claim before journal.begin(_, begun) { mover.check_way_is_clear(_, begun) returned _ }
-  claim never uses files except [files.read, journal.begin]
+  claim never uses files except [files.read, permissions.check_may_write_in, journal.begin]
 
   (seen, found) = examine(run, plan)
   :correct(mistake) = found.verdict else fail Problem("no correction is proposed for this run")

@@ -6,6 +6,7 @@ import io
 import ./corrections { Correction, Cycle }
 import ./journal
 import ./labels { kept_by, label_name, old_label_name }
+import ./permissions { check_may_write_in, was_found_writable }
 import ./problem { Problem }
 import ./rotation
 import ./survey
@@ -17,10 +18,16 @@ pub fn check_way_is_clear(run: io.Folder, correction: Correction) {
       every stop in cycle.stops {
         check_old_labels(_, stop.folder, correction.number) returned _
           and check_is_written(_, stop.folder) returned _
+          and was_found_writable(stop.folder)
       }
     }
   }
 
+  claim if succeeds {
+    any check_may_write_in(asked) returned _ { identical(asked, run) }
+  }
+
+  check_may_write_in(run)
   for cycle in correction.cycles {
     check_is_free(run, spot_name(cycle, cycle.stops.size))
     for origin, stop in cycle.stops {
@@ -28,6 +35,7 @@ pub fn check_way_is_clear(run: io.Folder, correction: Correction) {
       check_is_free(run, "{stop.folder}/{label_name(cycle.destination(origin).folder)}")
       check_old_labels(run, stop.folder, correction.number)
       check_is_written(run, stop.folder)
+      check_may_write_in(run.subfolder(stop.folder))
     }
   }
 }
