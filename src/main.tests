@@ -1130,6 +1130,61 @@ test "wherever it was interrupted, a correction waits until each folder reads as
   })
 }
 
+fn stranded(folder: Str) -> CommandResult {
+  refusal("run/{folder} was relabeled but isn't in its place, and a correction's record is missing")
+}
+
+fn expect_finish_names(folder: Str) {
+  before = lab.files()
+  expect run_command("finish run") == stranded(folder)
+  expect lab.files() == before
+}
+
+fn remove_journal() {
+  main_host().run_function(() => io.remove_tree("run/corrections"))
+}
+
+// Gives the example's T1-A1 the label of T1-C2, as this correction would.
+fn relabel_first_folder(number: Int) {
+  remove_file("run/T1-A1/T1-A1.label")
+  write_file("run/T1-A1/T1-A1.label.before-{number}", "Pt-ref\n")
+  write_file("run/T1-A1/T1-C2.label", "Ni-04\n")
+}
+
+test "a parked folder whose record is gone isn't nothing to finish" with scenarios {
+  with_t1_corrected(() => {
+    undo_last_rename()
+    remove_file("run/corrections/1.json")
+    expect_finish_names("T1-B1.parked")
+  })
+}
+
+test "nor is a folder with another well's label" with scenarios {
+  with_example(() => {
+    relabel_first_folder(1)
+    expect_finish_names("T1-A1")
+  })
+}
+
+test "an earlier correction doesn't pass for the one whose record is gone" with scenarios {
+  with_t1_corrected(() => {
+    write_file("run/corrections/1.json", record_without_readings)
+    relabel_first_folder(2)
+    expect_finish_names("T1-A1")
+  })
+}
+
+test "a corrected run that has lost its record has nothing to finish" with scenarios {
+  with_t1_corrected(() => {
+    remove_journal()
+    expect run_command("finish run") == nothing_to_finish
+  })
+}
+
+const nothing_to_finish = CommandResult {
+  stdout: "No correction has been approved, so there's nothing to finish.\n",
+}
+
 test "two commands at once act as if one ran after the other" with scenarios {
   set_time_limit(300s)
   with_run("H a b", "b a H", () => {
