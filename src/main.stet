@@ -211,6 +211,9 @@ fn approve(run: io.Folder, plan: Plan, number: Int, code: Str) -> journal.Entry 
 }
 
 fn finish(run_folder: cli.File) -> Outcome {
+  // Whatever the journal says, it doesn't succeed while a folder is relabeled and not in its place.
+  claim if succeeds { survey.are_all_in_place() }
+
   run = io.Folder.open_to_edit(run_folder.path())
   _lock = run.lock()
   if journal.latest(run) is some(entry) { return complete(run, entry) }

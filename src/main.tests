@@ -1131,7 +1131,7 @@ test "wherever it was interrupted, a correction waits until each folder reads as
 }
 
 fn stranded(folder: Str) -> CommandResult {
-  refusal("run/{folder} was relabeled but isn't in its place, and a correction's record is missing")
+  refusal("run/{folder} was relabeled and isn't in its place, so a correction's record is missing")
 }
 
 fn expect_finish_names(folder: Str) {
@@ -1183,6 +1183,44 @@ test "a corrected run that has lost its record has nothing to finish" with scena
 
 const nothing_to_finish = CommandResult {
   stdout: "No correction has been approved, so there's nothing to finish.\n",
+}
+
+test "wherever the record was lost, finish names the first folder that's on its way"
+    with scenarios {
+  set_time_limit(300s)
+  small = each(Small.all)
+  change = each(0..change_count)
+  with_run(small.planned, small.loaded, () => {
+    _ = interrupt(lab.approval(), change)
+    remove_journal()
+
+    // A folder is on its way from when its label is set aside until it has another well's name.
+    files = lab.files()
+    on_their_way = files.filter_map((path, spectrum) => {
+      folder = try path.strip_suffix("/raw/spectrum")
+      origin = try spectrum.cut_text(" in ").1
+      has_begun = files.has("{folder}/{origin}.label.before-1")
+      if has_begun and folder.trim_suffix(".parked") == origin { "{folder}" } else { none }
+    })
+
+    match on_their_way.min() {
+      some(folder) => expect_finish_names(folder)
+      none => expect run_command("finish run") == nothing_to_finish
+    }
+  })
+}
+
+test "finishing one tray's correction doesn't hide that another's was lost" with scenarios {
+  with_example(() => {
+    stop_once_there_is("run/corrections/1.json")
+    write_file("run/T3-A1.parked/T3-A1.label.before-1", "z\n")
+    expect run_command("finish run") == refusal(
+      "correction 1 is done, but run/T3-A1.parked was relabeled and isn't in its place, "
+        + "so a correction's record is missing"
+    )
+    expect read_file("run/T1-A1/reading.txt") == "90.3\n"
+    expect_finish_names("T3-A1.parked")
+  })
 }
 
 test "two commands at once act as if one ran after the other" with scenarios {

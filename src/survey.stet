@@ -103,6 +103,27 @@ spec fn was_read_from(folder: Str, reading: F64?) -> Bool {
   any read_reading(_, from) returned found { from == folder and identical(found, reading) }
 }
 
+// Whether the run was listed, and each folder in it that could be read was seen to be in its place.
+pub spec fn are_all_in_place() -> Bool {
+  any io.Folder.list_names(_, listed) returned names {
+    listed == "" and every name in names { is_in_place(name) or is_no_readable_folder(name) }
+  }
+}
+
+// A folder that has been relabeled is in its place once it has the name that's on its label.
+spec fn is_in_place(folder: Str) -> Bool {
+  any io.Folder.list_names(_, listed) returned files {
+    listed == folder
+      and (files.has("{folder}.label") or every file in files { kept_by(file) is none })
+  }
+}
+
+spec fn is_no_readable_folder(name: Str) -> Bool {
+  any io.Folder.list_names(_, listed) failed error {
+    listed == name and error.reason is :denied | :not_folder | :link
+  }
+}
+
 // A plan that left out a tray's last row or column would turn it about the wrong center, so a
 // planned tray has to have just the folders that the plan lists.
 fn check_folders(run: io.Folder, plan: Plan) {
