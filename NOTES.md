@@ -4,8 +4,6 @@
 - **Can a row with no samples be "skipped"?** We take it that it can't. Such a row is never shown to
   be loaded, so under rule 7 a tray with a spare last row could never be called sound. Skipping one
   puts the samples where skipping the next loaded row does, and that is tried.
-- **Should `finish` refuse when a correction's record has been deleted?** It goes by the records
-  that are left, and exits with 0 even if a folder is still parked. `check` does refuse such a run.
 - **Is the approver the user who owns the results?** If not, and they aren't root, files that are
   still being written go unnoticed. And under a umask such as 077, nobody else can read the new
   labels or check the run. The new files could take the permissions of the old labels instead.
@@ -21,6 +19,7 @@
    control that it leaves on the tray and that row isn't shown to be loaded.
 8. An unfinished correction changes nothing while a folder that it moves reads otherwise than its
    record says.
+9. `finish` never exits with 0 while a folder that it can read is relabeled but not yet in its place.
 
 ## Other rules
 - When a row is skipped, the last row's samples are never loaded, and its folders are labeled as
@@ -51,6 +50,9 @@
 - Until an interrupted correction is finished, the run can't be checked. If one of its folders is
   gone, or its label files show that something else has moved them, `finish` moves nothing and says
   where.
+- If `finish` completes one correction in a run that has lost another's record, it says both, and
+  exits with 2. A repeated `apply` only speaks for its own correction.
+- A folder with a label file of its own name counts as in its place, whatever other labels it has.
 - A run can be corrected again, as after a fix to its plan. There's no separate undo.
 - The new label files and `corrections/` belong to whoever approves, and follow their umask.
 - Commands wait for each other by an flock on the run's folder.

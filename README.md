@@ -56,8 +56,13 @@ without comparing them.
 
 **An approval can't be withdrawn.** To measure a tray again, measure it into a new run folder.
 
-No correction is begun or resumed while a file in a folder that it moves is open for writing. Both
-checks are made as a command starts its work, so keep the instrument out of the run until it ends.
+Don't delete corrections/. With no unfinished record, `finish` exits with 2 and changes nothing if a
+folder directly in the run has a `before-` label but no label file of its own name. It names the
+first in byte order, and passes over folders that it may not read. Put the record back to go on.
+
+No correction is begun or resumed while a file in a folder that it moves is open for writing. Open
+files and readings are checked before a command starts to change things, and not again, so keep the
+instrument out of the run until it ends.
 
 ## The mistakes that it tries
 It compares the plan as it stands with each of these, one at a time:
@@ -122,6 +127,8 @@ controls all fit it and rule out everything else. Otherwise nothing is proposed.
 - Every cycle is counted before any is turned. Each is then turned once, from its own count, and the
   correction is marked as done only after the last. No step moves a folder that has arrived, and the
   only one that takes two renames is the one in each cycle that waits as `NAME.parked`.
+- `finish` only succeeds if, after any moves, it has listed the run and each folder in it that it may
+  read, and each one with a `before-` label had a label file of its own name.
 
 These proofs stop at the calls that one command makes to the file system, and at what those return.
 They don't say what a crash leaves on the disk, or that a command gets to its end.
@@ -141,6 +148,7 @@ the system doesn't deny writing in the run, corrections/ or a folder that would 
 - That an interruption leaves a state that the proofs above cover, and that a finished correction
   survives a power cut. The tests simulate a kill, a power cut or a disk fault at each file
   operation, and test/kills.py kills the real program while the kernel reports its renames.
-- That a correction whose readings are unchanged, or have been put back, isn't refused.
+- That a correction whose readings are unchanged, or have been put back, isn't refused, and which
+  folder a refusal names.
 - That a file which is open for writing stops a correction, and that commands which run at the same
   time take turns.

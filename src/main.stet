@@ -174,10 +174,15 @@ fn apply(plan_file: cli.File, run_folder: cli.File, code: Str) -> Outcome {
   run = io.Folder.open_to_edit(run_folder.path())
   _lock = run.lock()
   latest = journal.latest(run)
-  if latest is some(entry) and entry.correction.code() == code { return complete(run, entry) }
+  entry = if latest is some(recorded) and recorded.correction.code() == code {
+    recorded
+  } else {
+    number = next_number(latest)
+    approve(run, read_plan(plan_file), number, code)
+  }
 
-  number = next_number(latest)
-  complete(run, approve(run, read_plan(plan_file), number, code))
+  complete(run, entry)
+  report_done(entry)
 }
 
 // Works the correction out again, so that a code is no use once the run or the plan has changed.
@@ -213,25 +218,36 @@ fn approve(run: io.Folder, plan: Plan, number: Int, code: Str) -> journal.Entry 
 fn finish(run_folder: cli.File) -> Outcome {
   // Whatever the journal says, it doesn't succeed while a folder is relabeled and not in its place.
   claim if succeeds { survey.are_all_in_place() }
+  claim before mover.carry_out { survey.check_all_are_in_place never called }
 
   run = io.Folder.open_to_edit(run_folder.path())
   _lock = run.lock()
-  if journal.latest(run) is some(entry) { return complete(run, entry) }
+  entry = journal.latest(run) else {
+    survey.check_all_are_in_place(run)
+    Console.print("No correction has been approved, so there's nothing to finish.")
+    return :in_order
+  }
 
-  Console.print("No correction has been approved, so there's nothing to finish.")
-  :in_order
+  complete(run, entry)
+  survey.check_all_are_in_place(run) catch e {
+    if entry.stage is :done { fail e }
+    fail Problem("correction {entry.correction.number} is done, but {e}")
+  }
+
+  report_done(entry)
 }
 
-fn complete(run: io.Folder, entry: journal.Entry) -> Outcome {
+fn complete(run: io.Folder, entry: journal.Entry) {
   number = entry.correction.number
   mover.carry_out(run, entry) catch e {
     fail Problem("{e}. Correction {number} is unfinished: mend that, and run `plate finish`")
   }
+}
 
+fn report_done(entry: journal.Entry) -> Outcome {
   state = if entry.stage is :done { "was already done" } else { "is done" }
-  Console.print(
-    "Correction {number} {state}: {printf.replace_control_chars(entry.correction.mistake)}."
-  )
+  mistake = printf.replace_control_chars(entry.correction.mistake)
+  Console.print("Correction {entry.correction.number} {state}: {mistake}.")
   :in_order
 }
 

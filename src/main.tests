@@ -1210,6 +1210,29 @@ test "wherever the record was lost, finish names the first folder that's on its 
   })
 }
 
+test "finish passes over a folder that it may not read, and any below the run's own"
+    with scenarios {
+  with_example(() => {
+    relabel_first_folder(1)
+    write_file("run/T1-A2/copy/T1-A2.label.before-1", "Ni-01\n")
+    write_file("run/T1-A2.label.before-1", "Ni-01\n")
+    set_mode("run/T1-A1", each(0o000, 0o333))
+    expect run_command("finish run") == nothing_to_finish
+
+    write_file("run/other/T1-A2.label.before-1", "Ni-01\n")
+    expect_finish_names("other")
+  })
+}
+
+test "a failing disk doesn't make finish pass over a folder" with scenarios {
+  with_readings("T1,A1,Pt-ref,85,95", "90", () => {
+    relabel_first_folder(1)
+    call = each(0..30)
+    main_host().edit_disk(disk => disk.failing_calls = [call])
+    expect run_command("finish run").exit_code == 2
+  })
+}
+
 test "finishing one tray's correction doesn't hide that another's was lost" with scenarios {
   with_example(() => {
     stop_once_there_is("run/corrections/1.json")

@@ -85,6 +85,21 @@ rm stopped/corrections/1.done
 expect_exit 0 finish stopped 3>> stopped/T2-A1/reading.txt
 expect_exit 0 finish stopped 3>> stopped/T1-A1/reading.txt
 
+# Looking for a folder whose record is gone, finish follows no link and opens no pipe.
+sh "$example/instrument.sh" lost
+mkdir outside
+touch outside/T1-A1.label.before-1 lost/notes.txt
+ln -s ../outside lost/link
+ln -s nowhere lost/broken
+mkfifo lost/pipe
+expect_exit 0 finish lost
+
+# It names the first in byte order, even if that name isn't UTF-8.
+cp -R outside lost/é-second
+cp -R outside "lost/$(printf '\200')-first"
+expect_exit 2 finish lost
+expect_text err "-first was relabeled and isn't in its place"
+
 # A report that can't be written is a failure, and doesn't pass for a verdict.
 expect_lost_output() {
   exit_code=0
