@@ -1,12 +1,7 @@
 # Notes
 
 ## Open questions
-- **Can a row with no samples be "skipped"?** We take it that it can't. Such a row is never shown to
-  be loaded, so under rule 7 a tray with a spare last row could never be called sound. Skipping one
-  puts the samples where skipping the next loaded row does, and that is tried.
-- **Is the approver the user who owns the results?** If not, and they aren't root, files that are
-  still being written go unnoticed. And under a umask such as 077, nobody else can read the new
-  labels or check the run. The new files could take the permissions of the old labels instead.
+None.
 
 ## Rules that must always hold
 1. A correction is proposed only when it alone, among the mistakes tried, fits every control.
@@ -54,5 +49,4 @@
   exits with 2. A repeated `apply` only speaks for its own correction.
 - A folder with a label file of its own name counts as in its place, whatever other labels it has.
 - A run can be corrected again, as after a fix to its plan. There's no separate undo.
-- The new label files and `corrections/` belong to whoever approves, and follow their umask.
 - Commands wait for each other by an flock on the run's folder.

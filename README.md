@@ -46,6 +46,10 @@ is always the original.
 write in the run, in an existing corrections/ or in a folder that would move. Measurements, and
 folders that stay put, may be read-only. If a folder turns read-only later, mend that and `finish`.
 
+The new label files and corrections/ belong to the approver, and follow their umask, so under 077
+nobody else can check the run. **Other users' open files go unnoticed:** Linux only tells whether a
+file is open for writing if it's on a local disk, and is yours or you're root.
+
 ## If a correction is interrupted
 Run `finish`, or the same `apply` again. Before either changes anything, it compares the reading of
 each folder that the correction moves with the record, wherever that folder has got to. If one
@@ -68,7 +72,7 @@ instrument out of the run until it ends.
 It compares the plan as it stands with each of these, one at a time:
 - A tray went in backward, which is a half turn.
 - A row was skipped, so that its samples and all below went in one row lower. Any in the last row
-  were never loaded.
+  were never loaded. A row with no samples can't be skipped.
 - Two trays were swapped.
 
 A control that a skipped row leaves no room for never fits that mistake. It counts as unread, unless
