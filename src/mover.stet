@@ -155,7 +155,6 @@ fn check_folders_of(run: io.Folder, entry: journal.Entry, cycle: Cycle) {
 
   var is_found = List.filled(cycle.stops.size, false)
   for spot in 0..cycle.stops.size + 1 {
-    invariant is_found.size == cycle.stops.size
     invariant every origin in 0..cycle.stops.size {
       if is_found[origin] { was_found_unchanged(entry, cycle, origin) }
     }
