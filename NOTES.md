@@ -38,7 +38,7 @@ None.
   leaves the code working. The record has the reading at `apply`.
 - An unfinished correction with a record that has no readings still waits for open files.
 - Only a new approval asks where the user may write. It goes ahead if the system can't be asked, as
-  before Linux 5.8. Nor does it foresee that a run with the sticky bit won't let others' folders move.
+  before Linux 5.8. It doesn't foresee that a sticky bit on the run may stop a folder from moving.
 - A correction isn't begun if `corrections/` already has a mark with its number, such as `1.done`
   without `1.json`, or if a folder that would move has a `before-` label with that number or a higher
   one. So a corrected run has to keep its `corrections/` to be corrected again.

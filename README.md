@@ -56,7 +56,7 @@ each folder that the correction moves with the record, wherever that folder has 
 differs, it names that folder and both readings, and exits with 2. Once the approved readings are
 back, it finishes as usual. Readings compare as numbers, so 90.30 is 90.3, and one that's missing or
 isn't a number is "no reading". A record from an earlier version has no readings, and is finished
-without comparing them.
+without comparing them. An earlier version can't read the new records, so upgrade every copy.
 
 **An approval can't be withdrawn.** To measure a tray again, measure it into a new run folder.
 
