@@ -10,15 +10,25 @@ None.
 4. Measurements are never altered, and no folder is lost.
 5. Each folder keeps a record of its original label.
 6. An interrupted correction is finished without moving any folder twice.
-7. A run is never called sound, or corrected for another mistake, while a skipped row explains every
-   control that it leaves on the tray and that row isn't shown to be loaded.
-8. An unfinished correction changes nothing while a folder that it moves reads otherwise than its
-   record says.
+7. Without `--empty`, a run is never called sound, or corrected for another mistake, while a skipped
+   row explains every control that it leaves on the tray and that row isn't shown to be loaded.
+8. An unfinished correction changes nothing while a folder that it moves or relabels reads otherwise
+   than its record says.
 9. `finish` never exits with 0 while a folder that it can read is relabeled but not yet in its place.
+10. With `--empty`, no correction labels a folder as empty unless it has a reading within the range
+    that applies to that empty well.
+11. With `--empty`, if controls and empty wells read within their ranges, the verdict is never
+    anything but what happened, among the explanations tried, whatever the other samples read.
 
 ## Other rules
 - When a row is skipped, the last row's samples are never loaded, and its folders are labeled as
   empty. A control with no sample in the last row isn't lost, and is read in the skipped row.
+- With `--empty`, every well that an explanation leaves empty counts as a control. One that's planned
+  empty keeps any range of its own, and a sample that was never loaded doesn't.
+- `--empty` takes `inf` and `-inf`, and spaces around a number, as the plan does. The printed command
+  repeats its value as it was typed. The plan still needs a well with a `low` and a `high`.
+- Correcting a skipped last row moves no folder, so it needs no `NAME.parked`, and isn't stopped by
+  one. The folders that it relabels are otherwise checked and recorded like those that move.
 - A run with two mistakes normally gets no proposal. Trays with separate mistakes can be corrected by
   giving each its own plan.
 - Waiting as `NAME.parked` isn't moving twice: no rename is repeated, and a folder that has arrived
@@ -28,12 +38,13 @@ None.
 - A run that fits its plan still exits with 3 if the controls can't rule out some mistake.
 - A folder whose label isn't the plan's sample stops the check. A blank label is accepted, and
   reported, only as correcting a skipped row leaves it: in the last row, in a folder that has a
-  `before-` label, and not for a control.
+  `before-` label. That well is then taken as planned empty, with no range of its own.
 - Folders of trays that the plan doesn't name are ignored, but a planned tray may have no extra wells.
 - Column names in the plan may be in any case, but no two may be the same. Other columns are
   ignored, and a range may end in `inf` or `-inf`. A blank line is skipped, but not one of commas.
 - No link inside a run is followed.
-- A code stops working if a control's reading or range, or a move or its label, changes.
+- A code stops working if a control's reading or range, or a move or its label, changes. So it needs
+  the same `--empty` as its check, unless no well of its evidence goes by that range.
 - A reading that changes between `check` and `apply`, in a folder where no control was measured,
   leaves the code working. The record has the reading at `apply`.
 - An unfinished correction with a record that has no readings still waits for open files.
