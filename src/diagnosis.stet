@@ -1,6 +1,6 @@
 // Scores each mistake against the controls, and decides whether one of them is to be corrected.
 import ./mistakes { Mistake }
-import ./plans { Control, Plan }
+import ./plans { Plan, Range, Slot }
 import ./trays { Well }
 
 // By the well in which each was measured. A well with no usable reading is left out.
@@ -9,10 +9,16 @@ pub type Readings = Map<Well, F64>
 // What one control says about one mistake.
 pub type Finding = fits | out_of_range | pushed_off | unread
 
-pub fn judge(plan: Plan, readings: Readings, mistake: Mistake, control: Control) -> Finding {
-  if plan.is_never_loaded(mistake, control.well) { return :pushed_off }
-  reading = readings.get(mistake.measured_at(plan.shape, control.well)) else return :unread
-  if control.low <= reading <= control.high { :fits } else { :out_of_range }
+pub fn judge(
+  plan: Plan,
+  readings: Readings,
+  mistake: Mistake,
+  well: Well,
+  range: Range,
+) -> Finding {
+  if plan.is_never_loaded(mistake, well) { return :pushed_off }
+  reading = readings.get(mistake.measured_at(plan.shape, well)) else return :unread
+  if range.low <= reading <= range.high { :fits } else { :out_of_range }
 }
 
 // Whether the mistake skips a row that its own controls show to be loaded. Only then does a control
@@ -22,12 +28,16 @@ pub fn skips_loaded_row(plan: Plan, readings: Readings, mistake: Mistake) -> Boo
     == (mistake is :skipped_row(tray, row) and is_shown_loaded(plan, readings, tray, row))
 
   :skipped_row(tray, row) = mistake else return false
-  witnesses = plan.controls.filter(control => {
-    control.well.tray == tray and control.well.row == row and plan.has_sample(control.well)
-  })
+  var has_witness = false
+  for column in 0..plan.shape.columns {
+    well = Well { tray, row, column }
+    range = plan.slots.get(well)?.range else continue
+    if not plan.has_sample(well) { continue }
+    if judge(plan, readings, :as_planned, well, range) is not :fits { return false }
+    has_witness = true
+  }
 
-  not witnesses.is_empty()
-    and witnesses.all(control => judge(plan, readings, :as_planned, control) is :fits)
+  has_witness
 }
 
 // How many controls fit a mistake, how many rule it out, and how many have no reading to go by.
@@ -35,15 +45,30 @@ pub data Score { mistake: Mistake, fits: Int, misses: Int, unread: Int }
 
 pub fn Score.fits_every_control(self) -> Bool { @misses == 0 and @unread == 0 }
 
-fn score_of(plan: Plan, readings: Readings, mistake: Mistake) -> Score {
+// The wells that may count as controls. They're picked out once, as most of a plan's wells don't.
+fn wells_to_score(plan: Plan) -> Map<Well, Slot> {
+  claim has_every_control(plan, result)
+
+  plan.slots.filter((_, slot) => slot.range is not none)
+}
+
+spec fn has_every_control(plan: Plan, wells: Map<Well, Slot>) -> Bool {
+  (every well, slot in wells { identical(plan.slots.get(well), some(slot)) })
+    and every well, slot in plan.slots { wells.has(well) or slot.range is none }
+}
+
+fn score_of(plan: Plan, readings: Readings, wells: Map<Well, Slot>, mistake: Mistake) -> Score {
+  proved require has_every_control(plan, wells)
+
   claim result.mistake == mistake
   claim result.fits_every_control() == fits_every_control(plan, readings, mistake)
   claim (result.misses != 0) == is_ruled_out(plan, readings, mistake)
 
   is_pushed_off_a_miss = skips_loaded_row(plan, readings, mistake)
   var tally = Score { mistake, fits: 0, misses: 0, unread: 0 }
-  for control in plan.controls {
-    match judge(plan, readings, mistake, control) {
+  for well, slot in wells {
+    range = slot.range else continue
+    match judge(plan, readings, mistake, well, range) {
       :fits => tally.fits += 1
       :out_of_range => tally.misses += 1
       :pushed_off if is_pushed_off_a_miss => tally.misses += 1
@@ -104,7 +129,8 @@ pub fn diagnose(plan: Plan, readings: Readings, tried: [Mistake]) -> Diagnosis {
     every mistake in tried { not stands_alone(plan, readings, tried, mistake) }
   }
 
-  scores = tried.map(mistake => score_of(plan, readings, mistake))
+  wells = wells_to_score(plan)
+  scores = tried.map(mistake => score_of(plan, readings, wells, mistake))
   Diagnosis { verdict: decide(scores), scores }
 }
 
@@ -120,21 +146,22 @@ spec fn stands_alone(plan: Plan, readings: Readings, tried: [Mistake], mistake: 
 }
 
 spec fn fits_every_control(plan: Plan, readings: Readings, mistake: Mistake) -> Bool {
-  every control in plan.controls {
-    not plan.is_never_loaded(mistake, control.well)
-      and reading_of(plan, readings, mistake, control.well) is some(reading)
-      and control.low <= reading <= control.high
+  every well, slot in plan.slots {
+    if slot.range is some(range) {
+      not plan.is_never_loaded(mistake, well)
+        and reads_in_range(plan, readings, mistake, well, range)
+    }
   }
 }
 
 spec fn is_ruled_out(plan: Plan, readings: Readings, mistake: Mistake) -> Bool {
-  any control in plan.controls {
-    if plan.is_never_loaded(mistake, control.well) {
-      mistake is :skipped_row(tray, row) and is_shown_loaded(plan, readings, tray, row)
-    } else {
-      reading_of(plan, readings, mistake, control.well) is some(reading)
-        and not (control.low <= reading <= control.high)
-    }
+  any well, slot in plan.slots {
+    slot.range is some(range)
+      and if plan.is_never_loaded(mistake, well) {
+        mistake is :skipped_row(tray, row) and is_shown_loaded(plan, readings, tray, row)
+      } else {
+        reading_of(plan, readings, mistake, well) is some(reading) and not is_in(range, reading)
+      }
   }
 }
 
@@ -143,29 +170,39 @@ spec fn is_ruled_out(plan: Plan, readings: Readings, mistake: Mistake) -> Bool {
 spec fn is_possible_skip(plan: Plan, readings: Readings, mistake: Mistake) -> Bool {
   mistake is :skipped_row(tray, row)
     and not is_shown_loaded(plan, readings, tray, row)
-    and every control in plan.controls {
-      plan.is_never_loaded(mistake, control.well)
-        or reads_in_range(plan, readings, mistake, control)
-    }
-}
-
-spec fn is_shown_loaded(plan: Plan, readings: Readings, tray: Size, row: Size) -> Bool {
-  (any control in plan.controls { is_sample_in_row(plan, control.well, tray, row) })
-    and every control in plan.controls {
-      if is_sample_in_row(plan, control.well, tray, row) {
-        reads_in_range(plan, readings, :as_planned, control)
+    and every well, slot in plan.slots {
+      if slot.range is some(range) {
+        plan.is_never_loaded(mistake, well) or reads_in_range(plan, readings, mistake, well, range)
       }
     }
 }
 
-spec fn is_sample_in_row(plan: Plan, well: Well, tray: Size, row: Size) -> Bool {
-  well.tray == tray and well.row == row and plan.slots.get(well) is some(slot) and slot.sample != ""
+spec fn is_shown_loaded(plan: Plan, readings: Readings, tray: Size, row: Size) -> Bool {
+  (any well, slot in plan.slots {
+    slot.range is not none and is_sample_in_row(well, slot, tray, row)
+  })
+    and every well, slot in plan.slots {
+      if slot.range is some(range) and is_sample_in_row(well, slot, tray, row) {
+        reads_in_range(plan, readings, :as_planned, well, range)
+      }
+    }
 }
 
-spec fn reads_in_range(plan: Plan, readings: Readings, mistake: Mistake, control: Control) -> Bool {
-  reading_of(plan, readings, mistake, control.well) is some(reading)
-    and control.low <= reading <= control.high
+spec fn is_sample_in_row(well: Well, slot: Slot, tray: Size, row: Size) -> Bool {
+  well.tray == tray and well.row == row and slot.sample != ""
 }
+
+spec fn reads_in_range(
+  plan: Plan,
+  readings: Readings,
+  mistake: Mistake,
+  planned: Well,
+  range: Range,
+) -> Bool {
+  reading_of(plan, readings, mistake, planned) is some(reading) and is_in(range, reading)
+}
+
+spec fn is_in(range: Range, reading: F64) -> Bool { range.low <= reading <= range.high }
 
 spec fn reading_of(plan: Plan, readings: Readings, mistake: Mistake, planned: Well) -> F64? {
   if not (mistake.is_within(plan.shape) and plan.shape.has(planned)) { return none }
@@ -176,18 +213,24 @@ spec fn reading_of(plan: Plan, readings: Readings, mistake: Mistake, planned: We
 // This goes by where the samples really are, and shares nothing with the scoring. The samples that
 // aren't controls may read anything.
 spec fn could_be_measured(plan: Plan, readings: Readings, real: Mistake) -> Bool {
-  real.is_within(plan.shape) and every control in plan.controls {
-    every well, reading in readings {
-      is_true_of(plan, real, control, well, control.low <= reading <= control.high)
-    }
+  real.is_within(plan.shape) and every planned, slot in plan.slots {
+    every well, reading in readings { is_true_of(plan, real, planned, slot, well, reading) }
   }
 }
 
 // A control reads within its range wherever it's put. A skipped row reads as a control with no
 // sample would, and not as the control that was meant to be there.
-spec fn is_true_of(plan: Plan, real: Mistake, control: Control, well: Well, fits: Bool) -> Bool {
-  if real.puts(plan.shape, control.well, well) { return fits }
+spec fn is_true_of(
+  plan: Plan,
+  real: Mistake,
+  planned: Well,
+  slot: Slot,
+  well: Well,
+  reading: F64,
+) -> Bool {
+  range = slot.range else return true
+  fits = is_in(range, reading)
+  if real.puts(plan.shape, planned, well) { return fits }
   if not real.skips(well) { return true }
-  has_sample = plan.slots.get(control.well) is some(slot) and slot.sample != ""
-  if has_sample { well != control.well or not fits } else { fits }
+  if slot.sample != "" { well != planned or not fits } else { fits }
 }

@@ -4,22 +4,20 @@ import ./mistakes { Mistake }
 import ./problem { Problem }
 import ./trays { Count, Shape, Well }
 
-// `sample` is empty for a well that's meant to stay empty.
-pub data Slot { folder: Text, sample: Text }
+// The readings from `low` to `high`, both included.
+pub data Range { low: F64, high: F64 }
 
-// A well whose reading is known to lie from `low` to `high`, both included.
-pub data Control { well: Well, low: F64, high: F64 }
+// `sample` is empty for a well that's meant to stay empty. A well with a range is a control.
+pub data Slot { folder: Text, sample: Text, range: Range? }
 
 // Once it's parsed, `slots` has every well of the shape.
 pub type Plan {
   pub readonly shape: Shape,
   pub readonly tray_names: List<Text>,
   pub readonly slots: Map<Well, Slot>,
-  pub readonly controls: List<Control>,
 }
   claim @tray_names.all_distinct(name => name)
   claim every well, _ in @slots { @shape.has(well) }
-  claim every control in @controls { @slots.has(control.well) }
   claim every well, slot in @slots { is_folder_of(slot.folder, @tray_names, well) }
 
 // Whether this is the tray's name, a hyphen, and a spelling of the well.
@@ -110,12 +108,7 @@ data Line { tray: Text, well: Text, sample: Text, low: F64?, high: F64? }
 Line is csv.Csv
 
 pub fn parse(text: Str) -> Plan {
-  var plan = Plan {
-    shape: Shape { trays: 1, rows: 1, columns: 1 },
-    tray_names: [],
-    slots: Map(),
-    controls: [],
-  }
+  var plan = Plan { shape: Shape { trays: 1, rows: 1, columns: 1 }, tray_names: [], slots: Map() }
 
   var reader = csv.named_reader(text, ',')
   reader.rename_columns(name => name.trim().lower_ascii())
@@ -124,7 +117,7 @@ pub fn parse(text: Str) -> Plan {
     plan.add(line) catch e { fail Problem("line {reader.line}: {e.message}") }
   }
 
-  if plan.controls.is_empty() {
+  if plan.slots.all((_, slot) => slot.range is none) {
     fail Problem("no well has a low and a high, so there's no control")
   }
 
@@ -148,13 +141,13 @@ fn Plan.add(edit self, line: Line) {
   folder = "{line.tray}-{line.well}"
   if @slots.has(well) { fail Problem("{folder} is listed twice") }
 
-  match (line.low, line.high) {
-    (none, none) => {}
-    (some(low), some(high)) if low <= high => @controls.push(Control { well, low, high })
+  range: Range? = match (line.low, line.high) {
+    (none, none) => none
+    (some(low), some(high)) if low <= high => Range { low, high }
     else => fail Problem("a control needs both a low and a high, with the low no higher")
   }
 
-  @slots[well] = Slot { folder, sample: line.sample }
+  @slots[well] = Slot { folder, sample: line.sample, range }
   @shape = Shape {
     trays: Count(@tray_names.size),
     rows: max(@shape.rows, Count(well.row + 1)),

@@ -5,8 +5,9 @@ test "lines may come in any order, from a spreadsheet, with other columns" {
     parse("\u{feff}Tray,Well,Sample,Low,High,Note\r\nP-1,B1,,,,spare\r\nP-1,A1, Pt ,4,5e0,\r\n")
   first = Well { tray: 0, row: 0, column: 0 }
   expect plan.shape == Shape { trays: 1, rows: 2, columns: 1 }
-  expect plan.slots[first] == Slot { folder: "P-1-A1", sample: "Pt" }
-  expect plan.controls == [Control { well: first, low: 4.0, high: 5.0 }]
+  expect plan.slots[first]
+    == Slot { folder: "P-1-A1", sample: "Pt", range: Range { low: 4.0, high: 5.0 } }
+  expect plan.slots[Well { ..first, row: 1 }] == Slot { folder: "P-1-B1", sample: "", range: none }
   expect plan.mistakes_to_try().map(mistake => plan.describe(mistake))
     == ["loaded as planned", "tray P-1 went in backward", "row A of tray P-1 was skipped"]
 }

@@ -91,11 +91,11 @@ pub fn how_to_approve(plan_file: Str, run_folder: Str, correction: Correction) -
 pub fn evidence(run: Survey, mistake: Mistake) -> List<Text> {
   plan = run.plan
   is_pushed_off_a_miss = diagnosis.skips_loaded_row(plan, run.readings, mistake)
-  plan.controls.map(control => {
-    slot = plan.slots[control.well]
-    measured = mistake.measured_at(plan.shape, control.well)
+  plan.slots.filter_map((well, slot) => {
+    range = try slot.range
+    measured = mistake.measured_at(plan.shape, well)
     folder = plan.slots[measured].folder
-    finding = match diagnosis.judge(plan, run.readings, mistake, control) {
+    finding = match diagnosis.judge(plan, run.readings, mistake, well, range) {
       :fits => "{folder} read {run.readings[measured]}"
       :out_of_range => "{folder} read {run.readings[measured]}, a miss"
       :pushed_off if is_pushed_off_a_miss => "there was no room to load it, a miss"
@@ -103,7 +103,7 @@ pub fn evidence(run: Survey, mistake: Mistake) -> List<Text> {
       :unread => "{folder} has no reading"
     }
 
-    "{slot.folder} {shown(slot.sample)} expects {control.low} to {control.high}: {finding}"
+    "{slot.folder} {shown(slot.sample)} expects {range.low} to {range.high}: {finding}"
   })
 }
 

@@ -33,7 +33,6 @@ pub fn read_run(run: io.Folder, plan: Plan) -> Survey {
 
   check_folders(run, plan)
 
-  control_wells = Set.of(plan.controls.map(control => control.well))
   var survey = Survey { plan, readings: Map(), emptied: [] }
   for well, slot in plan.slots {
     invariant is_same_but_emptied(plan, survey.plan)
@@ -54,7 +53,7 @@ pub fn read_run(run: io.Folder, plan: Plan) -> Survey {
     if label != slot.sample {
       // Correcting a skipped row blanks the last row's labels. Any other blank may hide a sample.
       is_lost = label.is_empty()
-        and not control_wells.has(well)
+        and slot.range is none
         and well.row == plan.shape.rows - 1
         and has_old_label(run, slot.folder)
       if not is_lost {
@@ -74,13 +73,12 @@ pub fn read_run(run: io.Folder, plan: Plan) -> Survey {
 // Nothing differs, except that wells which aren't controls may have lost their samples.
 spec fn is_same_but_emptied(given: Plan, plan: Plan) -> Bool {
   plan.shape == given.shape
-    and identical(plan.controls, given.controls)
     and (every well, _ in plan.slots { given.slots.has(well) })
     and every well, slot in given.slots {
       plan.slots.get(well) is some(kept)
         and kept.folder == slot.folder
-        and (kept.sample == slot.sample
-          or (kept.sample == "" and every control in given.controls { control.well != well }))
+        and identical(kept.range, slot.range)
+        and (kept.sample == slot.sample or (kept.sample == "" and slot.range is none))
     }
 }
 
