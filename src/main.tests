@@ -381,13 +381,43 @@ test "a blank label doesn't take a sample's name out of a correction" with scena
   })
 }
 
-test "a corrected folder's label may be blank only in the last row, and not for a control"
-    with scenarios {
-  (folder, sample) = each(("T1-A2", "a"), ("T1-B1", "L"))
+test "a corrected folder's label may be blank only in the last row" with scenarios {
+  (folder, sample) = each(("T1-A1", "H"), ("T1-A2", "a"))
   with_run("Ha Lb", "bL aH", () => {
     expect run_command(lab.approval()).exit_code == 0
     write_file("run/{folder}/{folder}.label", "")
     expect run_check() == refusal("{folder} is labeled \"\", but the plan has \"{sample}\"")
+  })
+}
+
+test "a control's label may be blank only in a corrected folder, and then it has no range"
+    with scenarios {
+  with_run("Ha Lb", "Ha _b", () => {
+    write_file("run/T1-B1/T1-B1.label", "")
+    expect run_check() == refusal(`T1-B1 is labeled "", but the plan has "L"`)
+
+    write_file("run/T1-B1/T1-B1.label.before-1", "L")
+    expected = """
+      fit  miss  unread  explanation
+        1     0       0  loaded as planned
+        1     0       0  row B of tray T1 was skipped
+        0     1       0  tray T1 went in backward
+        0     1       0  row A of tray T1 was skipped
+      Labeled as empty, though the plan has a sample: T1-B1
+
+      No correction is proposed: the controls leave 2 explanations open.
+
+      """
+    expect run_check() == CommandResult { exit_code: 3, stdout: expected }
+  })
+}
+
+test "a run whose only control is labeled as empty is undecided" with scenarios {
+  with_run("a L", "a _", () => {
+    write_file("run/T1-B1/T1-B1.label", "")
+    write_file("run/T1-B1/T1-B1.label.before-1", "L")
+    result = run_check()
+    expect result.exit_code == 3 and result.stdout.ends_with("leave 3 explanations open.\n")
   })
 }
 

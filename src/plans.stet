@@ -34,8 +34,11 @@ pub proof fn folders_differ(plan: Plan, one: Well, other: Well) {
   claim plan.slots[one].folder != plan.slots[other].folder
 }
 
-// Takes the sample out of a well.
-pub fn Plan.empty(edit self, well: Well) { @slots[well].sample = "" }
+// Takes the sample out of a well, along with any range that it was to read in.
+pub fn Plan.empty(edit self, well: Well) {
+  @slots[well].sample = ""
+  @slots[well].range = none
+}
 
 // The mistakes that README.md says are tried, with each swap counted once.
 pub spec fn Plan.is_plausible(self, mistake: Mistake) -> Bool {

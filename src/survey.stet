@@ -7,8 +7,8 @@ import ./plans { Plan, Slot }
 import ./problem { Problem }
 import ./trays { Well }
 
-// `plan` is the one that was given, less the samples of the folders in `emptied`. Those are labeled
-// as empty, as they are after a skipped row has been corrected.
+// `plan` is the one that was given, less the samples and ranges of the folders in `emptied`. Those
+// are labeled as empty, as they are after a skipped row has been corrected.
 pub data Survey { plan: Plan, readings: Readings, emptied: List<Text> }
 
 pub fn read_run(run: io.Folder, plan: Plan) -> Survey {
@@ -52,10 +52,8 @@ pub fn read_run(run: io.Folder, plan: Plan) -> Survey {
     label = read_label(run, slot.folder)
     if label != slot.sample {
       // Correcting a skipped row blanks the last row's labels. Any other blank may hide a sample.
-      is_lost = label.is_empty()
-        and slot.range is none
-        and well.row == plan.shape.rows - 1
-        and has_old_label(run, slot.folder)
+      is_lost =
+        label.is_empty() and well.row == plan.shape.rows - 1 and has_old_label(run, slot.folder)
       if not is_lost {
         fail Problem("{slot.folder} is labeled \"{label}\", but the plan has \"{slot.sample}\"")
       }
@@ -70,15 +68,18 @@ pub fn read_run(run: io.Folder, plan: Plan) -> Survey {
   survey
 }
 
-// Nothing differs, except that wells which aren't controls may have lost their samples.
+// Nothing differs, except that a well may have lost its sample, and with it its range.
 spec fn is_same_but_emptied(given: Plan, plan: Plan) -> Bool {
   plan.shape == given.shape
     and (every well, _ in plan.slots { given.slots.has(well) })
     and every well, slot in given.slots {
       plan.slots.get(well) is some(kept)
         and kept.folder == slot.folder
-        and identical(kept.range, slot.range)
-        and (kept.sample == slot.sample or (kept.sample == "" and slot.range is none))
+        and if kept.sample == slot.sample {
+          identical(kept.range, slot.range)
+        } else {
+          kept.sample == "" and kept.range is none
+        }
     }
 }
 
