@@ -14,8 +14,11 @@ pub type FolderName = Text where not it.is_empty() and not it.has('/')
 // A name in a cycle, with the label for the folder that's going to have it.
 pub data Stop { folder: FolderName, label: Text }
 
-// Each stop gets the folder that's now at the next one, and the last gets the first's.
-pub data Cycle { stops: List<Stop> } where stops.size >= 2
+// Each stop gets the folder that's now at the next one, and the last gets the first's. So the
+// folder in a cycle of one stays where it is, and only gets a new label.
+pub data Cycle { stops: List<Stop> } where stops.size >= 1
+
+pub fn Cycle.moves(self) -> Bool { @stops.size >= 2 }
 
 // Returns the stop to which the folder that's now at stop `origin` goes.
 pub fn Cycle.destination(self, origin: Size) -> Stop {
@@ -30,7 +33,7 @@ pub data Correction {
   evidence: List<Text>,
   cycles: List<Cycle>,
 
-  // What each folder that moves read, by the name that it started with. One with no reading is left
+  // What each folder in a cycle read, by the name that it started with. One with no reading is left
   // out. It's none in a record from before readings were kept.
   readings: Map<Text, F64>?,
 }
@@ -45,7 +48,7 @@ pub fn Correction.code(self) -> Text {
 }
 
 pub fn readings_to_record(plan: Plan, readings: Readings, cycles: [Cycle]) -> Map<Text, F64> {
-  // Each folder that moves has its own well's reading, control or not.
+  // Each folder in a cycle has its own well's reading, control or not.
   claim every well, slot in plan.slots {
     if any cycle in cycles { cycle.has_folder(slot.folder) } {
       identical(result.get(slot.folder), readings.get(well))
@@ -91,10 +94,7 @@ fn moved_folders(cycles: [Cycle]) -> Set<Text> {
 }
 
 pub fn cycles_to_undo(plan: Plan, mistake: Mistake) -> List<Cycle> {
-  // Skipping the last row moves no folder, so the lost samples' names would stay on their labels.
-  proved require not mistake.skips_last_row(plan.shape)
-
-  // Each folder that moves gets the name and the label of what was really in it.
+  // Each folder in a cycle gets the name and the label of what was really in it.
   claim every cycle in result {
     every origin, stop in cycle.stops {
       is_right_move(plan, mistake, stop.folder, cycle.destination(origin))
@@ -103,17 +103,23 @@ pub fn cycles_to_undo(plan: Plan, mistake: Mistake) -> List<Cycle> {
 
   // Each of the others holds what was planned for it.
   claim every well, slot in plan.slots {
-    mistake.puts(plan.shape, well, well) or any cycle in result { cycle.has_folder(slot.folder) }
+    is_as_planned(plan, mistake, well) or any cycle in result { cycle.has_folder(slot.folder) }
   }
 
   // No folder is moved by two stops, and no name is given twice.
   claim has_no_folder_twice(result)
 
-  of_wells = well_cycles(plan.shape, mistake)
+  of_wells = well_cycles(plan, mistake)
   cycles = of_wells.map(wells => cycle_of(plan, mistake, wells))
   proof folders_stay_apart(plan, of_wells, cycles)
   proof moved_folders_are_named(plan, mistake, of_wells, cycles)
   cycles
+}
+
+// Whether the well holds what was planned for it. An empty well in a skipped last row does.
+spec fn is_as_planned(plan: Plan, mistake: Mistake, well: Well) -> Bool {
+  mistake.puts(plan.shape, well, well)
+    or (mistake.skips(well) and mistake.skips_last_row(plan.shape) and not plan.has_sample(well))
 }
 
 spec fn has_no_folder_twice(cycles: [Cycle]) -> Bool {
@@ -169,20 +175,26 @@ fn stop_at(plan: Plan, mistake: Mistake, well: Well) -> Stop {
   }
 }
 
-// Splits the wells that a mistake moves into cycles.
-fn well_cycles(shape: Shape, mistake: Mistake) -> List<List<Well>> {
-  require mistake.is_within(shape)
+// A skipped last row moves no folder, but its lost samples' names mustn't stay on their labels.
+fn is_left_alone(plan: Plan, mistake: Mistake, well: Well) -> Bool {
+  mistake.measured_at(plan.shape, well) == well and not plan.is_never_loaded(mistake, well)
+}
 
-  claim every cycle in result { follows(shape, mistake, cycle) }
+// Splits the wells that a mistake moves or empties into cycles.
+fn well_cycles(plan: Plan, mistake: Mistake) -> List<List<Well>> {
+  require mistake.is_within(plan.shape)
+
+  claim every cycle in result { follows(plan.shape, mistake, cycle) }
   claim every well: Well {
-    if shape.has(well) {
-      mistake.measured_at(shape, well) == well or any cycle in result { cycle.has(well) }
+    if plan.shape.has(well) {
+      is_left_alone(plan, mistake, well) or any cycle in result { cycle.has(well) }
     }
   }
 
   // No well is in two cycles, or twice in one.
   claim are_apart(result)
 
+  shape = plan.shape
   var cycles = List<List<Well>>(), seen = Set<Well>()
   wells = shape.wells()
   for at, start in wells {
@@ -196,11 +208,9 @@ fn well_cycles(shape: Shape, mistake: Mistake) -> List<List<Well>> {
     }
 
     invariant is_closed(shape, mistake, seen)
-    invariant every well in wells[..at] {
-      mistake.measured_at(shape, well) == well or seen.has(well)
-    }
+    invariant every well in wells[..at] { is_left_alone(plan, mistake, well) or seen.has(well) }
 
-    if seen.has(start) or mistake.measured_at(shape, start) == start { continue }
+    if seen.has(start) or is_left_alone(plan, mistake, start) { continue }
     cycle = cycle_from(shape, mistake, start)
     proof is_new(shape, mistake, seen, cycle, cycle.size - 1)
     proof has_predecessors(shape, mistake, cycle)

@@ -1,3 +1,5 @@
+import ./trays
+
 const plan_text = """
   tray,well,sample,low,high
   T,A1,a,1,2
@@ -22,13 +24,29 @@ test "a skipped row's folder isn't labeled as the sample that was never loaded" 
     == ["T-A1 to T-C1 as []", "T-B1 to T-A1 as [a]", "T-C1 to T-B1 as [b]"]
 }
 
-test "each well that a mistake moves is in exactly one cycle" {
+test "a skipped last row's folder keeps its name, and is labeled as empty" {
+  expect moves(:skipped_row(0, 2)) == ["T-C1 to T-C1 as []"]
+}
+
+test "each well that a mistake moves or empties is in exactly one cycle" {
   shape = Shape { trays: each(1, 3), rows: each(1, 2, 5), columns: each(1, 3, 4) }
+
+  // The second column is empty.
+  lines = shape.wells().map(well => {
+    sample = if well.column == 1 { "" } else { "a" }
+    "T{well.tray},{trays.row_letters(well.row)}{well.column + 1},{sample},1,2\n"
+  })
+
+  plan = plans.parse("tray,well,sample,low,high\n{lines.join("")}")
   all_rows = Set.of(shape.wells().map(well => (well.tray, well.row)))
   for mistake in mistakes.plausible(shape, all_rows) {
-    listed = well_cycles(shape, mistake).flat_map(cycle => copy cycle)
-    moved = shape.wells().filter(well => mistake.measured_at(shape, well) != well)
-    expect listed.sorted_by(well => (well.tray, well.row, well.column)) == moved
+    listed = well_cycles(plan, mistake).flat_map(cycle => copy cycle)
+    changed = shape.wells().filter(well => {
+      mistake.measured_at(shape, well) != well
+        or (mistake.pushes_off(shape, well) and well.column != 1)
+    })
+
+    expect listed.sorted_by(well => (well.tray, well.row, well.column)) == changed
   }
 }
 

@@ -91,7 +91,7 @@ pub fn expect_corrected(planned: Str, loaded: Str) {
     expected["{folder}/{folder}.label"] = "{sample}\n"
     expected["{folder}/reading.txt"] = "{reading_of(sample)}\n"
     expected["{folder}/raw/spectrum"] = "[{sample}] in {origin}"
-    if origin != folder {
+    if origin != folder or sample != planned_sample {
       expected["{folder}/{origin}.label.before-1"] = "{labels[origin]}\n"
     }
 

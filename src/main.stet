@@ -111,8 +111,6 @@ fn next_number(latest: journal.Entry?) -> Int {
 }
 
 fn propose(seen: Survey, mistake: Mistake, number: Int) -> Correction {
-  proved require not mistake.skips_last_row(seen.plan.shape)
-
   claim result.number == number
   claim last corrections.cycles_to_undo(plan, undone) returned found
     and identical(plan, seen.plan)

@@ -1283,3 +1283,44 @@ test "two commands at once act as if one ran after the other" with scenarios {
     check_concurrent(commands[each(0..3)], commands[each(0..3)])
   })
 }
+
+// Approves the correction of "H b" for a skipped last row, and does none of it.
+fn with_last_row_approved(scene: fn()) {
+  with_run("H b", "H _", () => {
+    write_file(
+      "run/corrections/1.json",
+      `{"number": 1, "mistake": "row B of tray T1 was skipped", "evidence": [], `
+        + `"cycles": [{"stops": [{"folder": "T1-B1", "label": ""}]}], "readings": {"T1-B1": 0}}`,
+    )
+    main_host().run_function(() => io.sync_tree("run"))
+    scene()
+  })
+}
+
+test "a folder that keeps its name is relabeled, and isn't moved" with scenarios {
+  with_last_row_approved(() => {
+    write_file("run/T1-B1.parked", "someone's work")
+    expect run_command("finish run")
+      == CommandResult { stdout: "Correction 1 is done: row B of tray T1 was skipped.\n" }
+    lab.expect_corrected("H b", "H _")
+    expect read_file("run/T1-B1.parked") == "someone's work"
+  })
+}
+
+test "a label that's replaced under its own name survives a kill and then a power cut"
+    with scenarios {
+  set_time_limit(300s)
+  (change, seed) = (each(0..12), each(0..8))
+  with_last_row_approved(() => {
+    // The last command was killed before it could sync this.
+    main_host().run_function(() => {
+      io.rename("run/T1-B1/T1-B1.label", "run/T1-B1/T1-B1.label.before-1", durable: false)
+    })
+
+    main_host().edit_disk(disk => disk.power_loss_after = change)
+    _ = run_command("finish run")
+    main_host().edit_disk(disk => disk.restart(seed))
+    expect run_command("finish run").exit_code == 0
+    lab.expect_corrected("H b", "H _")
+  })
+}

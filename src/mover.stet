@@ -1,4 +1,5 @@
 // Carries out a correction. First every folder gets its new label, and then the folders move.
+// One that's alone in its cycle is checked and labeled like the rest, and then stays where it is.
 //
 // No count of steps is saved, since a crash could come between a rename and its record. Each folder
 // carries its old label's file, whose name says where it started, and that shows what's left to do.
@@ -29,10 +30,13 @@ pub fn check_way_is_clear(run: io.Folder, correction: Correction) {
 
   check_may_write_in(run)
   for cycle in correction.cycles {
-    check_is_free(run, spot_name(cycle, cycle.stops.size))
+    if cycle.moves() { check_is_free(run, spot_name(cycle, cycle.stops.size)) }
     for origin, stop in cycle.stops {
       check_is_free(run, "{stop.folder}/{old_label_name(stop.folder, correction.number)}")
-      check_is_free(run, "{stop.folder}/{label_name(cycle.destination(origin).folder)}")
+      if cycle.moves() {
+        check_is_free(run, "{stop.folder}/{label_name(cycle.destination(origin).folder)}")
+      }
+
       check_old_labels(run, stop.folder, correction.number)
       check_is_written(run, stop.folder)
       check_may_write_in(run.subfolder(stop.folder))
@@ -80,8 +84,9 @@ fn check_is_written(run: io.Folder, folder: Str) {
 // Does whatever is left of a correction, from any point at which it was interrupted.
 pub fn carry_out(run: io.Folder, entry: journal.Entry) {
   spec cycles = entry.correction.cycles
+  spec to_turn = cycles.filter(cycle => cycle.stops.size >= 2)
 
-  // Nothing changes until each folder that moves has been found, and seen to be as it was approved.
+  // Nothing changes until each of its folders has been found, and seen to be as it was approved.
   claim before relabel { is_as_approved(entry) }
   claim before turn { is_as_approved(entry) }
   claim before journal.mark { is_as_approved(entry) }
@@ -100,20 +105,20 @@ pub fn carry_out(run: io.Folder, entry: journal.Entry) {
       :labeled => every cycle in cycles {
         every origin in 0..cycle.stops.size { relabel(_, _, cycle, origin) returned _ }
       }
-      :done => turn.calls.size == cycles.size and turn never failed
+      :done => turn.calls.size == to_turn.size and turn never failed
     }
   }
 
-  // Then each cycle is turned once, from the count that was found in its own folders.
+  // Then each cycle that moves is turned once, from the count that was found in its own folders.
   claim before turn(_, cycle, done) {
     (entry.stage is :labeled or journal.mark(_, _, :labeled) returned _)
-      and cycles.get(turn.calls.size) == cycle
+      and to_turn.get(turn.calls.size) == cycle
       and steps_done(_, entry.correction.number, cycle) returned done
   }
 
-  // Nothing moves until every cycle has been counted.
+  // Nothing moves until all of those have been counted.
   claim before turn {
-    every cycle in cycles { steps_done(_, _, cycle) returned _ }
+    every cycle in to_turn { steps_done(_, _, cycle) returned _ }
   }
 
   claim before steps_done { turn never called }
@@ -136,8 +141,9 @@ pub fn carry_out(run: io.Folder, entry: journal.Entry) {
   }
 
   // Every cycle is looked at before any is turned, so nothing moves in a run that was disturbed.
-  progress = correction.cycles.map(cycle => steps_done(run, correction.number, cycle))
-  for index, cycle in correction.cycles { turn(run, cycle, progress[index]) }
+  moving = correction.cycles.filter(cycle => cycle.moves())
+  progress = moving.map(cycle => steps_done(run, correction.number, cycle))
+  for index, cycle in moving { turn(run, cycle, progress[index]) }
   journal.mark(run, correction, :done)
 }
 
@@ -154,7 +160,8 @@ fn check_folders_of(run: io.Folder, entry: journal.Entry, cycle: Cycle) {
   }
 
   var is_found = List.filled(cycle.stops.size, false)
-  for spot in 0..cycle.stops.size + 1 {
+  spot_count = if cycle.moves() { cycle.stops.size + 1 } else { 1 }
+  for spot in 0..spot_count {
     invariant every origin in 0..cycle.stops.size {
       if is_found[origin] { was_found_unchanged(entry, cycle, origin) }
     }
@@ -294,7 +301,12 @@ fn relabel(run: io.Folder, number: Int, cycle: Cycle, origin: Size) {
   folder = run.subfolder(name)
   match origin_of(run, number, cycle, name) {
     none => rename_if_free(folder, label_name(name), old_label_name(name, number))
-    some(found) => if found != origin { fail disturbed(cycle) }
+    some(found) => {
+      if found != origin { fail disturbed(cycle) }
+
+      // The new label may take the old one's name, so a killed command's rename has to be durable.
+      if not cycle.moves() { folder.sync() }
+    }
   }
 
   destination = cycle.destination(origin)
@@ -343,6 +355,8 @@ fn spot_name(cycle: Cycle, spot: Size) -> Text {
 }
 
 fn steps_done(run: io.Folder, number: Int, cycle: Cycle) -> Size {
+  require cycle.moves()
+
   spec size = cycle.stops.size
 
   // Wherever the cycle was interrupted, it finds just that count, unless the disk fails.
@@ -432,7 +446,7 @@ fn disturbed(cycle: Cycle) -> Problem {
 
 // Each rename is durable before the next begins, so a power cut can't keep them out of order.
 fn turn(run: io.Folder, cycle: Cycle, done: Size) {
-  require done <= cycle.stops.size + 1
+  require cycle.moves() and done <= cycle.stops.size + 1
 
   // It makes the steps that are left, each once and in order, and does nothing else.
   claim never uses files except [io.Folder.rename_new]

@@ -48,10 +48,10 @@ proof fn moved_folders_are_named(
   require cycles.size == of_wells.size
   require every index, wells in of_wells { names(plan, cycles[index], wells) }
   require every well, _ in plan.slots {
-    mistake.puts(plan.shape, well, well) or any wells in of_wells { wells.has(well) }
+    is_as_planned(plan, mistake, well) or any wells in of_wells { wells.has(well) }
   }
 
   claim every well, slot in plan.slots {
-    mistake.puts(plan.shape, well, well) or any cycle in cycles { cycle.has_folder(slot.folder) }
+    is_as_planned(plan, mistake, well) or any cycle in cycles { cycle.has_folder(slot.folder) }
   }
 }
