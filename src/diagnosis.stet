@@ -1,13 +1,25 @@
 // Scores each mistake against the controls, and decides whether one of them is to be corrected.
 import ./mistakes { Mistake }
 import ./plans { Plan, Range, Slot }
-import ./trays { Well }
+import ./trays { Shape, Well }
 
 // By the well in which each was measured. A well with no usable reading is left out.
 pub type Readings = Map<Well, F64>
 
 // What one control says about one mistake.
 pub type Finding = fits | out_of_range | pushed_off | unread
+
+// Returns what this well of the plan has to read, wherever the mistake puts it. Returns none if it
+// doesn't count as a control.
+pub fn expected_range(plan: Plan, mistake: Mistake, well: Well, slot: Slot) -> Range? {
+  if is_read_as_empty(plan, mistake, well) { return plan.empty_range }
+  if slot.sample.is_empty() { slot.range else plan.empty_range } else { slot.range }
+}
+
+// Whether this well's sample was never loaded, and is judged by the well that it left empty.
+pub fn is_read_as_empty(plan: Plan, mistake: Mistake, well: Well) -> Bool {
+  plan.empty_range is not none and plan.is_never_loaded(mistake, well)
+}
 
 pub fn judge(
   plan: Plan,
@@ -16,7 +28,7 @@ pub fn judge(
   well: Well,
   range: Range,
 ) -> Finding {
-  if plan.is_never_loaded(mistake, well) { return :pushed_off }
+  if plan.empty_range is none and plan.is_never_loaded(mistake, well) { return :pushed_off }
   reading = readings.get(mistake.measured_at(plan.shape, well)) else return :unread
   if range.low <= reading <= range.high { :fits } else { :out_of_range }
 }
@@ -49,12 +61,17 @@ pub fn Score.fits_every_control(self) -> Bool { @misses == 0 and @unread == 0 }
 fn wells_to_score(plan: Plan) -> Map<Well, Slot> {
   claim has_every_control(plan, result)
 
-  plan.slots.filter((_, slot) => slot.range is not none)
+  plan.slots.filter((well, slot) => may_count(plan, well, slot))
+}
+
+fn may_count(plan: Plan, well: Well, slot: Slot) -> Bool {
+  may_be_empty = slot.sample.is_empty() or well.row == plan.shape.rows - 1
+  slot.range is not none or (plan.empty_range is not none and may_be_empty)
 }
 
 spec fn has_every_control(plan: Plan, wells: Map<Well, Slot>) -> Bool {
   (every well, slot in wells { identical(plan.slots.get(well), some(slot)) })
-    and every well, slot in plan.slots { wells.has(well) or slot.range is none }
+    and every well, slot in plan.slots { wells.has(well) or not may_count(plan, well, slot) }
 }
 
 fn score_of(plan: Plan, readings: Readings, wells: Map<Well, Slot>, mistake: Mistake) -> Score {
@@ -67,7 +84,7 @@ fn score_of(plan: Plan, readings: Readings, wells: Map<Well, Slot>, mistake: Mis
   is_pushed_off_a_miss = skips_loaded_row(plan, readings, mistake)
   var tally = Score { mistake, fits: 0, misses: 0, unread: 0 }
   for well, slot in wells {
-    range = slot.range else continue
+    range = expected_range(plan, mistake, well, slot) else continue
     match judge(plan, readings, mistake, well, range) {
       :fits => tally.fits += 1
       :out_of_range => tally.misses += 1
@@ -108,9 +125,10 @@ pub fn diagnose(plan: Plan, readings: Readings, tried: [Mistake]) -> Diagnosis {
     }
   }
 
-  // Skipping the last row never stands alone, as whatever fits it also fits the plan.
+  // With no range for an empty well, skipping the last row never stands alone, as whatever fits it
+  // also fits the plan.
   claim if result.verdict is :correct(mistake) and tried.has(:as_planned) {
-    not mistake.skips_last_row(plan.shape)
+    plan.empty_range is not none or not mistake.skips_last_row(plan.shape)
   }
 
   // Whichever of the mistakes was really made, the verdict is never another one.
@@ -147,8 +165,8 @@ spec fn stands_alone(plan: Plan, readings: Readings, tried: [Mistake], mistake: 
 
 spec fn fits_every_control(plan: Plan, readings: Readings, mistake: Mistake) -> Bool {
   every well, slot in plan.slots {
-    if slot.range is some(range) {
-      not plan.is_never_loaded(mistake, well)
+    if range_of(plan, mistake, well, slot) is some(range) {
+      not has_no_well_to_read(plan, mistake, well)
         and reads_in_range(plan, readings, mistake, well, range)
     }
   }
@@ -156,8 +174,8 @@ spec fn fits_every_control(plan: Plan, readings: Readings, mistake: Mistake) -> 
 
 spec fn is_ruled_out(plan: Plan, readings: Readings, mistake: Mistake) -> Bool {
   any well, slot in plan.slots {
-    slot.range is some(range)
-      and if plan.is_never_loaded(mistake, well) {
+    range_of(plan, mistake, well, slot) is some(range)
+      and if has_no_well_to_read(plan, mistake, well) {
         mistake is :skipped_row(tray, row) and is_shown_loaded(plan, readings, tray, row)
       } else {
         reading_of(plan, readings, mistake, well) is some(reading) and not is_in(range, reading)
@@ -165,10 +183,22 @@ spec fn is_ruled_out(plan: Plan, readings: Readings, mistake: Mistake) -> Bool {
   }
 }
 
+// README.md's rule for the range that a well expects, which mustn't call `expected_range`.
+spec fn range_of(plan: Plan, mistake: Mistake, well: Well, slot: Slot) -> Range? {
+  if plan.empty_range is none { return slot.range }
+  if slot.sample == "" { return slot.range else plan.empty_range }
+  if plan.is_never_loaded(mistake, well) { plan.empty_range } else { slot.range }
+}
+
+spec fn has_no_well_to_read(plan: Plan, mistake: Mistake, well: Well) -> Bool {
+  plan.empty_range is none and plan.is_never_loaded(mistake, well)
+}
+
 // A skipped row that explains every control that it leaves on the tray, and isn't shown to be
-// loaded.
+// loaded. That's only asked if there's no range for an empty well.
 spec fn is_possible_skip(plan: Plan, readings: Readings, mistake: Mistake) -> Bool {
-  mistake is :skipped_row(tray, row)
+  plan.empty_range is none
+    and mistake is :skipped_row(tray, row)
     and not is_shown_loaded(plan, readings, tray, row)
     and every well, slot in plan.slots {
       if slot.range is some(range) {
@@ -214,7 +244,12 @@ spec fn reading_of(plan: Plan, readings: Readings, mistake: Mistake, planned: We
 // aren't controls may read anything.
 spec fn could_be_measured(plan: Plan, readings: Readings, real: Mistake) -> Bool {
   real.is_within(plan.shape) and every planned, slot in plan.slots {
-    every well, reading in readings { is_true_of(plan, real, planned, slot, well, reading) }
+    every well, reading in readings {
+      match plan.empty_range {
+        none => is_true_of(plan, real, planned, slot, well, reading)
+        some(empty) => is_within_ranges(plan.shape, real, empty, planned, slot, well, reading)
+      }
+    }
   }
 }
 
@@ -233,4 +268,32 @@ spec fn is_true_of(
   if real.puts(plan.shape, planned, well) { return fits }
   if not real.skips(well) { return true }
   if slot.sample != "" { well != planned or not fits } else { fits }
+}
+
+// The same, once it's known what an empty well reads. Controls and empty wells read within their
+// ranges wherever they're put, and a skipped row's wells stand for those that had no room.
+spec fn is_within_ranges(
+  shape: Shape,
+  real: Mistake,
+  empty: Range,
+  planned: Well,
+  slot: Slot,
+  well: Well,
+  reading: F64,
+) -> Bool {
+  if real.puts(shape, planned, well) and slot.sample != "" {
+    return if slot.range is some(range) { is_in(range, reading) } else { true }
+  }
+
+  is_left_empty = real.puts(shape, planned, well) or real.leaves_empty(shape, planned, well)
+  not is_left_empty or reads_as_empty(empty, slot, reading)
+}
+
+// Whether an empty well that stands for this slot reads within the range that applies to it.
+pub spec fn reads_as_empty(empty: Range, slot: Slot, reading: F64) -> Bool {
+  if slot.sample == "" and slot.range is some(own) {
+    is_in(own, reading)
+  } else {
+    is_in(empty, reading)
+  }
 }

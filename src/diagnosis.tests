@@ -12,7 +12,11 @@ fn cells(picture: Str) -> List<(Well, u8)> {
   found
 }
 
-fn verdict(planned: Str, measured: Str) -> Verdict {
+fn verdict(planned: Str, measured: Str, empty: Range? = none) -> Verdict {
+  diagnosed(planned, measured, empty).verdict
+}
+
+fn diagnosed(planned: Str, measured: Str, empty: Range?) -> Diagnosis {
   var text = "tray,well,sample,low,high\n"
   for (well, cell) in cells(planned) {
     rest = match cell {
@@ -31,8 +35,8 @@ fn verdict(planned: Str, measured: Str) -> Verdict {
     if cell.to_digit(10) is some(digit) { readings[well] = F64(digit) }
   }
 
-  plan = plans.parse(text)
-  diagnose(plan, readings, plan.mistakes_to_try()).verdict
+  plan = plans.parse(text, empty)
+  diagnose(plan, readings, plan.mistakes_to_try())
 }
 
 test "each kind of mistake is found" {
@@ -88,6 +92,35 @@ test "a row is shown to be loaded only by its own controls that have a sample" {
   expect verdict("H. .. H. / L. L. L.", "95 55 95 / 15 15 15") == :undecided
 }
 
+const only_zero = Range { low: 0.0, high: 0.0 }
+
+test "once empty wells have a range, a full tray's skipped row is found" {
+  expect verdict("H. L. H.", "00 95 15", only_zero) == :correct(:skipped_row(0, 0))
+  expect verdict("H. L. H.", "95 00 15", only_zero) == :correct(:skipped_row(0, 1))
+  expect verdict("H. L. H.", "95 15 00", only_zero) == :correct(:skipped_row(0, 2))
+}
+
+test "and controls in just the corners can show a tray to be sound" {
+  expect verdict("H. .. .L", "95 55 51") == :undecided
+  expect verdict("H. .. .L", "95 55 51", only_zero) == :as_planned
+}
+
+test "a row that looks empty doesn't rule out the plan, since samples may read anything" {
+  expect verdict("H. L. ..", "95 15 00", only_zero) == :undecided
+}
+
+test "an empty well with no reading neither confirms a skipped row nor rules it out" {
+  expect verdict("H. L. H.", "95 15 0?", only_zero) == :undecided
+  expect verdict("H. L. ..", "95 15 ??", only_zero) == :undecided
+}
+
+test "an empty well keeps its own range, even in a skipped row" {
+  wide = Range { low: 0.0, high: 3.0 }
+  expect verdict("H. L. H_", "33 95 15", wide) == :correct(:skipped_row(0, 0))
+  expect verdict("H. L. H0", "30 95 15", wide) == :correct(:skipped_row(0, 0))
+  expect verdict("H. L. H0", "33 95 15", wide) == :undecided
+}
+
 // What's planned for a well, and what it reads wherever it's put. Samples may read like controls.
 table Filling   | planned: Str | reading: Str {
   high          | "H"          | "9"
@@ -117,5 +150,74 @@ test "whatever the samples read, a skipped row passes as nothing else" (rows: [[
     loaded.insert(index, [:empty, :empty])
     found = verdict(planned, draw(loaded, filling => filling.reading))
     expect found is :undecided or found == :correct(:skipped_row(tray, row))
+  }
+}
+
+// Returns the rows as this mistake would load them. What had no room becomes an empty well.
+fn load(rows: [[Filling; 2]], mistake: Mistake) -> List<[Filling; 2]> {
+  var loaded = copy rows
+  match mistake {
+    :as_planned => {}
+    :backward(tray) => for row in 0..3 {
+      opposite = rows[tray * 3 + 2 - row]
+      loaded[tray * 3 + row] = [opposite[1], opposite[0]]
+    }
+    :skipped_row(tray, row) => {
+      var lost = loaded.remove(tray * 3 + 2)
+      for edit filling in lost {
+        if filling is not :empty_control { filling = :empty }
+      }
+
+      loaded.insert(tray * 3 + row, lost)
+    }
+    :swapped(_, _) => loaded = rows[3..] + rows[..3]
+  }
+
+  loaded
+}
+
+// A slow model of a score, for empty wells that read 0 to 1. It goes by what's in each well.
+fn model_score(rows: [[Filling; 2]], measured: Str, mistake: Mistake) -> Score {
+  var score = Score { mistake, fits: 0, misses: 0, unread: 0 }
+  loaded = load(rows, mistake)
+  for (well, cell) in cells(measured) {
+    allowed = match loaded[well.tray * 3 + well.row][well.column] {
+      :high => "89"
+      :low => "12"
+      :empty_control => "0"
+      :empty => "01"
+      else => continue
+    }
+
+    if cell == '?' {
+      score.unread += 1
+    } else if allowed.has(cell) {
+      score.fits += 1
+    } else {
+      score.misses += 1
+    }
+  }
+
+  score
+}
+
+test "with a range for empty wells, scores are the model's, and a verdict is what happened" (
+  rows: [[Filling; 2]; 6],
+  unread: u8,
+) {
+  planned = draw(rows, filling => filling.planned)
+  if not planned.bytes.any(cell => cell is 'H' | 'L' | '0') { return }  // Such a plan is refused.
+
+  empty = Range { low: 0.0, high: 1.0 }
+  for real in diagnosed(planned, planned, empty).scores.map(score => score.mistake) {
+    var drawn = draw(load(rows, real), filling => filling.reading).into_bytes()
+    at = Int(unread) % 32
+    if drawn.get(at) is some(cell) and cell.is_digit() { drawn[at] = '?' }
+    measured = drawn.utf8_lossy()
+
+    found = diagnosed(planned, measured, empty)
+    for score in found.scores { expect score == model_score(rows, measured, score.mistake) }
+    expect found.verdict is :undecided
+      or found.verdict == if real is :as_planned { :as_planned } else { :correct(real) }
   }
 }

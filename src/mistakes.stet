@@ -53,6 +53,14 @@ pub spec fn Mistake.skips(self, well: Well) -> Bool {
   self is :skipped_row(tray, row) and well.tray == tray and well.row == row
 }
 
+// Whether `well` is in the skipped row, in the same column as `planned` is in the last row.
+pub spec fn Mistake.leaves_empty(self, shape: Shape, planned: Well, well: Well) -> Bool {
+  @skips(well)
+    and planned.tray == well.tray
+    and planned.row + 1 == shape.rows
+    and planned.column == well.column
+}
+
 pub spec fn Mistake.skips_last_row(self, shape: Shape) -> Bool {
   self is :skipped_row(_, row) and row == shape.rows - 1
 }

@@ -15,6 +15,7 @@ pub type Plan {
   pub readonly shape: Shape,
   pub readonly tray_names: List<Text>,
   pub readonly slots: Map<Well, Slot>,
+  pub readonly empty_range: Range?,  // What an empty well reads, if the user has said.
 }
   claim @tray_names.all_distinct(name => name)
   claim every well, _ in @slots { @shape.has(well) }
@@ -110,8 +111,15 @@ data Line { tray: Text, well: Text, sample: Text, low: F64?, high: F64? }
 
 Line is csv.Csv
 
-pub fn parse(text: Str) -> Plan {
-  var plan = Plan { shape: Shape { trays: 1, rows: 1, columns: 1 }, tray_names: [], slots: Map() }
+pub fn parse(text: Str, empty_range: Range? = none) -> Plan {
+  claim if succeeds { identical(result.empty_range, empty_range) }
+
+  var plan = Plan {
+    shape: Shape { trays: 1, rows: 1, columns: 1 },
+    tray_names: [],
+    slots: Map(),
+    empty_range,
+  }
 
   var reader = csv.named_reader(text, ',')
   reader.rename_columns(name => name.trim().lower_ascii())

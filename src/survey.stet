@@ -71,6 +71,7 @@ pub fn read_run(run: io.Folder, plan: Plan) -> Survey {
 // Nothing differs, except that a well may have lost its sample, and with it its range.
 spec fn is_same_but_emptied(given: Plan, plan: Plan) -> Bool {
   plan.shape == given.shape
+    and identical(plan.empty_range, given.empty_range)
     and (every well, _ in plan.slots { given.slots.has(well) })
     and every well, slot in given.slots {
       plan.slots.get(well) is some(kept)
