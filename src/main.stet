@@ -9,7 +9,7 @@ import ./journal
 import ./mistakes { Mistake }
 import ./mover
 import ./permissions
-import ./plans { Plan }
+import ./plans { Plan, Range }
 import ./problem { Problem }
 import ./report
 import ./survey { Survey }
@@ -71,15 +71,37 @@ data Options { command: Command }
 
 type Command =
   | check(plan: cli.File, run: cli.File, Check)  // score the mistakes, and propose a correction
-  | apply(plan: cli.File, run: cli.File, code: Text)  // approve the correction that has this code
+  // approve the correction that has this code
+  | apply(plan: cli.File, run: cli.File, code: Text, Apply)
   | finish(run: cli.File)  // finish a correction that was interrupted
 
 data Check {
-  all: Bool,  // list every mistake that was tried
+  all: Bool,           // list every mistake that was tried
+  empty: TypedRange?,  // what an empty well reads
+}
+
+data Apply {
+  empty: TypedRange?,  // what an empty well reads, as it was given to check
+}
+
+// A range, with its spelling for the command that `check` prints.
+data TypedRange { range: Range, spelling: Text }
+
+TypedRange is Shown {
+  fn text(self) -> Text { @spelling }
+}
+
+TypedRange is FromText {
+  misfit = "must be two numbers as LOW:HIGH, with LOW no higher"
+
+  fn read(text: Str) -> TypedRange? {
+    TypedRange { range: try plans.parse_range(text), spelling: text }
+  }
 }
 
 Options is cli.Cli { command as "COMMAND" }
-Check is cli.Cli
+Check is cli.Cli { empty as "--empty LOW:HIGH" }
+Apply is cli.Cli { empty as "--empty LOW:HIGH" }
 
 table Outcome | exit_code: u8 {
   in_order    | 0
@@ -88,9 +110,9 @@ table Outcome | exit_code: u8 {
   undecided   | 3
 }
 
-fn read_plan(file: cli.File) -> Plan {
+fn read_plan(file: cli.File, empty: Range?) -> Plan {
   text = io.read_text(file.path())
-  plans.parse(text) catch e { fail Problem("{file.text()}: {e}") }
+  plans.parse(text, empty) catch e { fail Problem("{file.text()}: {e}") }
 }
 
 fn examine(run: io.Folder, plan: Plan) -> (Survey, Diagnosis) {
@@ -142,7 +164,7 @@ fn check(plan_file: cli.File, run_folder: cli.File, options: Check) -> Outcome {
     }
   }
 
-  plan = read_plan(plan_file)
+  plan = read_plan(plan_file, options.empty?.range)
   run = io.Folder.open_to_read(run_folder.path())
   lock = run.lock(shared: true)
   number = next_number(journal.latest(run))
@@ -162,13 +184,14 @@ fn check(plan_file: cli.File, run_folder: cli.File, options: Check) -> Outcome {
     :correct(mistake) => {
       correction = propose(seen, mistake, number)
       Console.print(report.proposal(seen, mistake, correction))
-      Stdout.write(report.how_to_approve(plan_file.text(), run_folder.text(), correction))
+      empty = options.empty?.spelling
+      Stdout.write(report.how_to_approve(empty, plan_file.text(), run_folder.text(), correction))
       :proposed
     }
   }
 }
 
-fn apply(plan_file: cli.File, run_folder: cli.File, code: Str) -> Outcome {
+fn apply(plan_file: cli.File, run_folder: cli.File, code: Str, options: Apply) -> Outcome {
   run = io.Folder.open_to_edit(run_folder.path())
   _lock = run.lock()
   latest = journal.latest(run)
@@ -176,7 +199,7 @@ fn apply(plan_file: cli.File, run_folder: cli.File, code: Str) -> Outcome {
     recorded
   } else {
     number = next_number(latest)
-    approve(run, read_plan(plan_file), number, code)
+    approve(run, read_plan(plan_file, options.empty?.range), number, code)
   }
 
   complete(run, entry)
@@ -263,7 +286,7 @@ fn main() -> u8 {
   options = cli.read<Options>("plate") catch e { return cli.report(e) }
   outcome = match options.command {
     :check(plan, run, flags) => check(plan, run, flags)
-    :apply(plan, run, code) => apply(plan, run, code)
+    :apply(plan, run, code, flags) => apply(plan, run, code, flags)
     :finish(run) => finish(run)
   } catch e {
     return report_failure("{e}")

@@ -715,8 +715,8 @@ fn interrupt(command: Str, change: Int) -> Bool {
 }
 
 // Approves the correction, and gets it just as far as making this file.
-fn stop_once_there_is(path: Str) {
-  approval = lab.approval()
+fn stop_once_there_is(path: Str, operands: Str = "plan.csv run") {
+  approval = lab.approval(operands)
   for change in 0..100 {
     _ = interrupt(approval, change)
     if read_file(path) is not none { return }
@@ -1322,5 +1322,221 @@ test "a label that's replaced under its own name survives a kill and then a powe
     main_host().edit_disk(disk => disk.restart(seed))
     expect run_command("finish run").exit_code == 0
     lab.expect_corrected("H b", "H _")
+  })
+}
+
+fn check_with_empty() -> CommandResult { run_command("check plan.csv run --empty=-0.5:0.5") }
+
+fn with_row_b_skipped(scene: fn()) {
+  with_readings(controls_in_each_row, "90 40 1  0 -0.2 0.5  91 30 1.5", scene)
+}
+
+const row_b_approval = "apply --empty=-0.5:0.5 plan.csv run 15b162aaac93"
+const row_b_done = CommandResult { stdout: "Correction 1 is done: row B of tray T1 was skipped.\n" }
+
+test "with --empty, a full tray's skipped row is proposed" with scenarios {
+  with_row_b_skipped(() => {
+    expected = """
+      fit  miss  unread  explanation
+        7     0       0  row B of tray T1 was skipped
+        5     1       0  loaded as planned
+        3     4       0  row A of tray T1 was skipped
+        3     4       0  row C of tray T1 was skipped
+        1     5       0  tray T1 went in backward
+
+      Proposed correction: row B of tray T1 was skipped.
+        T1-A1 Pt-ref expects 85 to 95: T1-A1 read 90
+        T1-A3 silica expects 0 to 2: T1-A3 read 1
+        T1-B1 Pt-ref expects 85 to 95: T1-C1 read 91
+        T1-B3 silica expects 0 to 2: T1-C3 read 1.5
+        T1-C1 (empty, as Pt-ref was never loaded) expects -0.5 to 0.5: T1-B1 read 0
+        T1-C2 (empty, as Ni-03 was never loaded) expects -0.5 to 0.5: T1-B2 read -0.2
+        T1-C3 (empty, as silica was never loaded) expects -0.5 to 0.5: T1-B3 read 0.5
+
+      folder  label   new name  new label
+      T1-B1   Pt-ref  T1-C1     (empty)
+      T1-C1   Pt-ref  T1-B1     Pt-ref
+      T1-B2   Ni-02   T1-C2     (empty)
+      T1-C2   Ni-03   T1-B2     Ni-02
+      T1-B3   silica  T1-C3     (empty)
+      T1-C3   silica  T1-B3     silica
+      Pt-ref, planned for T1-C1, was never loaded.
+      Ni-03, planned for T1-C2, was never loaded.
+      silica, planned for T1-C3, was never loaded.
+
+      To approve it, run: plate apply --empty=-0.5:0.5 plan.csv run 15b162aaac93
+
+      """
+    expect check_with_empty() == CommandResult { exit_code: 1, stdout: expected }
+  })
+}
+
+test "once that's corrected, the run is sound with the option or without" with scenarios {
+  with_row_b_skipped(() => {
+    expect run_command(row_b_approval) == row_b_done
+    with_option = """
+      fit  miss  unread  explanation
+        7     0       0  loaded as planned
+        3     4       0  row A of tray T1 was skipped
+        3     4       0  row B of tray T1 was skipped
+        1     6       0  tray T1 went in backward
+      Labeled as empty, though the plan has a sample: T1-C1, T1-C2, T1-C3
+
+      The folders match the plan, so there's nothing to correct.
+
+      """
+    expect check_with_empty() == CommandResult { stdout: with_option }
+
+    without_option = """
+      fit  miss  unread  explanation
+        4     0       0  loaded as planned
+        3     1       0  row A of tray T1 was skipped
+        3     1       0  row B of tray T1 was skipped
+        1     3       0  tray T1 went in backward
+      Labeled as empty, though the plan has a sample: T1-C1, T1-C2, T1-C3
+
+      The folders match the plan, so there's nothing to correct.
+
+      """
+    expect run_check() == CommandResult { stdout: without_option }
+  })
+}
+
+test "with --empty, a well that's planned empty counts, by its own range if it has one"
+    with scenarios {
+  plan_lines = """
+    T1,A1,Pt-ref,85,95
+    T1,A2,Ni-01,,
+    T1,A3,,,
+    T1,B1,Ni-02,,
+    T1,B2,Ni-03,,
+    T1,B3,,0,3
+    T1,C1,Ni-04,,
+    T1,C2,Ni-05,,
+    T1,C3,silica,0,2
+    """
+  with_readings(plan_lines, "90 40 -0.5  0 0.6 2.5  30 55 1.1", () => {
+    expected = """
+      fit  miss  unread  explanation
+        4     0       0  loaded as planned
+        4     2       0  row B of tray T1 was skipped
+        1     3       0  tray T1 went in backward
+        3     3       0  row C of tray T1 was skipped
+        2     4       0  row A of tray T1 was skipped
+
+      The folders match the plan, so there's nothing to correct.
+
+      """
+    expect check_with_empty() == CommandResult { stdout: expected }
+  })
+}
+
+test "a row that looks empty doesn't by itself rule out the plan" with scenarios {
+  plan_lines = """
+    T1,A1,Pt-ref,85,95
+    T1,A2,Ni-01,,
+    T1,B1,silica,0,2
+    T1,B2,Ni-02,,
+    T1,C1,silica,0,2
+    T1,C2,Ni-03,,
+    """
+  with_readings(plan_lines, "90 40  0 0  1.1 30", () => {
+    expected = """
+      fit  miss  unread  explanation
+        3     0       0  loaded as planned
+        4     0       0  row B of tray T1 was skipped
+        1     2       0  tray T1 went in backward
+        2     2       0  row C of tray T1 was skipped
+        1     3       0  row A of tray T1 was skipped
+
+      No correction is proposed: the controls leave 2 explanations open.
+
+      """
+    expect check_with_empty() == CommandResult { exit_code: 3, stdout: expected }
+  })
+}
+
+// Row C was skipped. T1-C2 reads as given, and T1-C3 was planned empty.
+fn with_row_c_skipped(c2: Str, scene: fn()) {
+  plan_lines = controls_in_each_row.replace("C3,silica,0,2", "C3,,,")
+  with_readings(plan_lines, "90 40 1  91 30 1.5  0 {c2} 0.1", scene)
+}
+
+test "an empty well with no reading is unread" with scenarios {
+  with_row_c_skipped("?", () => {
+    expected = """
+      fit  miss  unread  explanation
+        6     0       1  row C of tray T1 was skipped
+        5     1       0  loaded as planned
+        3     4       0  row A of tray T1 was skipped
+        3     4       0  row B of tray T1 was skipped
+        1     5       0  tray T1 went in backward
+
+      No correction is proposed: nothing that was tried fits every control.
+      The closest is "row C of tray T1 was skipped":
+        T1-A1 Pt-ref expects 85 to 95: T1-A1 read 90
+        T1-A3 silica expects 0 to 2: T1-A3 read 1
+        T1-B1 Pt-ref expects 85 to 95: T1-B1 read 91
+        T1-B3 silica expects 0 to 2: T1-B3 read 1.5
+        T1-C1 (empty, as Pt-ref was never loaded) expects -0.5 to 0.5: T1-C1 read 0
+        T1-C2 (empty, as Ni-03 was never loaded) expects -0.5 to 0.5: T1-C2 has no reading
+        T1-C3 (empty) expects -0.5 to 0.5: T1-C3 read 0.1
+
+      """
+    expect check_with_empty() == CommandResult { exit_code: 3, stdout: expected }
+  })
+}
+
+test "an empty well that's out of range is shown as a miss" with scenarios {
+  with_row_c_skipped("0", () => {
+    write_file("run/T1-C3/reading.txt", "0.6")
+    result = check_with_empty()
+    expect result.exit_code == 3
+    expect result.stdout.ends_with("  T1-C3 (empty) expects -0.5 to 0.5: T1-C3 read 0.6, a miss\n")
+  })
+}
+
+test "an --empty that isn't a range is refused, and nothing changes" with scenarios {
+  range = each("0.5:-0.5", "", "0", "0:", "x:1", "nan:1", "0:1:2")
+  command = each("check plan.csv run", "apply plan.csv run 15b162aaac93")
+  with_row_b_skipped(() => {
+    before = lab.files()
+    result = run_command("{command} --empty={range}")
+    expect result.exit_code == 2 and result.stdout == "" and result.stderr.contains("--empty")
+    expect lab.files() == before
+  })
+}
+
+test "a new approval is judged with the option that apply is given" with scenarios {
+  with_row_b_skipped(() => {
+    before = lab.files()
+    expect run_command("apply plan.csv run 15b162aaac93")
+      == refusal("no correction is proposed for this run")
+    expect run_command("apply --empty=-0.5:0.6 plan.csv run 15b162aaac93") == refusal(
+      "that isn't the code of the correction that's proposed now, so check the run again"
+    )
+    write_file("run/T1-B2/reading.txt", "-0.3")
+    expect run_command(row_b_approval) == refusal(
+      "that isn't the code of the correction that's proposed now, so check the run again"
+    )
+    write_file("run/T1-B2/reading.txt", "-0.2\n")
+    expect lab.files() == before
+  })
+}
+
+test "an interrupted correction is finished without the option" with scenarios {
+  with_row_b_skipped(() => {
+    stop_once_there_is("run/T1-B1.parked/reading.txt", "--empty=-0.5:0.5 plan.csv run")
+    expect run_command(each("finish run", "apply plan.csv run 15b162aaac93", row_b_approval))
+      == row_b_done
+  })
+}
+
+test "the printed command has the option as it was typed, ahead of any --" with scenarios {
+  with_row_b_skipped(() => {
+    main_host().run_function(() => io.rename("run", "-run"))
+    approval = lab.approval("--empty -.50:5e-1 -- plan.csv -run")
+    expect approval == "apply --empty=-.50:5e-1 -- plan.csv -run 15b162aaac93"
+    expect run_command(approval) == row_b_done
   })
 }

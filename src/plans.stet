@@ -7,6 +7,22 @@ import ./trays { Count, Shape, Well }
 // The readings from `low` to `high`, both included.
 pub data Range { low: F64, high: F64 }
 
+// Reads LOW:HIGH, whose numbers are spelled as in a plan.
+pub fn parse_range(text: Str) -> Range? {
+  claim if result is some(range) { range.low <= range.high }
+
+  (first, second) = text.cut(':')
+  (low, high) = (try parse_end(first), try parse_end(try second))
+  if low <= high { Range { low, high } } else { none }
+}
+
+fn parse_end(text: Str) -> F64? {
+  number = text.trim_chars(padding)
+  number.to_float() else number.bytes.to_inf_or_nan()
+}
+
+const padding = ascii_set(" \t")
+
 // `sample` is empty for a well that's meant to stay empty. A well with a range is a control.
 pub data Slot { folder: Text, sample: Text, range: Range? }
 

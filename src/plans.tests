@@ -52,3 +52,16 @@ test "a tray whose name looks like a folder's doesn't share that folder" {
   plan = parse("{header}T,A1,a,1,2\nT-A1,A1,b,,\nT-,A01,c,,")
   expect plan.slots.values().map(slot => copy slot.folder) == ["T-A1", "T-A1-A1", "T--A01"]
 }
+
+expect parse_range("-0.5:.5") == Range { low: -0.5, high: 0.5 }
+expect parse_range(each("", ":", "1", "0:1:2", "0,1", "0.5:-0.5")) is none
+
+const numbers = "0|-1|+1|.5|5.|1E3|1e-999| 2\t|inf|-inf|+Infinity"
+const not_numbers = "|nan|1e999|x|1_0|0x1|--1|1 1|\u{a0}1"
+
+test "a range's ends are read just as a plan's are" {
+  spellings = numbers.split('|').list() + not_numbers.split('|').list()
+  (low, high) = (spellings[each(0..spellings.size)], spellings[each(0..spellings.size)])
+  in_plan = parse("{header}T,A1,a,{low},{high}").slots.values()[0].range catch _ { none }
+  expect parse_range("{low}:{high}") == in_plan
+}

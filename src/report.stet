@@ -80,19 +80,25 @@ pub fn proposal(run: Survey, mistake: Mistake, correction: Correction) -> Text {
 }
 
 // Returns a line to paste into a shell. It's bytes, since a file's name needn't be UTF-8.
-pub fn how_to_approve(plan_file: Str, run_folder: Str, correction: Correction) -> List<u8> {
-  var words: List<Text> = ["plate", "apply"]
+pub fn how_to_approve(
+  empty: Str?,
+  plan_file: Str,
+  run_folder: Str,
+  correction: Correction,
+) -> List<u8> {
+  option = empty.map(range => "--empty={shlex.quote(range)} ") else ""
+  var words = List<Text>()
   if plan_file.starts_with("-") or run_folder.starts_with("-") { words.push("--") }
   words.append([plan_file, run_folder, correction.code()])
-  system.raw_name_bytes("To approve it, run: {shlex.join(words)}\n")
+  system.raw_name_bytes("To approve it, run: plate apply {option}{shlex.join(words)}\n")
 }
 
-// Returns a line for each control, with what it read if this was the mistake.
+// Returns a line for each well that counts as a control, with what it read if this was the mistake.
 pub fn evidence(run: Survey, mistake: Mistake) -> List<Text> {
   plan = run.plan
   is_pushed_off_a_miss = diagnosis.skips_loaded_row(plan, run.readings, mistake)
   plan.slots.filter_map((well, slot) => {
-    range = try slot.range
+    range = try diagnosis.expected_range(plan, mistake, well, slot)
     measured = mistake.measured_at(plan.shape, well)
     folder = plan.slots[measured].folder
     finding = match diagnosis.judge(plan, run.readings, mistake, well, range) {
@@ -103,7 +109,13 @@ pub fn evidence(run: Survey, mistake: Mistake) -> List<Text> {
       :unread => "{folder} has no reading"
     }
 
-    "{slot.folder} {shown(slot.sample)} expects {range.low} to {range.high}: {finding}"
+    contents = if diagnosis.is_read_as_empty(plan, mistake, well) {
+      "(empty, as {slot.sample} was never loaded)"
+    } else {
+      shown(slot.sample)
+    }
+
+    "{slot.folder} {contents} expects {range.low} to {range.high}: {finding}"
   })
 }
 
