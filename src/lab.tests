@@ -76,16 +76,29 @@ pub fn files() -> Map<Text, Text> {
   })
 }
 
+// If fewer samples were loaded than planned, returns the last row's folders in the tray that's
+// short.
+fn lost_row(planned: Str, loaded: Str) -> List<Text> {
+  if loaded.count("_") == planned.count("_") { return [] }
+  (before, after) = (planned.split('/').list(), loaded.split('/').list())
+  var short = 0
+  while before[short] == after[short] { short += 1 }
+  in_tray = wells(planned).filter(((tray, _, _)) => tray == "T{short + 1}")
+  last_row = in_tray[in_tray.size - 1].1[0]
+  in_tray.filter(((_, well, _)) => well[0] == last_row).map(((tray, well, _)) => "{tray}-{well}")
+}
+
 // Expects each folder to be named and labeled for what was loaded in it, and to hold all that the
 // instrument wrote there. It goes by the spectra, which say where and what they were measured on.
 pub fn expect_corrected(planned: Str, loaded: Str) {
   found = files()
   var unclaimed = Map.of(wells(loaded), ((tray, well, sample)) => ("{tray}-{well}", sample))
   labels = Map.of(wells(planned), ((tray, well, sample)) => ("{tray}-{well}", sample))
+  lost = lost_row(planned, loaded)
   for folder, planned_sample in labels {
     (_, some(origin)) = found["{folder}/raw/spectrum"].cut_text(" in ") else panic("not a spectrum")
     sample = unclaimed.swap_remove(origin) else panic("{origin} is there twice")
-    expect sample == if loaded.contains(planned_sample) { planned_sample } else { "" }
+    expect sample == if lost.has(folder) { "" } else { planned_sample }
 
     var expected = Map<Text, Text>()
     expected["{folder}/{folder}.label"] = "{sample}\n"

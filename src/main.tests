@@ -519,15 +519,17 @@ test "in any layout, a proposal is never the wrong correction" (fillings: [Filli
   loaded = misloaded(trays, Sim.below(4), Sim.below(2), Sim.below(3))
     .map(rows => rows.join(" "))
     .join(" / ")
-  with_run(planned, loaded, () => {
-    code = run_check().exit_code
-    expect code is 0 | 1 | 3
-    if code == 0 { expect loaded == planned }
-    if code == 1 {
-      expect run_command(lab.approval()).exit_code == 0
-      lab.expect_corrected(planned, loaded)
-    }
-  })
+  for operands in ["plan.csv run", with_empty] {
+    with_run(planned, loaded, () => {
+      code = run_command("check {operands}").exit_code
+      expect code is 0 | 1 | 3
+      if code == 0 { expect loaded == planned }
+      if code == 1 {
+        expect run_command(lab.approval(operands)).exit_code == 0
+        lab.expect_corrected(planned, loaded)
+      }
+    })
+  }
 }
 
 test "a proposal shows each move, and the samples that were never loaded" with scenarios {
@@ -685,17 +687,20 @@ test "approving twice, or finishing what's done, moves nothing" with scenarios {
   })
 }
 
-// Cycles of three folders and of two.
-table Small | planned: Str | loaded: Str {
-  skipped   | "H L c"      | "_ H L"
-  backward  | "Ha Lb"      | "bL aH"
+const with_empty = "--empty=-0.5:0.5 plan.csv run"
+
+// Cycles of three folders, of two and of one.
+table Small | planned: Str | loaded: Str | operands: Str {
+  skipped   | "H L c"      | "_ H L"     | "plan.csv run"
+  backward  | "Ha Lb"      | "bL aH"     | "plan.csv run"
+  last_row  | "Ha Lb"      | "Ha __"     | with_empty
 }
 
 test "whatever fails, the same command finishes the correction for good" with scenarios {
   set_time_limit(300s)
   small = each(Small.all)
   with_run(small.planned, small.loaded, () => {
-    approval = lab.approval()
+    approval = lab.approval(small.operands)
     first = simulate(() => run_command(approval))
     if first.exit_code != 0 { expect run_command(approval).exit_code == 0 }
     power_loss()
@@ -760,7 +765,7 @@ const change_count = 80
 test "correcting a small tray takes few enough changes to fail each" with scenarios {
   small = each(Small.all)
   with_run(small.planned, small.loaded, () => {
-    approval = lab.approval()
+    approval = lab.approval(small.operands)
     before = main_host().edit_disk(disk => disk.changes_tried)
     expect run_command(approval).exit_code == 0
     expect main_host().edit_disk(disk => disk.changes_tried) - before < change_count
@@ -1141,10 +1146,11 @@ test "wherever it was interrupted, a correction waits until each folder reads as
   small = each(Small.all)
   change = each(0..change_count)
   with_run(small.planned, small.loaded, () => {
-    approval = lab.approval()
+    approval = lab.approval(small.operands)
     if not interrupt(approval, change) { return }
     for path, approved in lab.files() {
       folder = path.strip_suffix("/reading.txt") else continue
+      if small is :last_row and folder.starts_with("T1-A") { continue }  // It's left alone.
       write_file("run/{path}", "7.25")
       before = lab.files()
       expected = unfinished(
@@ -1221,14 +1227,16 @@ test "wherever the record was lost, finish names the first folder that's on its 
   small = each(Small.all)
   change = each(0..change_count)
   with_run(small.planned, small.loaded, () => {
-    _ = interrupt(lab.approval(), change)
+    _ = interrupt(lab.approval(small.operands), change)
     remove_journal()
 
     // A folder is on its way from when its label is set aside until it has another well's name.
+    // In a skipped last row, it's until it has its new label.
     files = lab.files()
     on_their_way = files.filter_map((path, spectrum) => {
       folder = try path.strip_suffix("/raw/spectrum")
       origin = try spectrum.cut_text(" in ").1
+      if small is :last_row and files.has("{folder}/{origin}.label") { return none }
       has_begun = files.has("{folder}/{origin}.label.before-1")
       if has_begun and folder.trim_suffix(".parked") == origin { "{folder}" } else { none }
     })
@@ -1526,7 +1534,7 @@ test "a new approval is judged with the option that apply is given" with scenari
 
 test "an interrupted correction is finished without the option" with scenarios {
   with_row_b_skipped(() => {
-    stop_once_there_is("run/T1-B1.parked/reading.txt", "--empty=-0.5:0.5 plan.csv run")
+    stop_once_there_is("run/T1-B1.parked/reading.txt", with_empty)
     expect run_command(each("finish run", "apply plan.csv run 15b162aaac93", row_b_approval))
       == row_b_done
   })
@@ -1538,5 +1546,121 @@ test "the printed command has the option as it was typed, ahead of any --" with 
     approval = lab.approval("--empty -.50:5e-1 -- plan.csv -run")
     expect approval == "apply --empty=-.50:5e-1 -- plan.csv -run 15b162aaac93"
     expect run_command(approval) == row_b_done
+  })
+}
+
+const row_c_done = CommandResult { stdout: "Correction 1 is done: row C of tray T1 was skipped.\n" }
+
+test "a skipped last row is relabeled where it is, except for a well that was planned empty"
+    with scenarios {
+  with_row_c_skipped("0", () => {
+    expected = """
+        T1-C3 (empty) expects -0.5 to 0.5: T1-C3 read 0.1
+
+      folder  label   new name  new label
+      T1-C1   Pt-ref  T1-C1     (empty)
+      T1-C2   Ni-03   T1-C2     (empty)
+      Pt-ref, planned for T1-C1, was never loaded.
+      Ni-03, planned for T1-C2, was never loaded.
+
+      To approve it, run: plate apply --empty=-0.5:0.5 plan.csv run
+      """
+    result = check_with_empty()
+    expect result.exit_code == 1 and result.stdout.contains(expected)
+
+    var corrected = lab.files()
+    for (folder, sample) in [("T1-C1", "Pt-ref"), ("T1-C2", "Ni-03")] {
+      corrected["{folder}/{folder}.label"] = "\n"
+      corrected["{folder}/{folder}.label.before-1"] = "{sample}\n"
+    }
+
+    expect run_command(lab.approval(with_empty)) == row_c_done
+    var found = lab.files()
+    saved = found["corrections/1.json"]
+    expect json.decode_saved<Correction>(saved).readings
+      == Map<Text, F64>.of_pairs([("T1-C1", 0.0), ("T1-C2", 0.0)])
+    found.retain((path, _) => not path.starts_with("corrections/"))
+    expect found == corrected
+
+    for again in [check_with_empty(), run_check()] {
+      expect again.exit_code == 0 and again.stdout.contains("has a sample: T1-C1, T1-C2\n")
+    }
+  })
+}
+
+test "a skipped last row is listed by column, and its evidence in the plan's order" with scenarios {
+  plan_lines = "T1,B2,b,,\nT1,A2,,,\nT1,B1,L,5,15\nT1,A1,H,85,95"
+  with_readings(plan_lines, "0 0 0 90", () => {
+    expected = """
+      Proposed correction: row B of tray T1 was skipped.
+        T1-B2 (empty, as b was never loaded) expects -0.5 to 0.5: T1-B2 read 0
+        T1-A2 (empty) expects -0.5 to 0.5: T1-A2 read 0
+        T1-B1 (empty, as L was never loaded) expects -0.5 to 0.5: T1-B1 read 0
+        T1-A1 H expects 85 to 95: T1-A1 read 90
+
+      folder  label  new name  new label
+      T1-B1   L      T1-B1     (empty)
+      T1-B2   b      T1-B2     (empty)
+      """
+    expect check_with_empty().stdout.contains(expected)
+  })
+}
+
+test "a folder that's only relabeled has to be writable, and one that's left alone needn't be"
+    with scenarios {
+  with_row_c_skipped("0", () => {
+    approval = lab.approval(with_empty)
+    for folder in ["T1-C2", "T1-C3"] { set_mode("run/{folder}", 0o555) }
+    before = lab.files()
+    expect run_command(approval) == refusal("can't write in run/T1-C2: access is denied")
+    expect lab.files() == before
+
+    set_mode("run/T1-C2", 0o755)
+    write_file("run/T1-C1.parked", "someone's work")
+    expect run_command(approval) == row_c_done
+  })
+}
+
+test "a stray old label stops a folder from being relabeled" with scenarios {
+  (file, reason) = each(
+    ("T1-C2.label.before-1", "is in the way"),
+    ("T1-A1.label.before-1", "is from a correction that this run has no record of"),
+    ("T1-C2.label.before-2", "is from a correction that this run has no record of"),
+  )
+  with_row_c_skipped("0", () => {
+    write_file("run/T1-C2/{file}", "z\n")
+    before = lab.files()
+    expect run_command(lab.approval(with_empty)) == refusal("run/T1-C2/{file} {reason}")
+    expect lab.files() == before
+  })
+}
+
+test "a skipped last row can be a run's second correction" with scenarios {
+  with_run("Ha Lb", "bL aH", () => {
+    expect run_command(lab.approval()).exit_code == 0
+    for folder in ["T1-B1", "T1-B2"] { set_reading(folder, "0") }
+    expect run_command(lab.approval(with_empty)).stdout
+      == "Correction 2 is done: row B of tray T1 was skipped.\n"
+    expect read_file("run/T1-B1/T1-A2.label.before-1") == "a\n"
+    expect read_file("run/T1-B1/T1-B1.label.before-2") == "L\n"
+    expect read_file("run/T1-B1/T1-B1.label") == "\n"
+  })
+}
+
+test "a label that the instrument wrote again doesn't pass for the empty one" with scenarios {
+  with_run("Ha Lb", "Ha __", () => {
+    stop_once_there_is("run/T1-B1/T1-B1.label.before-1", with_empty)
+    lab.measure("Ha Lb", "Ha __")
+    before = lab.files()
+    expect run_command("finish run") == unfinished("run/T1-B1/T1-B1.label is in the way")
+    expect lab.files() == before
+  })
+}
+
+test "commands take turns over a skipped last row too" with scenarios {
+  set_time_limit(300s)
+  with_run("H L", "H _", () => {
+    commands: List<Text> = [lab.approval(with_empty), "finish run", "check {with_empty}"]
+    check_concurrent(commands[0], commands[each(0..3)])
   })
 }

@@ -85,6 +85,23 @@ rm stopped/corrections/1.done
 expect_exit 0 finish stopped 3>> stopped/T2-A1/reading.txt
 expect_exit 0 finish stopped 3>> stopped/T1-A1/reading.txt
 
+# A folder that's only relabeled waits for an open file too, before and after it's approved.
+sh "$example/instrument.sh" short
+printf '%s\n' A1:90 B1:50 C1:0 C2:0 | while IFS=: read -r well reading; do
+  echo "$reading" > "short/T1-$well/reading.txt"
+done
+expect_exit 1 check --empty=-0.2:0.2 plan.csv short
+expect_text out 'Proposed correction: row C of tray T1 was skipped.'
+short_code=$(tail -n 1 out | sed 's/.* //')
+expect_exit 2 apply --empty=-0.2:0.2 plan.csv short "$short_code" 3>> short/T1-C2/reading.txt
+expect_text err 'short/T1-C2/reading.txt is still being written'
+[ ! -e short/corrections ]
+expect_exit 0 apply --empty=-0.2:0.2 plan.csv short "$short_code"
+rm short/corrections/1.done
+expect_exit 2 finish short 3>> short/T1-C2/reading.txt
+expect_text err 'short/T1-C2/reading.txt is still being written'
+expect_exit 0 finish short
+
 # Looking for a folder whose record is gone, finish follows no link and opens no pipe.
 sh "$example/instrument.sh" lost
 mkdir outside
