@@ -4,7 +4,7 @@ import json { Json }
 import sha256
 import ./diagnosis { Readings }
 import ./mistakes { Mistake }
-import ./plans { Plan }
+import ./plans { Plan, Range }
 import ./trays { Shape, Well }
 
 part proofs/corrections
@@ -106,6 +106,13 @@ pub fn cycles_to_undo(plan: Plan, mistake: Mistake) -> List<Cycle> {
     is_as_planned(plan, mistake, well) or any cycle in result { cycle.has_folder(slot.folder) }
   }
 
+  // Such a folder isn't touched.
+  claim every well, slot in plan.slots {
+    if is_as_planned(plan, mistake, well) {
+      every cycle in result { not cycle.has_folder(slot.folder) }
+    }
+  }
+
   // No folder is moved by two stops, and no name is given twice.
   claim has_no_folder_twice(result)
 
@@ -113,6 +120,7 @@ pub fn cycles_to_undo(plan: Plan, mistake: Mistake) -> List<Cycle> {
   cycles = of_wells.map(wells => cycle_of(plan, mistake, wells))
   proof folders_stay_apart(plan, of_wells, cycles)
   proof moved_folders_are_named(plan, mistake, of_wells, cycles)
+  proof other_folders_are_not_named(plan, mistake, of_wells, cycles)
   cycles
 }
 
@@ -138,10 +146,45 @@ spec fn is_right_move(plan: Plan, mistake: Mistake, folder: Str, to: Stop) -> Bo
       measured.folder == folder
         and slot.folder == to.folder
         and if mistake.skips(well) {
-          to.label == "" and every other: Well { not mistake.puts(plan.shape, planned, other) }
+          to.label == ""
+            and mistake.leaves_empty(plan.shape, planned, well)
+            and every other: Well { not mistake.puts(plan.shape, planned, other) }
         } else {
           to.label == slot.sample and mistake.puts(plan.shape, planned, well)
         }
+    }
+  }
+}
+
+// Whether each folder that's to be labeled as empty read within the range for that empty well.
+pub spec fn blanks_only_empty_wells(
+  plan: Plan,
+  readings: Readings,
+  empty: Range,
+  cycles: [Cycle],
+) -> Bool {
+  every cycle in cycles {
+    every origin, stop in cycle.stops {
+      if cycle.destination(origin).label == "" {
+        was_read_as_empty(plan, readings, empty, stop.folder, cycle.destination(origin))
+      }
+    }
+  }
+}
+
+spec fn was_read_as_empty(
+  plan: Plan,
+  readings: Readings,
+  empty: Range,
+  folder: Str,
+  to: Stop,
+) -> Bool {
+  any well, measured in plan.slots {
+    any _, slot in plan.slots {
+      measured.folder == folder
+        and slot.folder == to.folder
+        and readings.get(well) is some(reading)
+        and diagnosis.reads_as_empty(empty, slot, reading)
     }
   }
 }
@@ -189,6 +232,10 @@ fn well_cycles(plan: Plan, mistake: Mistake) -> List<List<Well>> {
     if plan.shape.has(well) {
       is_left_alone(plan, mistake, well) or any cycle in result { cycle.has(well) }
     }
+  }
+
+  claim every cycle in result {
+    every well in cycle { not is_left_alone(plan, mistake, well) }
   }
 
   // No well is in two cycles, or twice in one.

@@ -12,6 +12,10 @@ pub type Finding = fits | out_of_range | pushed_off | unread
 // Returns what this well of the plan has to read, wherever the mistake puts it. Returns none if it
 // doesn't count as a control.
 pub fn expected_range(plan: Plan, mistake: Mistake, well: Well, slot: Slot) -> Range? {
+  proved require identical(plan.slots.get(well), some(slot))
+
+  claim identical(result, range_of(plan, mistake, well, slot))
+
   if is_read_as_empty(plan, mistake, well) { return plan.empty_range }
   if slot.sample.is_empty() { slot.range else plan.empty_range } else { slot.range }
 }
@@ -81,9 +85,22 @@ fn score_of(plan: Plan, readings: Readings, wells: Map<Well, Slot>, mistake: Mis
   claim result.fits_every_control() == fits_every_control(plan, readings, mistake)
   claim (result.misses != 0) == is_ruled_out(plan, readings, mistake)
 
+  prove every well, slot in plan.slots {
+    wells.has(well) or range_of(plan, mistake, well, slot) is none
+  }
+
   is_pushed_off_a_miss = skips_loaded_row(plan, readings, mistake)
   var tally = Score { mistake, fits: 0, misses: 0, unread: 0 }
   for well, slot in wells {
+    invariant tally.mistake == mistake and tally.misses >= 0 and tally.unread >= 0
+    invariant tally.fits_every_control() == every seen, its in wells {
+      _rest.has(seen) or fits_well(plan, readings, mistake, seen, its)
+    }
+
+    invariant (tally.misses != 0) == any seen, its in wells {
+      not _rest.has(seen) and misses_well(plan, readings, mistake, seen, its)
+    }
+
     range = expected_range(plan, mistake, well, slot) else continue
     match judge(plan, readings, mistake, well, range) {
       :fits => tally.fits += 1
@@ -147,6 +164,12 @@ pub fn diagnose(plan: Plan, readings: Readings, tried: [Mistake]) -> Diagnosis {
     every mistake in tried { not stands_alone(plan, readings, tried, mistake) }
   }
 
+  prove every real in tried {
+    if could_be_measured(plan, readings, real) { not is_ruled_out(plan, readings, real) }
+  } by {
+    if could_be_measured(plan, readings, real) { what_happened_has_no_miss(plan, readings, real) }
+  }
+
   wells = wells_to_score(plan)
   scores = tried.map(mistake => score_of(plan, readings, wells, mistake))
   Diagnosis { verdict: decide(scores), scores }
@@ -163,23 +186,38 @@ spec fn stands_alone(plan: Plan, readings: Readings, tried: [Mistake], mistake: 
     and every other in tried { other == mistake or is_ruled_out(plan, readings, other) }
 }
 
-spec fn fits_every_control(plan: Plan, readings: Readings, mistake: Mistake) -> Bool {
-  every well, slot in plan.slots {
-    if range_of(plan, mistake, well, slot) is some(range) {
-      not has_no_well_to_read(plan, mistake, well)
-        and reads_in_range(plan, readings, mistake, well, range)
-    }
-  }
+pub spec fn fits_every_control(plan: Plan, readings: Readings, mistake: Mistake) -> Bool {
+  every well, slot in plan.slots { fits_well(plan, readings, mistake, well, slot) }
+}
+
+spec fn fits_well(
+  plan: Plan,
+  readings: Readings,
+  mistake: Mistake,
+  well: Well,
+  slot: Slot,
+) -> Bool {
+  range = range_of(plan, mistake, well, slot) else return true
+  not has_no_well_to_read(plan, mistake, well)
+    and reads_in_range(plan, readings, mistake, well, range)
 }
 
 spec fn is_ruled_out(plan: Plan, readings: Readings, mistake: Mistake) -> Bool {
-  any well, slot in plan.slots {
-    range_of(plan, mistake, well, slot) is some(range)
-      and if has_no_well_to_read(plan, mistake, well) {
-        mistake is :skipped_row(tray, row) and is_shown_loaded(plan, readings, tray, row)
-      } else {
-        reading_of(plan, readings, mistake, well) is some(reading) and not is_in(range, reading)
-      }
+  any well, slot in plan.slots { misses_well(plan, readings, mistake, well, slot) }
+}
+
+spec fn misses_well(
+  plan: Plan,
+  readings: Readings,
+  mistake: Mistake,
+  well: Well,
+  slot: Slot,
+) -> Bool {
+  range = range_of(plan, mistake, well, slot) else return false
+  if has_no_well_to_read(plan, mistake, well) {
+    mistake is :skipped_row(tray, row) and is_shown_loaded(plan, readings, tray, row)
+  } else {
+    reading_of(plan, readings, mistake, well) is some(reading) and not is_in(range, reading)
   }
 }
 
@@ -250,6 +288,16 @@ spec fn could_be_measured(plan: Plan, readings: Readings, real: Mistake) -> Bool
         some(empty) => is_within_ranges(plan.shape, real, empty, planned, slot, well, reading)
       }
     }
+  }
+}
+
+proof fn what_happened_has_no_miss(plan: Plan, readings: Readings, real: Mistake) {
+  require could_be_measured(plan, readings, real)
+
+  claim every well, slot in plan.slots { not misses_well(plan, readings, real, well, slot) } by {
+    spec measured = real.measured_at(plan.shape, well)
+    prove real.puts(plan.shape, well, measured) or real.leaves_empty(plan.shape, well, measured)
+    cases plan.empty_range is none
   }
 }
 

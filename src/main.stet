@@ -133,6 +133,13 @@ fn next_number(latest: journal.Entry?) -> Int {
 }
 
 fn propose(seen: Survey, mistake: Mistake, number: Int) -> Correction {
+  proved require diagnosis.fits_every_control(seen.plan, seen.readings, mistake)
+
+  // With --empty, no folder is labeled as empty unless it read as that empty well should.
+  claim if seen.plan.empty_range is some(empty) {
+    corrections.blanks_only_empty_wells(seen.plan, seen.readings, empty, result.cycles)
+  }
+
   claim result.number == number
   claim last corrections.cycles_to_undo(plan, undone) returned found
     and identical(plan, seen.plan)
@@ -156,6 +163,7 @@ fn propose(seen: Survey, mistake: Mistake, number: Int) -> Correction {
 
 fn check(plan_file: cli.File, run_folder: cli.File, options: Check) -> Outcome {
   claim never uses files except [files.read, io.Folder.lock]
+  claim before plans.parse(_, empty) { identical(empty, options.empty?.range) }
   claim if succeeds {
     last diagnosis.diagnose returned diagnosed and match diagnosed.verdict {
       :as_planned => result is :in_order
@@ -192,6 +200,8 @@ fn check(plan_file: cli.File, run_folder: cli.File, options: Check) -> Outcome {
 }
 
 fn apply(plan_file: cli.File, run_folder: cli.File, code: Str, options: Apply) -> Outcome {
+  claim before plans.parse(_, empty) { identical(empty, options.empty?.range) }
+
   run = io.Folder.open_to_edit(run_folder.path())
   _lock = run.lock()
   latest = journal.latest(run)

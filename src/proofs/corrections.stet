@@ -55,3 +55,28 @@ proof fn moved_folders_are_named(
     is_as_planned(plan, mistake, well) or any cycle in cycles { cycle.has_folder(slot.folder) }
   }
 }
+
+proof fn other_folders_are_not_named(
+  plan: Plan,
+  mistake: Mistake,
+  of_wells: [List<Well>],
+  cycles: [Cycle],
+) {
+  require cycles.size == of_wells.size
+  require every index, wells in of_wells { names(plan, cycles[index], wells) }
+  require every wells in of_wells {
+    every well in wells { not is_as_planned(plan, mistake, well) }
+  }
+
+  claim every well, slot in plan.slots {
+    if is_as_planned(plan, mistake, well) {
+      every cycle in cycles { not cycle.has_folder(slot.folder) }
+    }
+  }
+
+  prove every one, first in plan.slots {
+    every other, second in plan.slots { one == other or first.folder != second.folder }
+  } by {
+    if one != other { plans.folders_differ(plan, one, other) }
+  }
+}
