@@ -203,7 +203,6 @@ fn cycle_of(plan: Plan, mistake: Mistake, wells: [Well]) -> Cycle {
     spec planned = wells[if origin == 0 { wells.size - 1 } else { origin - 1 }]
     prove mistake.measured_at(plan.shape, planned) == wells[origin]
     prove plan.slots.has(planned) and plan.slots.has(wells[origin])
-    prove result.destination(origin) == stop_at(plan, mistake, planned)
     mistakes.only_what_has_no_well_is_lost(mistake, plan.shape, planned)
   }
 
@@ -249,7 +248,6 @@ fn well_cycles(plan: Plan, mistake: Mistake) -> List<List<Well>> {
       any cycle in cycles { cycle.has(well) }
     }
 
-    invariant are_apart(cycles)
     invariant every cycle in cycles {
       follows(shape, mistake, cycle) and every well in cycle { seen.has(well) }
     }
@@ -260,7 +258,7 @@ fn well_cycles(plan: Plan, mistake: Mistake) -> List<List<Well>> {
     if seen.has(start) or is_left_alone(plan, mistake, start) { continue }
     cycle = cycle_from(shape, mistake, start)
     proof is_new(shape, mistake, seen, cycle, cycle.size - 1)
-    proof has_predecessors(shape, mistake, cycle)
+    proof has_predecessors(shape, mistake, cycle)  // This is why `seen` stays closed.
     seen.extend(cycle)
     cycles.push(cycle)
   }

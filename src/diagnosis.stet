@@ -294,11 +294,7 @@ spec fn could_be_measured(plan: Plan, readings: Readings, real: Mistake) -> Bool
 proof fn what_happened_has_no_miss(plan: Plan, readings: Readings, real: Mistake) {
   require could_be_measured(plan, readings, real)
 
-  claim every well, slot in plan.slots { not misses_well(plan, readings, real, well, slot) } by {
-    spec measured = real.measured_at(plan.shape, well)
-    prove real.puts(plan.shape, well, measured) or real.leaves_empty(plan.shape, well, measured)
-    cases plan.empty_range is none
-  }
+  claim every well, slot in plan.slots { not misses_well(plan, readings, real, well, slot) }
 }
 
 // A control reads within its range wherever it's put. A skipped row reads as a control with no

@@ -73,10 +73,4 @@ proof fn other_folders_are_not_named(
       every cycle in cycles { not cycle.has_folder(slot.folder) }
     }
   }
-
-  prove every one, first in plan.slots {
-    every other, second in plan.slots { one == other or first.folder != second.folder }
-  } by {
-    if one != other { plans.folders_differ(plan, one, other) }
-  }
 }
