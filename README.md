@@ -14,6 +14,8 @@ result folders and their labels to match what was really in each well. It runs o
 | `apply PLAN RUN CODE` | Approves the proposal that has this code, and carries it out. It's safe to repeat. |
 | `finish RUN` | Finishes a correction that was interrupted, without the plan or the code. |
 
+`check` and `apply` also take `--empty=LOW:HIGH`, which says what an empty well reads (see below).
+
 It exits with 0 if the folders match the plan, have been corrected or there's nothing to finish, 1 if
 a correction is proposed, 2 for a failure or a refusal, and 3 if the controls don't decide. Output
 that can't be written is a failure, though a closed pipe just ends it with 141, as it does other
@@ -41,10 +43,18 @@ is always the original.
     T1-A1/T1-C2.label.before-1    the original label file, renamed and unchanged
     T1-A1/reading.txt
 
+If a tray's last row was skipped, no folder moves. Each one whose sample was never loaded gets an
+empty label, and keeps its old one in the same way. All that this page says of a folder that moves,
+such as its reading, open files and write access, goes for these too.
+
+A later check accepts a blank label in place of the plan's sample, and reports it, only in the last
+row and in a folder with a `before-` label. It takes that well as planned empty, with no range.
+
 ## Who can approve
 `apply` names the folder and exits with 2, before it records or changes anything, if you may not
 write in the run, in an existing corrections/ or in a folder that would move. Measurements, and
-folders that stay put, may be read-only. If a folder turns read-only later, mend that and `finish`.
+folders that are left alone, may be read-only. If a folder turns read-only later, mend that and
+`finish`.
 
 The new label files and corrections/ belong to the approver, and follow their umask, so under 077
 nobody else can check the run. **Other users' open files go unnoticed:** Linux only tells whether a
@@ -56,7 +66,8 @@ each folder that the correction moves with the record, wherever that folder has 
 differs, it names that folder and both readings, and exits with 2. Once the approved readings are
 back, it finishes as usual. Readings compare as numbers, so 90.30 is 90.3, and one that's missing or
 isn't a number is "no reading". A record from an earlier version has no readings, and is finished
-without comparing them. An earlier version can't read the new records, so upgrade every copy.
+without comparing them. An earlier version may refuse a run that this one has corrected, so upgrade
+every copy.
 
 **An approval can't be withdrawn.** To measure a tray again, measure it into a new run folder.
 
@@ -75,10 +86,10 @@ It compares the plan as it stands with each of these, one at a time:
   were never loaded. A row with no samples can't be skipped.
 - Two trays were swapped.
 
-A control that a skipped row leaves no room for never fits that mistake. It counts as unread, unless
-the skipped row is *shown to be loaded*, and then it's a miss. A row, even the last, is shown to be
-loaded if the plan gives it at least one control that has a sample, and each such control reads
-within its range in its own planned well. That has two limits:
+Without `--empty`, a control that a skipped row leaves no room for never fits that mistake. It counts
+as unread, unless the skipped row is *shown to be loaded*, and then it's a miss. A row, even the last,
+is shown to be loaded if the plan gives it at least one control that has a sample, and each such
+control reads within its range in its own planned well. That has two limits:
 - **A run that was loaded correctly can be undecided,** and so can one with another mistake. Controls
   in just the first and last wells of a full tray can't rule out that a row between was skipped.
 - **A row whose only controls read like empty wells can pass as loaded,** as when silica's range is 0
@@ -87,9 +98,31 @@ within its range in its own planned well. That has two limits:
 So give each loaded row a control that has a sample, and a range that an empty well doesn't read in.
 Give no two trays the same pattern of controls.
 
-If you know that a row was skipped, and `check --all` shows no miss for it, clear the `low` and `high`
-of the controls that there was no room to load, and check again. It's then proposed if the other
-controls all fit it and rule out everything else. Otherwise nothing is proposed.
+## What an empty well reads
+A skipped row leaves a row of empty wells. If you know what those read, give `--empty=LOW:HIGH`. Its
+numbers are as in the plan's `low` and `high`, ends included, and may be negative. Here the last row
+has a control that there was no room to load, so nothing is proposed without the option:
+
+    sh example/instrument.sh tmp/skipped skipped        # a run in which row B of T1 was skipped
+    tmp/plate check --empty=-0.2:0.2 example/plan.csv tmp/skipped
+    tmp/plate apply --empty=-0.2:0.2 example/plan.csv tmp/skipped fbf5c7729c6e
+
+Every well that an explanation leaves empty then counts as a control, and has a line of evidence:
+- A well that's planned empty expects this range wherever the explanation puts it, unless it has a
+  range of its own, which it keeps. One in the last row is read in its column of a skipped row.
+- A sample that was never loaded, control or not, expects this range in its own column of the skipped
+  row. That replaces the rule about a row that's shown to be loaded.
+- Such a well with no reading is unread.
+
+The code covers those lines, so give `apply` the same option, as the printed command does. `finish`
+and a repeated `apply` don't need it.
+
+- **A row that looks empty doesn't by itself rule out the plan,** since samples may read anything. If
+  the plan still fits every control, a skipped row that fits too leaves the run undecided. So each
+  loaded row still needs a control whose range an empty well doesn't read in.
+- **A wrong range can hide a skipped row.** One empty well that reads outside it rules that row out,
+  and the run may then pass as sound, or as another mistake. Give a range that every empty well
+  reads in.
 
 ## What's proved, and what's tested
 **Proved of the verdict**
@@ -97,17 +130,20 @@ controls all fit it and rule out everything else. Otherwise nothing is proposed.
   a description of their own, which shares no code with the scoring.
 - `check` and `apply` judge exactly these: the plan as it stands, each backward tray, each swap, and
   the skipping of each row that has a sample. Each well's reading is from its own folder.
-- They use the plan that was parsed. Each folder's label has to name its planned sample, or be blank
-  if that's taken as never loaded. That's only done in the last row, for a sample that isn't a
-  control and whose folder has an old label from a correction.
+- They use the plan that was parsed, and the `--empty` that they were given. Each folder's label has
+  to name its planned sample, or be blank if that's taken as never loaded. That's only done in the
+  last row, in a folder that has an old label from a correction, and only such a well loses its range.
+- With `--empty`, each well that an explanation leaves empty counts as a control, with the range
+  that's described above.
 - A mistake is singled out only if it fits every control and each other one tried is ruled out, which
   a missing reading can't do. If the controls do single one out, there is a verdict.
-- A run isn't found sound, and no other mistake is singled out, while a skipped row that was tried
-  explains every control that it leaves on the tray and isn't shown to be loaded.
+- Without `--empty`, a run isn't found sound, and no other mistake is singled out, while a skipped row
+  that was tried explains every control that it leaves on the tray and isn't shown to be loaded.
 - Whichever of those really happened, the verdict is never another one, whatever the other samples
   read and whichever readings are missing. That supposes that each control reads within its range
-  wherever it's put, and that a skipped row reads within the range of the controls that have no
-  sample, and outside that of its own controls that have one.
+  wherever it's put. With `--empty`, it supposes that each empty well reads within the range that
+  applies to it. Without, it supposes that a skipped row reads within the range of the controls that
+  have no sample, and outside that of its own controls that have one.
 - `check` exits with 0, 1 or 3 by that verdict alone, or with 2 if it fails or its output is lost.
   It only reads and locks.
 
@@ -115,10 +151,12 @@ controls all fit it and rule out everything else. Otherwise nothing is proposed.
 - A new one is recorded only after such a verdict, and only if it has the code that was given. Only
   that one, or the one that's read from the journal, is carried out, and nothing else moves or
   labels a folder.
-- It gives each folder that moves the name and label of the sample that was really in it, or an empty
-  label if it's from a skipped row. Each other folder of the plan already holds what was planned for
-  it. No folder is in it twice, and no two wells of a plan share a folder.
-- The correction that's recorded has the reading that was surveyed in each folder that moves.
+- It gives each of its folders the name and label of the sample that was really in it, or an empty
+  label if it's from a skipped row. It leaves out just the folders whose wells were loaded as planned.
+  No folder is in it twice, and no two wells of a plan share a folder.
+- With `--empty`, it labels no folder as empty unless that folder was surveyed with a reading within
+  the range that applies to that empty well.
+- The correction that's recorded has the reading that was surveyed in each of its folders.
 - A command labels, moves and marks nothing until it has found each of the correction's folders,
   looked for open files in it, and seen it read as the record says, if that has readings.
 - Each folder's old label is renamed aside, or found to have been, before its new one is saved. No
@@ -128,9 +166,10 @@ controls all fit it and rule out everything else. Otherwise nothing is proposed.
 - If the disk shows a cycle as some number of its renames would leave it, and each of its folders has
   just its own old label from this correction, the program finds exactly that number, unless the
   disk fails. It accepts no number unless it saw each folder where that would leave it.
-- Every cycle is counted before any is turned. Each is then turned once, from its own count, and the
-  correction is marked as done only after the last. No step moves a folder that has arrived, and the
-  only one that takes two renames is the one in each cycle that waits as `NAME.parked`.
+- A folder that keeps its name is never moved. Every cycle of the others is counted before any is
+  turned. Each is then turned once, from its own count, and the correction is marked as done only
+  after the last. No step moves a folder that has arrived, and the only one that takes two renames is
+  the one in each cycle that waits as `NAME.parked`.
 - `finish` only succeeds if, after any moves, it has listed the run and each folder in it that it may
   read, and each one with a `before-` label had a label file of its own name.
 
@@ -142,7 +181,7 @@ it needs are free, no folder that would move has an old label with its number or
 the system doesn't deny writing in the run, corrections/ or a folder that would move.
 
 **Only tested**
-- Reading the plan's lines, a label's text and a reading's number.
+- Reading the plan's lines, the numbers in `--empty`, a label's text and a reading's number.
 - The counts and words that `check` prints, what a code covers, and the exit codes of `apply` and
   `finish`.
 - How the new and old label files and the parked folder are spelled.

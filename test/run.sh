@@ -143,3 +143,17 @@ for byte in $(seq 1 46) $(seq 48 255); do
   eval "$(LC_ALL=C sed '1,/^To approve it/{s/^To approve it, run: //p;d;}' out)" > /dev/null
   [ -e "./$name/corrections/1.done" ]
 done
+
+# README.md's examples run as they're shown.
+mkdir tmp
+ln -s "$example" example
+sed -n 's/^    \(sh example\/\|tmp\/plate \)/\1/p' "$example/../README.md" > commands
+while read -r program arguments <&3; do
+  case "$program $arguments" in
+    'tmp/plate check'*) eval "expect_exit 1 $arguments" ;;
+    'tmp/plate apply'*) eval "expect_exit 0 $arguments" ;;
+    *) eval "$program $arguments" ;;
+  esac
+done 3< commands
+expect_text tmp/run/corrections/1.json 'tray T1 went in backward'
+expect_text tmp/skipped/corrections/1.json 'row B of tray T1 was skipped'
