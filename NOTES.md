@@ -1,7 +1,11 @@
 # Notes
 
 ## Open questions
-None.
+- **Should `--ignore` be able to override rule 10?** With `--empty`, an ignored control may be a well
+  that a correction leaves empty: one that's planned empty, or a sample that was never loaded. Going
+  by the other controls alone would label its folder as empty whatever it read, even 91. For now rule
+  10 wins: the scores leave the well out, but if its folder has no reading within the range, nothing
+  is proposed, and `check` names the folder and exits with 3.
 
 ## Rules that must always hold
 1. A correction is proposed only when it alone, among the mistakes tried, fits every control.
@@ -19,14 +23,21 @@ None.
     that applies to that empty well.
 11. With `--empty`, if controls and empty wells read within their ranges, the verdict is never
     anything but what happened, among the explanations tried, whatever the other samples read.
+12. A correction's record names every control that was ignored in approving it.
+13. Without `--ignore`, no well is ignored, so that option changes no other answer or code.
+
+A well that's ignored isn't a control in rules 1, 7 and 11. Rules 8 and 10 still cover its folder.
 
 ## Other rules
 - When a row is skipped, the last row's samples are never loaded, and its folders are labeled as
   empty. A control with no sample in the last row isn't lost, and is read in the skipped row.
-- With `--empty`, every well that an explanation leaves empty counts as a control. One that's planned
-  empty keeps any range of its own, and a sample that was never loaded doesn't.
+- With `--empty`, every well that an explanation leaves empty counts as a control, unless it's ignored.
+  One that's planned empty keeps any range of its own, and a sample that was never loaded doesn't.
 - `--empty` takes `inf` and `-inf`, and spaces around a number, as the plan does. The printed command
   repeats its value as it was typed. The plan still needs a well with a `low` and a `high`.
+- `--ignore` goes by the plan file. So it takes a control whose label a correction has blanked, which
+  still gets its line of evidence. Of several names that it can't take, the first is reported.
+- A repeated `apply` doesn't read the plan, so it doesn't check the names in any `--ignore`.
 - Correcting a skipped last row moves no folder, so it needs no `NAME.parked`, and isn't stopped by
   one. The folders that it relabels are otherwise checked and recorded like those that move.
 - A run with two mistakes normally gets no proposal. Trays with separate mistakes can be corrected by
@@ -44,7 +55,8 @@ None.
   ignored, and a range may end in `inf` or `-inf`. A blank line is skipped, but not one of commas.
 - No link inside a run is followed.
 - A code stops working if a control's reading or range, or a move or its label, changes. So it needs
-  the same `--empty` as its check, unless no well of its evidence goes by that range.
+  the same `--empty` as its check, unless no well of its evidence goes by that range. It needs the
+  same wells to be ignored, in any order, and doesn't cover their readings or ranges.
 - A reading that changes between `check` and `apply`, in a folder where no control was measured,
   leaves the code working. The record has the reading at `apply`.
 - An unfinished correction with a record that has no readings still waits for open files.
