@@ -23,8 +23,9 @@ fn parse_end(text: Str) -> F64? {
 
 const padding = ascii_set(" \t")
 
-// `sample` is empty for a well that's meant to stay empty. A well with a range is a control.
-pub data Slot { folder: Text, sample: Text, range: Range? }
+// `sample` is empty for a well that's meant to stay empty. A well with a range is a control,
+// unless the user has asked for it to be ignored.
+pub data Slot { folder: Text, sample: Text, range: Range?, is_ignored: Bool = false }
 
 // Once it's parsed, `slots` has every well of the shape.
 pub type Plan {
@@ -127,7 +128,8 @@ data Line { tray: Text, well: Text, sample: Text, low: F64?, high: F64? }
 
 Line is csv.Csv
 
-pub fn parse(text: Str, empty_range: Range? = none) -> Plan {
+// `ignored` has the folders of the controls that aren't to count.
+pub fn parse(text: Str, empty_range: Range? = none, ignored: [Text] = []) -> Plan {
   claim if succeeds { identical(result.empty_range, empty_range) }
 
   var plan = Plan {
@@ -149,7 +151,28 @@ pub fn parse(text: Str, empty_range: Range? = none) -> Plan {
   }
 
   plan.check_no_well_is_left_out()
+  for folder in ignored { plan.ignore(folder) }
+  if plan.slots.all((_, slot) => slot.range is none or slot.is_ignored) {
+    fail Problem("every well that has a low and a high is ignored, so there's no control")
+  }
+
   plan
+}
+
+fn Plan.ignore(edit self, folder: Str) {
+  well = @well_of(folder) else fail Problem("there's no well \"{folder}\" to ignore")
+  if @slots[well].range is none {
+    fail Problem("{folder} has no low and high, so it isn't a control to ignore")
+  }
+
+  @slots[well].is_ignored = true
+}
+
+// Returns the well whose folder is spelled just like this.
+fn Plan.well_of(self, folder: Str) -> Well? {
+  (tray, name) = folder.cut_last('-')
+  well = try trays.parse_well(try @tray_names.find(tray), try name)
+  if @slots.get(well) is some(slot) and slot.folder == folder { well } else { none }
 }
 
 // Adds a well, and grows the shape to hold it.

@@ -12,8 +12,8 @@ test "lines may come in any order, from a spreadsheet, with other columns" {
     == ["loaded as planned", "tray P-1 went in backward", "row A of tray P-1 was skipped"]
 }
 
-fn refusal(lines: Str) -> Text {
-  _ = parse("{header}{lines}") catch e {
+fn refusal(lines: Str, ignored: [Text] = []) -> Text {
+  _ = parse("{header}{lines}", none, ignored) catch e {
     return if e is Problem(p) { p.message } else { "{e}" }
   }
 
@@ -65,3 +65,23 @@ test "a range's ends are read just as a plan's are" {
   in_plan = parse("{header}T,A1,a,{low},{high}").slots.values()[0].range catch _ { none }
   expect parse_range("{low}:{high}") == in_plan
 }
+
+const three_controls = "T,A1,a,1,2\nT,A02,,0,0\nT-A1,A1,b,,\nT-A1,A2,c,1,2"
+
+test "just the controls that are named are ignored, however often" {
+  plan = parse("{header}{three_controls}", none, ["T-A1-A2", "T-A02", "T-A1-A2"])
+  expect plan.slots.values().map(slot => slot.is_ignored) == [false, true, false, true]
+}
+
+test "a control to ignore has to be spelled as its folder is" {
+  name = each("T-A2", "T-A01", "t-a1", "A1", "T", "T-", "T-B1", "U-A1", " T-A1", "T-A1/", "")
+  expect refusal(three_controls, ["T-A1", name]) == "there's no well \"{name}\" to ignore"
+}
+
+expect refusal(three_controls, ["T-A1-A1"])
+  == "T-A1-A1 has no low and high, so it isn't a control to ignore"
+
+expect refusal(three_controls, ["T-A1", "T-A02", "T-A1-A2"])
+  == "every well that has a low and a high is ignored, so there's no control"
+
+expect refusal(three_controls, ["T-A1", "T-A1", "T-A1"]) == "accepted"
