@@ -16,6 +16,7 @@ pub fn expected_range(plan: Plan, mistake: Mistake, well: Well, slot: Slot) -> R
 
   claim identical(result, range_of(plan, mistake, well, slot))
 
+  if slot.is_ignored { return none }
   if is_read_as_empty(plan, mistake, well) { return plan.empty_range }
   if slot.sample.is_empty() { slot.range else plan.empty_range } else { slot.range }
 }
@@ -47,8 +48,9 @@ pub fn skips_loaded_row(plan: Plan, readings: Readings, mistake: Mistake) -> Boo
   var has_witness = false
   for column in 0..plan.shape.columns {
     well = Well { tray, row, column }
-    range = plan.slots.get(well)?.range else continue
-    if not plan.has_sample(well) { continue }
+    slot = plan.slots.get(well) else continue
+    range = slot.range else continue
+    if slot.sample.is_empty() or slot.is_ignored { continue }
     if judge(plan, readings, :as_planned, well, range) is not :fits { return false }
     has_witness = true
   }
@@ -223,6 +225,7 @@ spec fn misses_well(
 
 // README.md's rule for the range that a well expects, which mustn't call `expected_range`.
 spec fn range_of(plan: Plan, mistake: Mistake, well: Well, slot: Slot) -> Range? {
+  if slot.is_ignored { return none }
   if plan.empty_range is none { return slot.range }
   if slot.sample == "" { return slot.range else plan.empty_range }
   if plan.is_never_loaded(mistake, well) { plan.empty_range } else { slot.range }
@@ -239,7 +242,7 @@ spec fn is_possible_skip(plan: Plan, readings: Readings, mistake: Mistake) -> Bo
     and mistake is :skipped_row(tray, row)
     and not is_shown_loaded(plan, readings, tray, row)
     and every well, slot in plan.slots {
-      if slot.range is some(range) {
+      if slot.range is some(range) and not slot.is_ignored {
         plan.is_never_loaded(mistake, well) or reads_in_range(plan, readings, mistake, well, range)
       }
     }
@@ -247,10 +250,12 @@ spec fn is_possible_skip(plan: Plan, readings: Readings, mistake: Mistake) -> Bo
 
 spec fn is_shown_loaded(plan: Plan, readings: Readings, tray: Size, row: Size) -> Bool {
   (any well, slot in plan.slots {
-    slot.range is not none and is_sample_in_row(well, slot, tray, row)
+    slot.range is not none and not slot.is_ignored and is_sample_in_row(well, slot, tray, row)
   })
     and every well, slot in plan.slots {
-      if slot.range is some(range) and is_sample_in_row(well, slot, tray, row) {
+      if slot.range is some(range)
+          and not slot.is_ignored
+          and is_sample_in_row(well, slot, tray, row) {
         reads_in_range(plan, readings, :as_planned, well, range)
       }
     }
@@ -279,10 +284,10 @@ spec fn reading_of(plan: Plan, readings: Readings, mistake: Mistake, planned: We
 
 // Whether trays that were loaded this way could give these readings, some of which may be missing.
 // This goes by where the samples really are, and shares nothing with the scoring. The samples that
-// aren't controls may read anything.
+// aren't controls may read anything, and so may a well that's ignored.
 spec fn could_be_measured(plan: Plan, readings: Readings, real: Mistake) -> Bool {
   real.is_within(plan.shape) and every planned, slot in plan.slots {
-    every well, reading in readings {
+    slot.is_ignored or every well, reading in readings {
       match plan.empty_range {
         none => is_true_of(plan, real, planned, slot, well, reading)
         some(empty) => is_within_ranges(plan.shape, real, empty, planned, slot, well, reading)

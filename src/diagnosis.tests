@@ -12,11 +12,11 @@ fn cells(picture: Str) -> List<(Well, u8)> {
   found
 }
 
-fn verdict(planned: Str, measured: Str, empty: Range? = none) -> Verdict {
-  diagnosed(planned, measured, empty).verdict
+fn verdict(planned: Str, measured: Str, empty: Range? = none, ignored: [Text] = []) -> Verdict {
+  diagnosed(planned, measured, empty, ignored).verdict
 }
 
-fn diagnosed(planned: Str, measured: Str, empty: Range?) -> Diagnosis {
+fn diagnosed(planned: Str, measured: Str, empty: Range?, ignored: [Text] = []) -> Diagnosis {
   var text = "tray,well,sample,low,high\n"
   for (well, cell) in cells(planned) {
     rest = match cell {
@@ -35,7 +35,7 @@ fn diagnosed(planned: Str, measured: Str, empty: Range?) -> Diagnosis {
     if cell.to_digit(10) is some(digit) { readings[well] = F64(digit) }
   }
 
-  plan = plans.parse(text, empty)
+  plan = plans.parse(text, empty, ignored)
   diagnose(plan, readings, plan.mistakes_to_try())
 }
 
@@ -121,6 +121,27 @@ test "an empty well keeps its own range, even in a skipped row" {
   expect verdict("H. L. H0", "33 95 15", wide) == :undecided
 }
 
+test "a control that's ignored decides nothing, whatever it reads" {
+  empty = each(none, some(only_zero))
+  bad = each("9", "5", "0", "?")
+  expect verdict("HL HL HL", "{bad}1 91 91", empty, ["T0-A1"]) == :as_planned
+  expect verdict("HL HL HL", "19 19 1{bad}", empty, ["T0-A1"]) == :correct(:backward(0))
+}
+
+test "a control that's ignored neither shows its row to be loaded, nor keeps it from being shown" {
+  expect verdict("H. H. H.", "95 95 95", ignored: ["T0-B1"]) == :undecided
+  expect verdict("H. HH H.", "95 59 95", ignored: ["T0-B1"]) == :as_planned
+}
+
+test "a control that's ignored isn't missed when there's no room for it" {
+  expect verdict("H. L. H.", "00 95 15") == :undecided
+  expect verdict("H. L. H.", "00 95 15", ignored: ["T0-C1"]) == :correct(:skipped_row(0, 0))
+}
+
+test "an empty well that's ignored doesn't fall back on the range for empty wells" {
+  expect verdict("H0 L. H.", "95 15 95", only_zero, ["T0-A2"]) == :as_planned
+}
+
 // What's planned for a well, and what it reads wherever it's put. Samples may read like controls.
 table Filling   | planned: Str | reading: Str {
   high          | "H"          | "9"
@@ -176,11 +197,26 @@ fn load(rows: [[Filling; 2]], mistake: Mistake) -> List<[Filling; 2]> {
   loaded
 }
 
+// Finds where a mistake puts a well, by loading trays in which it's the only control.
+fn place_of(planned: Well, mistake: Mistake) -> Well {
+  var rows = List<[Filling; 2]>.filled(6, [:other_sample, :other_sample])
+  rows[planned.tray * 3 + planned.row][planned.column] = :empty_control
+  drawn = cells(draw(load(rows, mistake), filling => filling.planned))
+  (drawn.first_where(((_, cell)) => cell == '0') else panic("it's never lost")).0
+}
+
 // A slow model of a score, for empty wells that read 0 to 1. It goes by what's in each well.
-fn model_score(rows: [[Filling; 2]], measured: Str, mistake: Mistake) -> Score {
+fn model_score(
+  rows: [[Filling; 2]],
+  measured: Str,
+  mistake: Mistake,
+  ignored: [Well] = [],
+) -> Score {
   var score = Score { mistake, fits: 0, misses: 0, unread: 0 }
   loaded = load(rows, mistake)
+  passed_over = ignored.map(well => place_of(well, mistake))
   for (well, cell) in cells(measured) {
+    if passed_over.has(well) { continue }
     allowed = match loaded[well.tray * 3 + well.row][well.column] {
       :high => "89"
       :low => "12"
@@ -217,6 +253,68 @@ test "with a range for empty wells, scores are the model's, and a verdict is wha
 
     found = diagnosed(planned, measured, empty)
     for score in found.scores { expect score == model_score(rows, measured, score.mistake) }
+    expect found.verdict is :undecided
+      or found.verdict == if real is :as_planned { :as_planned } else { :correct(real) }
+  }
+}
+
+// Picks some of a plan's controls, and never the first, as one has to be left.
+fn pick_controls(planned: Str, picks: [Bool; 12]) -> List<Well> {
+  controls = cells(planned).filter(((_, cell)) => cell is 'H' | 'L' | '0').map(((well, _)) => well)
+  controls.filter(well => well != controls[0] and picks[well.tray * 6 + well.row * 2 + well.column])
+}
+
+fn folders(wells: [Well]) -> List<Text> {
+  wells.map(well => "T{well.tray}-{trays.row_letters(well.row)}{well.column + 1}")
+}
+
+// Draws what the trays read after this mistake, if the bad wells all read `reading`.
+fn measure(rows: [[Filling; 2]], real: Mistake, bad: [Well], reading: u8) -> Text {
+  var drawn = draw(load(rows, real), filling => filling.reading).into_bytes()
+  for well in bad { drawn[offset_of(place_of(well, real))] = reading }
+  drawn.utf8_lossy()
+}
+
+fn offset_of(well: Well) -> Int { well.tray * 11 + well.row * 3 + well.column }
+
+test "with no range for empty wells, ignoring a control is just like clearing its range" (
+  rows: [[Filling; 2]; 6],
+  picks: [Bool; 12],
+  reading: u8,
+) {
+  planned = draw(rows, filling => filling.planned)
+  if not planned.bytes.any(cell => cell is 'H' | 'L' | '0') { return }  // Such a plan is refused.
+
+  ignored = pick_controls(planned, picks)
+  var cleared = copy planned.bytes
+  for at in ignored.map(well => offset_of(well)) {
+    cleared[at] = if cleared[at] == '0' { '_' } else { '.' }
+  }
+
+  for real in diagnosed(planned, planned, none).scores.map(score => score.mistake) {
+    measured = measure(rows, real, ignored, "0159?"[reading % 5])
+    expect diagnosed(planned, measured, none, folders(ignored))
+      == diagnosed(cleared.utf8_lossy(), measured, none)
+  }
+}
+
+test "with one, scores are the model's and a verdict is what happened, whatever the ignored read" (
+  rows: [[Filling; 2]; 6],
+  picks: [Bool; 12],
+  reading: u8,
+) {
+  planned = draw(rows, filling => filling.planned)
+  if not planned.bytes.any(cell => cell is 'H' | 'L' | '0') { return }  // Such a plan is refused.
+
+  ignored = pick_controls(planned, picks)
+  empty = Range { low: 0.0, high: 1.0 }
+  for real in diagnosed(planned, planned, empty).scores.map(score => score.mistake) {
+    measured = measure(rows, real, ignored, "0159?"[reading % 5])
+    found = diagnosed(planned, measured, empty, folders(ignored))
+    for score in found.scores {
+      expect score == model_score(rows, measured, score.mistake, ignored)
+    }
+
     expect found.verdict is :undecided
       or found.verdict == if real is :as_planned { :as_planned } else { :correct(real) }
   }
