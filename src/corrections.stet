@@ -125,7 +125,7 @@ pub fn cycles_to_undo(plan: Plan, mistake: Mistake) -> List<Cycle> {
 }
 
 // Whether the well holds what was planned for it. An empty well in a skipped last row does.
-spec fn is_as_planned(plan: Plan, mistake: Mistake, well: Well) -> Bool {
+pub spec fn is_as_planned(plan: Plan, mistake: Mistake, well: Well) -> Bool {
   mistake.puts(plan.shape, well, well)
     or (mistake.skips(well) and mistake.skips_last_row(plan.shape) and not plan.has_sample(well))
 }

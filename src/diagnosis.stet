@@ -1,4 +1,5 @@
 // Scores each mistake against the controls, and decides whether one of them is to be corrected.
+import ./corrections
 import ./mistakes { Mistake }
 import ./plans { Plan, Range, Slot }
 import ./trays { Shape, Well }
@@ -115,7 +116,14 @@ fn score_of(plan: Plan, readings: Readings, wells: Map<Well, Slot>, mistake: Mis
   tally
 }
 
-pub type Verdict = as_planned | correct(Mistake) | undecided
+pub type Verdict =
+  | as_planned
+  | correct(Mistake)
+  | withheld(Mistake, FalseBlank)  // The controls single it out, but it isn't safe to correct.
+  | undecided
+
+// A well whose folder a correction would label as empty, though it has no reading in this range.
+pub data FalseBlank { measured: Well, range: Range }
 
 pub data Diagnosis { scores: List<Score>, verdict: Verdict }
 
@@ -155,7 +163,7 @@ pub fn diagnose(plan: Plan, readings: Readings, tried: [Mistake]) -> Diagnosis {
     if could_be_measured(plan, readings, real) {
       match result.verdict {
         :as_planned => real is :as_planned
-        :correct(mistake) => real == mistake
+        :correct(mistake) | :withheld(mistake, _) => real == mistake
         :undecided => true
       }
     }
@@ -166,6 +174,15 @@ pub fn diagnose(plan: Plan, readings: Readings, tried: [Mistake]) -> Diagnosis {
     every mistake in tried { not stands_alone(plan, readings, tried, mistake) }
   }
 
+  // Ignoring a well never gets a folder labeled as empty that doesn't read so, and a correction is
+  // withheld for no other reason.
+  claim if result.verdict is :correct(mistake) { has_no_false_blank(plan, readings, mistake) }
+  claim if result.verdict is :withheld(mistake, _) {
+    stands_alone(plan, readings, tried, mistake) and any well, slot in plan.slots {
+      slot.is_ignored and is_false_blank(plan, readings, mistake, well, slot)
+    }
+  }
+
   prove every real in tried {
     if could_be_measured(plan, readings, real) { not is_ruled_out(plan, readings, real) }
   } by {
@@ -174,13 +191,61 @@ pub fn diagnose(plan: Plan, readings: Readings, tried: [Mistake]) -> Diagnosis {
 
   wells = wells_to_score(plan)
   scores = tried.map(mistake => score_of(plan, readings, wells, mistake))
-  Diagnosis { verdict: decide(scores), scores }
+  verdict = decide(scores)
+  if verdict is :correct(mistake) and false_blank(plan, readings, mistake) is some(blank) {
+    return Diagnosis { verdict: :withheld(mistake, blank), scores }
+  }
+
+  Diagnosis { verdict, scores }
 }
 
 fn decide(scores: [Score]) -> Verdict {
   best = scores.first_where(score => score.fits_every_control()) else return :undecided
   if scores.any(other => other.mistake != best.mistake and other.misses == 0) { return :undecided }
   if best.mistake is :as_planned { :as_planned } else { :correct(best.mistake) }
+}
+
+// An ignored well isn't scored, so the scores don't show that its folder may be labeled as empty.
+fn false_blank(plan: Plan, readings: Readings, mistake: Mistake) -> FalseBlank? {
+  require mistake.is_within(plan.shape)
+
+  claim (result is not none) == any well, slot in plan.slots {
+    slot.is_ignored and is_false_blank(plan, readings, mistake, well, slot)
+  }
+
+  empty = try plan.empty_range
+  for well, slot in plan.slots {
+    if not slot.is_ignored { continue }
+    measured = mistake.measured_at(plan.shape, well)
+    is_moved_empty = slot.sample.is_empty() and measured != well
+    if not is_moved_empty and not plan.is_never_loaded(mistake, well) { continue }
+    range = if is_moved_empty { slot.range else empty } else { empty }
+    if judge(plan, readings, mistake, well, range) is not :fits {
+      return FalseBlank { measured, range }
+    }
+  }
+
+  none
+}
+
+pub spec fn has_no_false_blank(plan: Plan, readings: Readings, mistake: Mistake) -> Bool {
+  every well, slot in plan.slots { not is_false_blank(plan, readings, mistake, well, slot) }
+}
+
+// Whether correcting the mistake gives this well's name and an empty label to a folder that has no
+// reading within the range for that empty well.
+spec fn is_false_blank(
+  plan: Plan,
+  readings: Readings,
+  mistake: Mistake,
+  well: Well,
+  slot: Slot,
+) -> Bool {
+  empty = plan.empty_range else return false
+  (slot.sample == "" or plan.is_never_loaded(mistake, well))
+    and not corrections.is_as_planned(plan, mistake, well)
+    and not (reading_of(plan, readings, mistake, well) is some(reading)
+      and reads_as_empty(empty, slot, reading))
 }
 
 spec fn stands_alone(plan: Plan, readings: Readings, tried: [Mistake], mistake: Mistake) -> Bool {

@@ -142,6 +142,30 @@ test "an empty well that's ignored doesn't fall back on the range for empty well
   expect verdict("H0 L. H.", "95 15 95", only_zero, ["T0-A2"]) == :as_planned
 }
 
+fn withheld(mistake: Mistake, row: Size, column: Size, range: Range) -> Verdict {
+  :withheld(mistake, FalseBlank { measured: Well { tray: 0, row, column }, range })
+}
+
+test "ignoring a control that was never loaded doesn't get a folder wrongly labeled as empty" {
+  bad = each("9", "?")
+  expect verdict("H. L. HL", "00 95 15", only_zero, ["T0-C1"]) == :correct(:skipped_row(0, 0))
+  expect verdict("H. L. HL", "{bad}0 95 15", only_zero, ["T0-C1"])
+    == withheld(:skipped_row(0, 0), 0, 0, only_zero)
+  expect verdict("H. L. HL", "95 15 {bad}0", only_zero, ["T0-C1"])
+    == withheld(:skipped_row(0, 2), 2, 0, only_zero)
+}
+
+test "nor does ignoring an empty well, which goes by its own range if its folder moves" {
+  wide = Range { low: 0.0, high: 3.0 }
+  expect verdict("H0 L.", "51 09", wide, ["T0-A2"]) == :correct(:backward(0))
+  expect verdict("H0 L.", "51 39", wide, ["T0-A2"]) == withheld(:backward(0), 1, 0, only_zero)
+  expect verdict("H0 L.", "51 39", none, ["T0-A2"]) == :correct(:backward(0))
+
+  // These folders are left alone.
+  expect verdict("H0 L. H.", "95 00 15", wide, ["T0-A2"]) == :correct(:skipped_row(0, 1))
+  expect verdict("H. L. H0", "95 15 05", wide, ["T0-C2"]) == :correct(:skipped_row(0, 2))
+}
+
 // What's planned for a well, and what it reads wherever it's put. Samples may read like controls.
 table Filling   | planned: Str | reading: Str {
   high          | "H"          | "9"
@@ -315,7 +339,24 @@ test "with one, scores are the model's and a verdict is what happened, whatever 
       expect score == model_score(rows, measured, score.mistake, ignored)
     }
 
-    expect found.verdict is :undecided
-      or found.verdict == if real is :as_planned { :as_planned } else { :correct(real) }
+    is_unsafe = ignored.any(well => is_wrongly_blanked(rows, measured, real, well))
+    match found.verdict {
+      :as_planned => expect real is :as_planned
+      :correct(mistake) => expect mistake == real and not is_unsafe
+      :withheld(mistake, _) => expect mistake == real and is_unsafe
+      :undecided => {}
+    }
+  }
+}
+
+// Whether undoing the mistake would move or blank this well's folder, though it doesn't read as
+// the empty well that it's taken for.
+fn is_wrongly_blanked(rows: [[Filling; 2]], measured: Str, mistake: Mistake, well: Well) -> Bool {
+  place = place_of(well, mistake)
+  reading = measured[offset_of(place)]
+  match load(rows, mistake)[place.tray * 3 + place.row][place.column] {
+    :empty_control => place != well and reading != '0'
+    :empty => reading is not '0' | '1'
+    else => false
   }
 }

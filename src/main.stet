@@ -133,7 +133,7 @@ fn next_number(latest: journal.Entry?) -> Int {
 }
 
 fn propose(seen: Survey, mistake: Mistake, number: Int) -> Correction {
-  proved require diagnosis.fits_every_control(seen.plan, seen.readings, mistake)
+  proved require diagnosis.has_no_false_blank(seen.plan, seen.readings, mistake)
 
   // With --empty, no folder is labeled as empty unless it read as that empty well should.
   claim if seen.plan.empty_range is some(empty) {
@@ -168,7 +168,7 @@ fn check(plan_file: cli.File, run_folder: cli.File, options: Check) -> Outcome {
     last diagnosis.diagnose returned diagnosed and match diagnosed.verdict {
       :as_planned => result is :in_order
       :correct(_) => result is :proposed
-      :undecided => result is :undecided
+      :withheld(_, _) | :undecided => result is :undecided
     }
   }
 
@@ -187,6 +187,10 @@ fn check(plan_file: cli.File, run_folder: cli.File, options: Check) -> Outcome {
     }
     :undecided => {
       Console.print(report.undecided(seen, found).trim_end())
+      :undecided
+    }
+    :withheld(mistake, blank) => {
+      Console.print(report.withheld(seen, mistake, blank).trim_end())
       :undecided
     }
     :correct(mistake) => {

@@ -3,7 +3,7 @@ import shlex
 import system
 import unicode
 import ./corrections { Correction }
-import ./diagnosis { Diagnosis, Score }
+import ./diagnosis { Diagnosis, FalseBlank, Score }
 import ./mistakes { Mistake }
 import ./survey { Survey }
 
@@ -51,8 +51,19 @@ pub fn undecided(run: Survey, found: Diagnosis) -> Text {
 
   text = "No correction is proposed: {reason}.\n"
   if closest.fits_every_control() { return text }
-  lines = evidence(run, closest.mistake).map(line => "  {line}\n")
-  "{text}The closest is \"{run.plan.describe(closest.mistake)}\":\n{lines.join("")}"
+  text + as_closest(run, closest.mistake)
+}
+
+// Says why a mistake that the controls single out isn't proposed.
+pub fn withheld(run: Survey, mistake: Mistake, blank: FalseBlank) -> Text {
+  "No correction is proposed: {run.plan.slots[blank.measured].folder} would be labeled as empty, "
+    + "but has no reading from {blank.range.low} to {blank.range.high}.\n"
+    + as_closest(run, mistake)
+}
+
+fn as_closest(run: Survey, mistake: Mistake) -> Text {
+  lines = evidence(run, mistake).map(line => "  {line}\n")
+  "The closest is \"{run.plan.describe(mistake)}\":\n{lines.join("")}"
 }
 
 pub fn proposal(run: Survey, mistake: Mistake, correction: Correction) -> Text {
