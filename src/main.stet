@@ -78,10 +78,12 @@ type Command =
 data Check {
   all: Bool,           // list every mistake that was tried
   empty: TypedRange?,  // what an empty well reads
+  ignore: List<Text>,  // don't count the control that was planned for this folder
 }
 
 data Apply {
   empty: TypedRange?,  // what an empty well reads, as it was given to check
+  ignore: List<Text>,  // a control that isn't to count, as it was given to check
 }
 
 // A range, with its spelling for the command that `check` prints.
@@ -100,8 +102,8 @@ TypedRange is FromText {
 }
 
 Options is cli.Cli { command as "COMMAND" }
-Check is cli.Cli { empty as "--empty LOW:HIGH" }
-Apply is cli.Cli { empty as "--empty LOW:HIGH" }
+Check is cli.Cli { empty as "--empty LOW:HIGH", ignore as "--ignore NAME" }
+Apply is cli.Cli { empty as "--empty LOW:HIGH", ignore as "--ignore NAME" }
 
 table Outcome | exit_code: u8 {
   in_order    | 0
@@ -110,9 +112,9 @@ table Outcome | exit_code: u8 {
   undecided   | 3
 }
 
-fn read_plan(file: cli.File, empty: Range?) -> Plan {
+fn read_plan(file: cli.File, empty: Range?, ignored: [Text]) -> Plan {
   text = io.read_text(file.path())
-  plans.parse(text, empty) catch e { fail Problem("{file.text()}: {e}") }
+  plans.parse(text, empty, ignored) catch e { fail Problem("{file.text()}: {e}") }
 }
 
 fn examine(run: io.Folder, plan: Plan) -> (Survey, Diagnosis) {
@@ -172,7 +174,7 @@ fn check(plan_file: cli.File, run_folder: cli.File, options: Check) -> Outcome {
     }
   }
 
-  plan = read_plan(plan_file, options.empty?.range)
+  plan = read_plan(plan_file, options.empty?.range, options.ignore)
   run = io.Folder.open_to_read(run_folder.path())
   lock = run.lock(shared: true)
   number = next_number(journal.latest(run))
@@ -196,8 +198,8 @@ fn check(plan_file: cli.File, run_folder: cli.File, options: Check) -> Outcome {
     :correct(mistake) => {
       correction = propose(seen, mistake, number)
       Console.print(report.proposal(seen, mistake, correction))
-      empty = options.empty?.spelling
-      Stdout.write(report.how_to_approve(empty, plan_file.text(), run_folder.text(), correction))
+      flags = report.options_to_repeat(seen.plan, options.empty?.spelling)
+      Stdout.write(report.how_to_approve(flags, plan_file.text(), run_folder.text(), correction))
       :proposed
     }
   }
@@ -213,7 +215,7 @@ fn apply(plan_file: cli.File, run_folder: cli.File, code: Str, options: Apply) -
     recorded
   } else {
     number = next_number(latest)
-    approve(run, read_plan(plan_file, options.empty?.range), number, code)
+    approve(run, read_plan(plan_file, options.empty?.range, options.ignore), number, code)
   }
 
   complete(run, entry)

@@ -1664,3 +1664,193 @@ test "commands take turns over a skipped last row too" with scenarios {
     check_concurrent(commands[0], commands[each(0..3)])
   })
 }
+
+// T1 went in backward, and the Pt-ref that was planned for T1-B1 is poisoned.
+fn with_poisoned_control(scene: fn()) {
+  with_readings(controls_in_each_row, "1 55 89  0.8 30 41  1.5 40 91", scene)
+}
+
+const poisoned_approval = "apply --ignore=T1-B1 plan.csv run a57747325f0c"
+
+test "a mistake is proposed once the control that has gone bad is ignored" with scenarios {
+  with_poisoned_control(() => {
+    expected = """
+      fit  miss  unread  explanation
+        5     0       0  tray T1 went in backward
+        0     3       2  row A of tray T1 was skipped
+        0     3       2  row B of tray T1 was skipped
+        0     3       2  row C of tray T1 was skipped
+        0     5       0  loaded as planned
+
+      Proposed correction: tray T1 went in backward.
+        T1-A1 Pt-ref expects 85 to 95: T1-C3 read 91
+        T1-A3 silica expects 0 to 2: T1-C1 read 1.5
+        T1-B1 is ignored
+        T1-B3 silica expects 0 to 2: T1-B1 read 0.8
+        T1-C1 Pt-ref expects 85 to 95: T1-A3 read 89
+        T1-C3 silica expects 0 to 2: T1-A1 read 1
+
+      folder  label   new name  new label
+      T1-A1   Pt-ref  T1-C3     silica
+      T1-C3   silica  T1-A1     Pt-ref
+      T1-A2   Ni-01   T1-C2     Ni-03
+      T1-C2   Ni-03   T1-A2     Ni-01
+      T1-A3   silica  T1-C1     Pt-ref
+      T1-C1   Pt-ref  T1-A3     silica
+      T1-B1   Pt-ref  T1-B3     silica
+      T1-B3   silica  T1-B1     Pt-ref
+
+      To approve it, run: plate apply --ignore=T1-B1 plan.csv run a57747325f0c
+
+      """
+    expect run_command("check plan.csv run --ignore=T1-B1")
+      == CommandResult { exit_code: 1, stdout: expected }
+  })
+}
+
+test "its approval needs the option, its record names it, and a later check forgets it"
+    with scenarios {
+  with_poisoned_control(() => {
+    before = lab.files()
+    expect run_command("apply plan.csv run a57747325f0c")
+      == refusal("no correction is proposed for this run")
+    expect lab.files() == before
+
+    expect run_command(poisoned_approval) == example_done
+    expect recorded_evidence()[2] == "T1-B1 is ignored"
+
+    expected = """
+      fit  miss  unread  explanation
+        5     0       0  loaded as planned
+        3     2       0  row B of tray T1 was skipped
+        3     2       0  row C of tray T1 was skipped
+        2     3       0  row A of tray T1 was skipped
+        0     5       0  tray T1 went in backward
+
+      The folders match the plan, so there's nothing to correct.
+
+      """
+    expect run_command("check plan.csv run --ignore=T1-B1") == CommandResult { stdout: expected }
+    expect run_check().exit_code == 3
+  })
+}
+
+fn recorded_evidence() -> List<Text> {
+  saved = read_file("run/corrections/1.json") else panic("it was approved")
+  json.decode_saved<Correction>(saved).evidence
+}
+
+fn with_two_bad_controls(scene: fn()) {
+  with_readings(controls_in_each_row, "OVER 40 1  0 -0.2 0.1  91 30 17", scene)
+}
+
+test "the printed command ignores each well once, in the plan's order, after --empty"
+    with scenarios {
+  with_two_bad_controls(() => {
+    expected = """
+      fit  miss  unread  explanation
+        5     0       0  row B of tray T1 was skipped
+        2     2       0  loaded as planned
+        2     2       1  row A of tray T1 was skipped
+        0     3       1  tray T1 went in backward
+        1     4       0  row C of tray T1 was skipped
+
+      Proposed correction: row B of tray T1 was skipped.
+        T1-A1 is ignored
+        T1-A3 silica expects 0 to 2: T1-A3 read 1
+        T1-B1 Pt-ref expects 85 to 95: T1-C1 read 91
+        T1-B3 is ignored
+        T1-C1 (empty, as Pt-ref was never loaded) expects -0.5 to 0.5: T1-B1 read 0
+        T1-C2 (empty, as Ni-03 was never loaded) expects -0.5 to 0.5: T1-B2 read -0.2
+        T1-C3 (empty, as silica was never loaded) expects -0.5 to 0.5: T1-B3 read 0.1
+
+      folder  label   new name  new label
+      T1-B1   Pt-ref  T1-C1     (empty)
+      T1-C1   Pt-ref  T1-B1     Pt-ref
+      T1-B2   Ni-02   T1-C2     (empty)
+      T1-C2   Ni-03   T1-B2     Ni-02
+      T1-B3   silica  T1-C3     (empty)
+      T1-C3   silica  T1-B3     silica
+      Pt-ref, planned for T1-C1, was never loaded.
+      Ni-03, planned for T1-C2, was never loaded.
+      silica, planned for T1-C3, was never loaded.
+
+      To approve it, run: plate apply --empty=-0.5:0.5 --ignore=T1-A1 --ignore=T1-B3 plan.csv run c82dc14f47dd
+
+      """
+    options = "--ignore=T1-B3 --ignore=T1-A1 --empty=-0.5:0.5 --ignore=T1-B3"
+    expect run_command("check plan.csv run {options}")
+      == CommandResult { exit_code: 1, stdout: expected }
+    expect run_command("apply plan.csv run c82dc14f47dd {options}") == row_b_done
+  })
+}
+
+test "a bad control that isn't ignored still counts" with scenarios {
+  with_two_bad_controls(() => {
+    expected = """
+      fit  miss  unread  explanation
+        5     1       0  row B of tray T1 was skipped
+        3     2       0  loaded as planned
+        1     3       1  tray T1 went in backward
+        2     3       1  row A of tray T1 was skipped
+        2     4       0  row C of tray T1 was skipped
+
+      No correction is proposed: nothing that was tried fits every control.
+      The closest is "row B of tray T1 was skipped":
+        T1-A1 is ignored
+        T1-A3 silica expects 0 to 2: T1-A3 read 1
+        T1-B1 Pt-ref expects 85 to 95: T1-C1 read 91
+        T1-B3 silica expects 0 to 2: T1-C3 read 17, a miss
+        T1-C1 (empty, as Pt-ref was never loaded) expects -0.5 to 0.5: T1-B1 read 0
+        T1-C2 (empty, as Ni-03 was never loaded) expects -0.5 to 0.5: T1-B2 read -0.2
+        T1-C3 (empty, as silica was never loaded) expects -0.5 to 0.5: T1-B3 read 0.1
+
+      """
+    expect run_command("check plan.csv run --empty=-0.5:0.5 --ignore=T1-A1")
+      == CommandResult { exit_code: 3, stdout: expected }
+  })
+}
+
+fn with_one_control_in_each_row(scene: fn()) {
+  plan_lines = corner_controls
+    .replace("B1,Ni-02,,", "B1,Pd-ref,45,55")
+    .replace("Ni-03", "Ni-02")
+    .replace("Ni-04", "Ni-03")
+  with_readings(plan_lines, "90 40  12 30  55 1", scene)
+}
+
+test "a row whose only control is ignored isn't shown to be loaded" with scenarios {
+  with_one_control_in_each_row(() => {
+    expected = """
+      fit  miss  unread  explanation
+        2     0       0  loaded as planned
+        1     0       1  row B of tray T1 was skipped
+        1     1       0  row C of tray T1 was skipped
+        0     2       0  tray T1 went in backward
+        0     2       0  row A of tray T1 was skipped
+
+      No correction is proposed: the controls leave 2 explanations open.
+
+      """
+    expect run_command("check plan.csv run --ignore=T1-B1")
+      == CommandResult { exit_code: 3, stdout: expected }
+  })
+}
+
+test "only a control can be ignored, and not every one" with scenarios {
+  command = each("check plan.csv run", "apply plan.csv run a57747325f0c")
+  (options, reason) = each(
+    ("--ignore=T1-A2", "T1-A2 has no low and high, so it isn't a control to ignore"),
+    ("--ignore=T1-A01", `there's no well "T1-A01" to ignore`),
+    ("--ignore=", `there's no well "" to ignore`),
+    (
+      "--ignore=T1-A1 --ignore=T1-C2 --empty=0:0",
+      "every well that has a low and a high is ignored, so there's no control",
+    ),
+  )
+  with_one_control_in_each_row(() => {
+    before = lab.files()
+    expect run_command("{command} --ignore=T1-B1 {options}") == refusal("plan.csv: {reason}")
+    expect lab.files() == before
+  })
+}

@@ -5,6 +5,7 @@ import unicode
 import ./corrections { Correction }
 import ./diagnosis { Diagnosis, FalseBlank, Score }
 import ./mistakes { Mistake }
+import ./plans { Plan }
 import ./survey { Survey }
 
 const usual_score_count = 5
@@ -90,25 +91,36 @@ pub fn proposal(run: Survey, mistake: Mistake, correction: Correction) -> Text {
   text
 }
 
+// Returns the options that `apply` needs, quoted for a shell and each followed by a space.
+pub fn options_to_repeat(plan: Plan, empty: Str?) -> Text {
+  var options = empty.map(range => "--empty={shlex.quote(range)} ") else ""
+  for _, slot in plan.slots {
+    if slot.is_ignored { options.add("--ignore={shlex.quote(slot.folder)} ") }
+  }
+
+  options
+}
+
 // Returns a line to paste into a shell. It's bytes, since a file's name needn't be UTF-8.
 pub fn how_to_approve(
-  empty: Str?,
+  options: Str,
   plan_file: Str,
   run_folder: Str,
   correction: Correction,
 ) -> List<u8> {
-  option = empty.map(range => "--empty={shlex.quote(range)} ") else ""
   var words = List<Text>()
   if plan_file.starts_with("-") or run_folder.starts_with("-") { words.push("--") }
   words.append([plan_file, run_folder, correction.code()])
-  system.raw_name_bytes("To approve it, run: plate apply {option}{shlex.join(words)}\n")
+  system.raw_name_bytes("To approve it, run: plate apply {options}{shlex.join(words)}\n")
 }
 
-// Returns a line for each well that counts as a control, with what it read if this was the mistake.
+// Returns a line for each well that counts as a control, with what it read if this was the mistake,
+// and one for each well that's ignored.
 pub fn evidence(run: Survey, mistake: Mistake) -> List<Text> {
   plan = run.plan
   is_pushed_off_a_miss = diagnosis.skips_loaded_row(plan, run.readings, mistake)
   plan.slots.filter_map((well, slot) => {
+    if slot.is_ignored { return "{slot.folder} is ignored" }
     range = try diagnosis.expected_range(plan, mistake, well, slot)
     measured = mistake.measured_at(plan.shape, well)
     folder = plan.slots[measured].folder
