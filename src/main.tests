@@ -1717,7 +1717,7 @@ test "its approval needs the option, its record names it, and a later check forg
     expect lab.files() == before
 
     expect run_command(poisoned_approval) == example_done
-    expect recorded_evidence()[2] == "T1-B1 is ignored"
+    expect recorded_evidence(1)[2] == "T1-B1 is ignored"
 
     expected = """
       fit  miss  unread  explanation
@@ -1735,8 +1735,8 @@ test "its approval needs the option, its record names it, and a later check forg
   })
 }
 
-fn recorded_evidence() -> List<Text> {
-  saved = read_file("run/corrections/1.json") else panic("it was approved")
+fn recorded_evidence(number: Int) -> List<Text> {
+  saved = read_file("run/corrections/{number}.json") else panic("it was approved")
   json.decode_saved<Correction>(saved).evidence
 }
 
@@ -1852,5 +1852,86 @@ test "only a control can be ignored, and not every one" with scenarios {
     before = lab.files()
     expect run_command("{command} --ignore=T1-B1 {options}") == refusal("plan.csv: {reason}")
     expect lab.files() == before
+  })
+}
+
+test "a code needs just the same wells to be ignored, whatever they read" with scenarios {
+  with_poisoned_control(() => {
+    set_reading("T1-B3", "90")
+    stale =
+      refusal("that isn't the code of the correction that's proposed now, so check the run again")
+    for options in ["", "--ignore=T1-A1", "--ignore=T1-A1 --ignore=T1-B1"] {
+      expect run_command("apply plan.csv run a57747325f0c {options}") == stale
+    }
+
+    expect run_command("{lab.approval()} --ignore=T1-B1") == stale
+    expect run_command(poisoned_approval) == example_done
+  })
+}
+
+test "an interrupted correction is finished without --ignore, if that well reads as approved"
+    with scenarios {
+  command = each("finish run", "apply plan.csv run a57747325f0c", poisoned_approval)
+  with_poisoned_control(() => {
+    stop_once_there_is("run/corrections/1.json", "--ignore=T1-B1 plan.csv run")
+    remove_file("plan.csv")
+    set_reading("T1-B3", "90")
+    expect run_command(command)
+      == unfinished("run/T1-B3 has the reading 90, but was approved with the reading 41")
+    set_reading("T1-B3", "41")
+    expect run_command(command) == example_done
+    expect read_file("run/T1-B1/reading.txt") == "41"
+  })
+}
+
+test "an ignored control that was never loaded is labeled as empty only if its folder reads so"
+    with scenarios {
+  with_row_b_skipped(() => {
+    operands = "--ignore=T1-C1 {with_empty}"
+    approval = lab.approval(operands)
+    set_reading("T1-B1", each(some("41"), some("0.6")))
+    beginning = """
+      fit  miss  unread  explanation
+        6     0       0  row B of tray T1 was skipped
+      """
+    ending = """
+      No correction is proposed: T1-B1 would be labeled as empty, but has no reading from -0.5 to 0.5.
+      The closest is "row B of tray T1 was skipped":
+        T1-A1 Pt-ref expects 85 to 95: T1-A1 read 90
+        T1-A3 silica expects 0 to 2: T1-A3 read 1
+        T1-B1 Pt-ref expects 85 to 95: T1-C1 read 91
+        T1-B3 silica expects 0 to 2: T1-C3 read 1.5
+        T1-C1 is ignored
+        T1-C2 (empty, as Ni-03 was never loaded) expects -0.5 to 0.5: T1-B2 read -0.2
+        T1-C3 (empty, as silica was never loaded) expects -0.5 to 0.5: T1-B3 read 0.5
+
+      """
+    result = run_command("check {operands}")
+    expect result.exit_code == 3
+    expect result.stdout.starts_with(beginning) and result.stdout.ends_with(ending)
+
+    before = lab.files()
+    expect run_command(approval) == refusal("no correction is proposed for this run")
+    expect lab.files() == before
+
+    set_reading("T1-B1", "0.1")
+    expect run_command(approval) == row_b_done
+  })
+}
+
+test "a control that an earlier correction blanked can be ignored, and the record names it"
+    with scenarios {
+  operands = "--ignore=T1-C1 " + each("plan.csv run", with_empty)
+  with_run("Ha Lb Hc", "__ Ha Lb", () => {
+    expect run_command(lab.approval(with_empty)).exit_code == 0
+
+    // Now it reads as if it had gone in backward.
+    for at, (tray, well, _) in lab.wells("Ha Lb Hc") {
+      set_reading("{tray}-{well}", ["0", "0", "50", "10", "50", "90"][at])
+    }
+
+    expect run_command(lab.approval(operands)).stdout
+      == "Correction 2 is done: tray T1 went in backward.\n"
+    expect recorded_evidence(2).has("T1-C1 is ignored")
   })
 }

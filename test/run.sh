@@ -144,6 +144,23 @@ for byte in $(seq 1 46) $(seq 48 255); do
   [ -e "./$name/corrections/1.done" ]
 done
 
+# So does its --ignore, whatever a tray is called.
+for tray in '-T 1' "it's" 'a,"b"=$c*' 'é-A1'; do
+  rm -rf odd
+  mkdir odd
+  quoted=$(printf %s "$tray" | sed 's/"/""/g')
+  echo tray,well,sample,low,high > odd.csv
+  printf '%s\n' A1:90:0 A2:50:7 B1:10:50 B2:0:90 | while IFS=: read -r name planned reading; do
+    echo "\"$quoted\",$name,ref,$planned,$planned" >> odd.csv
+    mkdir "odd/$tray-$name"
+    echo ref > "odd/$tray-$name/$tray-$name.label"
+    echo "$reading" > "odd/$tray-$name/reading.txt"
+  done
+  expect_exit 1 check "--ignore=$tray-B1" odd.csv odd
+  eval "$(sed -n 's/^To approve it, run: //p' out)" > /dev/null
+  [ -e odd/corrections/1.done ]
+done
+
 # README.md's examples run as they're shown.
 mkdir tmp
 ln -s "$example" example
