@@ -156,6 +156,8 @@ pub fn diagnose(plan: Plan, readings: Readings, tried: [Mistake]) -> Diagnosis {
   // also fits the plan.
   claim if result.verdict is :correct(mistake) and tried.has(:as_planned) {
     plan.empty_range is not none or not mistake.skips_last_row(plan.shape)
+  } by {
+    if result.verdict is :correct(found) { last_row_leaves_plan_open(plan, readings, found) }
   }
 
   // Whichever of the mistakes was really made, the verdict is never another one.
@@ -365,6 +367,14 @@ proof fn what_happened_has_no_miss(plan: Plan, readings: Readings, real: Mistake
   require could_be_measured(plan, readings, real)
 
   claim every well, slot in plan.slots { not misses_well(plan, readings, real, well, slot) }
+}
+
+proof fn last_row_leaves_plan_open(plan: Plan, readings: Readings, mistake: Mistake) {
+  claim if plan.empty_range is none
+      and mistake.skips_last_row(plan.shape)
+      and fits_every_control(plan, readings, mistake) {
+    not is_ruled_out(plan, readings, :as_planned)
+  }
 }
 
 // A control reads within its range wherever it's put. A skipped row reads as a control with no

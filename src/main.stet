@@ -143,6 +143,7 @@ fn propose(seen: Survey, mistake: Mistake, number: Int) -> Correction {
   }
 
   claim result.number == number
+  claim report.names_ignored_wells(seen.plan, result.evidence)
   claim last corrections.cycles_to_undo(plan, undone) returned found
     and identical(plan, seen.plan)
     and undone == mistake
@@ -165,7 +166,10 @@ fn propose(seen: Survey, mistake: Mistake, number: Int) -> Correction {
 
 fn check(plan_file: cli.File, run_folder: cli.File, options: Check) -> Outcome {
   claim never uses files except [files.read, io.Folder.lock]
-  claim before plans.parse(_, empty) { identical(empty, options.empty?.range) }
+  claim before plans.parse(_, empty, ignored) {
+    identical(empty, options.empty?.range) and ignored == options.ignore
+  }
+
   claim if succeeds {
     last diagnosis.diagnose returned diagnosed and match diagnosed.verdict {
       :as_planned => result is :in_order
@@ -206,7 +210,14 @@ fn check(plan_file: cli.File, run_folder: cli.File, options: Check) -> Outcome {
 }
 
 fn apply(plan_file: cli.File, run_folder: cli.File, code: Str, options: Apply) -> Outcome {
-  claim before plans.parse(_, empty) { identical(empty, options.empty?.range) }
+  claim before plans.parse(_, empty, ignored) {
+    identical(empty, options.empty?.range) and ignored == options.ignore
+  }
+
+  // A correction's record names every control that was ignored in approving it.
+  claim before journal.begin(_, begun) {
+    every folder in options.ignore { begun.evidence.has("{folder} is ignored") }
+  }
 
   run = io.Folder.open_to_edit(run_folder.path())
   _lock = run.lock()

@@ -132,6 +132,12 @@ Line is csv.Csv
 pub fn parse(text: Str, empty_range: Range? = none, ignored: [Text] = []) -> Plan {
   claim if succeeds { identical(result.empty_range, empty_range) }
 
+  // Just the wells that are named are ignored. Each name is a control's, and a control is left.
+  claim if succeeds { result.ignores_just(ignored) }
+  claim if succeeds {
+    any _, slot in result.slots { slot.range is not none and not slot.is_ignored }
+  }
+
   var plan = Plan {
     shape: Shape { trays: 1, rows: 1, columns: 1 },
     tray_names: [],
@@ -151,12 +157,24 @@ pub fn parse(text: Str, empty_range: Range? = none, ignored: [Text] = []) -> Pla
   }
 
   plan.check_no_well_is_left_out()
-  for folder in ignored { plan.ignore(folder) }
+  for at, folder in ignored {
+    invariant plan.ignores_just(ignored[..at])
+
+    plan.ignore(folder)
+  }
+
   if plan.slots.all((_, slot) => slot.range is none or slot.is_ignored) {
     fail Problem("every well that has a low and a high is ignored, so there's no control")
   }
 
   plan
+}
+
+spec fn Plan.ignores_just(self, folders: [Text]) -> Bool {
+  (every _, slot in @slots { slot.is_ignored == folders.has(slot.folder) })
+    and every folder in folders {
+      any _, slot in @slots { slot.folder == folder and slot.range is not none }
+    }
 }
 
 fn Plan.ignore(edit self, folder: Str) {

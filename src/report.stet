@@ -117,6 +117,8 @@ pub fn how_to_approve(
 // Returns a line for each well that counts as a control, with what it read if this was the mistake,
 // and one for each well that's ignored.
 pub fn evidence(run: Survey, mistake: Mistake) -> List<Text> {
+  claim names_ignored_wells(run.plan, result)
+
   plan = run.plan
   is_pushed_off_a_miss = diagnosis.skips_loaded_row(plan, run.readings, mistake)
   plan.slots.filter_map((well, slot) => {
@@ -140,6 +142,12 @@ pub fn evidence(run: Survey, mistake: Mistake) -> List<Text> {
 
     "{slot.folder} {contents} expects {range.low} to {range.high}: {finding}"
   })
+}
+
+pub spec fn names_ignored_wells(plan: Plan, lines: [Text]) -> Bool {
+  every _, slot in plan.slots {
+    if slot.is_ignored { lines.has("{slot.folder} is ignored") }
+  }
 }
 
 fn shown(sample: Str) -> Text {

@@ -76,6 +76,7 @@ spec fn is_same_but_emptied(given: Plan, plan: Plan) -> Bool {
     and every well, slot in given.slots {
       plan.slots.get(well) is some(kept)
         and kept.folder == slot.folder
+        and kept.is_ignored == slot.is_ignored
         and if kept.sample == slot.sample {
           identical(kept.range, slot.range)
         } else {
