@@ -135,6 +135,7 @@ fn next_number(latest: journal.Entry?) -> Int {
 }
 
 fn propose(seen: Survey, mistake: Mistake, number: Int) -> Correction {
+  proved require diagnosis.fits_every_control(seen.plan, seen.readings, mistake)
   proved require diagnosis.has_no_false_blank(seen.plan, seen.readings, mistake)
 
   // With --empty, no folder is labeled as empty unless it read as that empty well should.
