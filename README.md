@@ -14,7 +14,8 @@ result folders and their labels to match what was really in each well. It runs o
 | `apply PLAN RUN CODE` | Approves the proposal that has this code, and carries it out. It's safe to repeat. |
 | `finish RUN` | Finishes a correction that was interrupted, without the plan or the code. |
 
-`check` and `apply` also take `--empty=LOW:HIGH`, which says what an empty well reads (see below).
+`check` and `apply` also take `--empty=LOW:HIGH`, which says what an empty well reads, and
+`--ignore=NAME`, which leaves out a control that has gone bad. Both are described below.
 
 It exits with 0 if the folders match the plan, have been corrected or there's nothing to finish, 1 if
 a correction is proposed, 2 for a failure or a refusal, and 3 if the controls don't decide. Output
@@ -124,6 +125,32 @@ and a repeated `apply` don't need it.
   and the run may then pass as sound, or as another mistake. Give a range that every empty well
   reads in.
 
+## A control that has gone bad
+One poisoned reference or cracked vial can leave a run undecided. `--ignore=NAME` leaves that control
+out. NAME is the well that it was **planned** for, spelled as its folder is, and not the one where it
+was measured. Repeat the option for each such well.
+
+    sh example/instrument.sh tmp/poisoned poisoned        # T1 went in backward, and its Pd-ref is bad
+    tmp/plate check --ignore=T1-B1 example/plan.csv tmp/poisoned
+    tmp/plate apply --ignore=T1-B1 example/plan.csv tmp/poisoned 66683dde5e9d
+
+With or without `--empty`, that well is no fit, miss or unread, wherever an explanation puts it, and
+has no part in showing a row to be loaded. The same mistakes are tried, and the other controls judge
+them. It exits with 2 if the plan file has no such well or gives it no `low` and `high`, or if every
+well that has them is ignored.
+
+Its line of evidence reads `T1-B1 is ignored`. The code covers that line and the record keeps it, so
+give `apply` the same options, as the printed command does. `finish` and a repeated `apply` don't need
+them, and a later check doesn't remember them.
+
+- **A control that looks bad may be the only sign of a mistake.** A reference that reads 0 may be an
+  empty well in a skipped row. Ignore it, and the run may pass as sound, or as another mistake. So
+  ignore a control only if you know from something besides its reading that it has gone bad.
+- **With `--empty`, a folder still has to read as empty to be labeled so.** An ignored well may be
+  planned empty, or its sample may never have been loaded. If the correction would give its folder an
+  empty label, and that has no reading within the range for that empty well, nothing is proposed.
+  `check` names the folder, and exits with 3.
+
 ## What's proved, and what's tested
 **Proved of the verdict**
 - A backward tray, a skipped row and a swap move or lose samples as described above. The claims go by
@@ -133,17 +160,21 @@ and a repeated `apply` don't need it.
 - They use the plan that was parsed, and the `--empty` that they were given. Each folder's label has
   to name its planned sample, or be blank if that's taken as never loaded. That's only done in the
   last row, in a folder that has an old label from a correction, and only such a well loses its range.
-- With `--empty`, each well that an explanation leaves empty counts as a control, with the range
-  that's described above.
+- Just the wells that `--ignore` names are ignored. Each has a range in the plan that was parsed, and
+  some well with a range is left. An ignored well isn't a control in any of what follows.
+- With `--empty`, each other well that an explanation leaves empty counts as a control, with the
+  range that's described above.
 - A mistake is singled out only if it fits every control and each other one tried is ruled out, which
-  a missing reading can't do. If the controls do single one out, there is a verdict.
+  a missing reading can't do. If the controls do single one out, there is a verdict. Its correction
+  is only withheld if it would label an ignored well's folder as empty without a reading in range.
 - Without `--empty`, a run isn't found sound, and no other mistake is singled out, while a skipped row
   that was tried explains every control that it leaves on the tray and isn't shown to be loaded.
-- Whichever of those really happened, the verdict is never another one, whatever the other samples
-  read and whichever readings are missing. That supposes that each control reads within its range
-  wherever it's put. With `--empty`, it supposes that each empty well reads within the range that
-  applies to it. Without, it supposes that a skipped row reads within the range of the controls that
-  have no sample, and outside that of its own controls that have one.
+- Whichever of those really happened, the verdict is never another one, whatever the other samples and
+  the ignored wells read, and whichever readings are missing. That supposes that each control reads
+  within its range wherever it's put. With `--empty`, it supposes that each empty well that isn't
+  ignored reads within the range that applies to it. Without, it supposes that a skipped row reads
+  within the range of the controls that have no sample, and outside that of its own controls that
+  have one.
 - `check` exits with 0, 1 or 3 by that verdict alone, or with 2 if it fails or its output is lost.
   It only reads and locks.
 
@@ -155,8 +186,9 @@ and a repeated `apply` don't need it.
   label if it's from a skipped row. It leaves out just the folders whose wells were loaded as planned.
   No folder is in it twice, and no two wells of a plan share a folder.
 - With `--empty`, it labels no folder as empty unless that folder was surveyed with a reading within
-  the range that applies to that empty well.
-- The correction that's recorded has the reading that was surveyed in each of its folders.
+  the range that applies to that empty well, even if the well is ignored.
+- The correction that's recorded has the reading that was surveyed in each of its folders. Its
+  evidence has the line `NAME is ignored` for each `--ignore` that `apply` was given.
 - A command labels, moves and marks nothing until it has found each of the correction's folders,
   looked for open files in it, and seen it read as the record says, if that has readings.
 - Each folder's old label is renamed aside, or found to have been, before its new one is saved. No
@@ -182,6 +214,7 @@ the system doesn't deny writing in the run, corrections/ or a folder that would 
 
 **Only tested**
 - Reading the plan's lines, the numbers in `--empty`, a label's text and a reading's number.
+- That a valid `--ignore` is accepted, and that answers and codes without it are as they were before.
 - The counts and words that `check` prints, what a code covers, and the exit codes of `apply` and
   `finish`.
 - How the new and old label files and the parked folder are spelled.

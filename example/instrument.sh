@@ -1,11 +1,13 @@
 #!/bin/sh
 # Makes the folder $1, as the instrument would for plan.csv if tray T1 went in backward.
 # If $2 is "skipped", T1 goes in the right way round, but its row B is skipped.
+# If it's "poisoned", T1 goes in backward, and its Pd-ref reads far too low.
 set -eu
 mkdir "$1"
 cd "$1"
 while read -r folder reading if_skipped label; do
   if [ "${2-}" = skipped ]; then reading=$if_skipped; fi
+  if [ "${2-} $folder" = "poisoned T1-B2" ]; then reading=12.4; fi
   mkdir "$folder"
   echo "$label" > "$folder/$folder.label"
   echo "$reading" > "$folder/reading.txt"

@@ -174,3 +174,4 @@ while read -r program arguments <&3; do
 done 3< commands
 expect_text tmp/run/corrections/1.json 'tray T1 went in backward'
 expect_text tmp/skipped/corrections/1.json 'row B of tray T1 was skipped'
+expect_text tmp/poisoned/corrections/1.json 'T1-B1 is ignored'
