@@ -152,58 +152,67 @@ them, and a later check doesn't remember them.
   `check` names the folder, and exits with 3.
 
 ## What's proved, and what's tested
-**Proved of the verdict**
-- A backward tray, a skipped row and a swap move or lose samples as described above. The claims go by
-  a description of their own, which shares no code with the scoring.
-- `check` and `apply` judge exactly these: the plan as it stands, each backward tray, each swap, and
-  the skipping of each row that has a sample. Each well's reading is from its own folder.
-- They use the plan that was parsed, and the `--empty` that they were given. Each folder's label has
-  to name its planned sample, or be blank if that's taken as never loaded. That's only done in the
-  last row, in a folder that has an old label from a correction, and only such a well loses its range.
-- Just the wells that `--ignore` names are ignored. Each has a range in the plan that was parsed, and
-  some well with a range is left. An ignored well isn't a control in any of what follows.
-- With `--empty`, each other well that an explanation leaves empty counts as a control, with the
-  range that's described above.
-- A mistake is singled out only if it fits every control and each other one tried is ruled out, which
-  a missing reading can't do. If the controls do single one out, there is a verdict. Its correction
-  is only withheld if it would label an ignored well's folder as empty without a reading in range.
-- Without `--empty`, a run isn't found sound, and no other mistake is singled out, while a skipped row
-  that was tried explains every control that it leaves on the tray and isn't shown to be loaded.
-- Whichever of those really happened, the verdict is never another one, whatever the other samples and
-  the ignored wells read, and whichever readings are missing. That supposes that each control reads
-  within its range wherever it's put. With `--empty`, it supposes that each empty well that isn't
-  ignored reads within the range that applies to it. Without, it supposes that a skipped row reads
-  within the range of the controls that have no sample, and outside that of its own controls that
-  have one.
-- `check` exits with 0, 1 or 3 by that verdict alone, or with 2 if it fails or its output is lost.
-  It only reads and locks.
+An *explanation* is the plan as it stands, or one of the mistakes above. An ignored well doesn't count
+as a control in any of these rules.
+
+**Nothing proves that a proposal is what really happened,** except on the conditions that end the
+first list. A control that has gone bad, two mistakes at once or another kind of mistake can get a
+wrong proposal, or let a run pass as sound.
+
+**Proved of what `check` finds, and `apply` finds again**
+- It tries exactly these: the plan as it stands, each backward tray, each swap, and the skipping of
+  each row that has a sample. Each moves or loses samples as described above.
+- It goes by your plan and your `--empty`, and takes each well's reading from that well's own folder.
+- Each folder's label has to name its planned sample. The one exception is a blank label in the last
+  row, in a folder with a `before-` label. Only such a well loses its sample and its range.
+- Just the wells that `--ignore` names are ignored. The plan gives each of them a range, and gives one
+  to some well that isn't ignored.
+- With `--empty`, each well that an explanation leaves empty counts as a control, with the range that's
+  described above, unless it's ignored.
+- A run is called sound, or a correction is proposed, only if that explanation fits every control and
+  the controls rule out all the others. A missing reading rules out nothing.
+- When the controls do leave just one explanation, and it fits them all, that's the answer. The one
+  exception is with `--empty`: a correction is withheld if it would label an ignored well's folder as
+  empty, and that folder has no reading in range.
+- Without `--empty`, a run isn't called sound, or corrected for another mistake, while a skipped row
+  fits every control that it leaves on the tray and isn't shown to be loaded.
+- `check` only reads and locks. It exits with 0 for a sound run, 1 for a proposal, 3 for neither, and 2
+  if it fails or its output is lost.
+- The answer is either what really happened or undecided, whatever the other samples and the ignored
+  wells read, and whichever readings are missing, **provided that:**
+  - What happened is one of the explanations tried.
+  - Each control reads within its range, wherever it was put.
+  - With `--empty`, each empty well that isn't ignored reads within the range that applies to it.
+  - Without `--empty`, if a row was skipped, its wells read within the range of every control that
+    has no sample. And where the plan gives one of them a control with a sample, it reads outside
+    that control's range.
 
 **Proved of a correction**
-- A new one is recorded only after such a verdict, and only if it has the code that was given. Only
-  that one, or the one that's read from the journal, is carried out, and nothing else moves or
-  labels a folder.
-- It gives each of its folders the name and label of the sample that was really in it, or an empty
-  label if it's from a skipped row. It leaves out just the folders whose wells were loaded as planned.
-  No folder is in it twice, and no two wells of a plan share a folder.
-- With `--empty`, it labels no folder as empty unless that folder was surveyed with a reading within
-  the range that applies to that empty well, even if the well is ignored.
-- The correction that's recorded has the reading that was surveyed in each of its folders. Its
-  evidence has the line `NAME is ignored` for each `--ignore` that `apply` was given.
-- A command labels, moves and marks nothing until it has found each of the correction's folders,
-  looked for open files in it, and seen it read as the record says, if that has readings.
-- Each folder's old label is renamed aside, or found to have been, before its new one is saved. No
-  folder moves until all have their new labels, or the journal has the mark that says so.
-- The program never asks to remove a file or to open one for writing. It saves or renames only onto
-  a name that's free: the library refuses a taken one, or for labels, the program has just looked.
-- If the disk shows a cycle as some number of its renames would leave it, and each of its folders has
-  just its own old label from this correction, the program finds exactly that number, unless the
-  disk fails. It accepts no number unless it saw each folder where that would leave it.
-- A folder that keeps its name is never moved. Every cycle of the others is counted before any is
-  turned. Each is then turned once, from its own count, and the correction is marked as done only
-  after the last. No step moves a folder that has arrived, and the only one that takes two renames is
+- A new one is recorded only if it's proposed for the run as it is then, and has the code that you
+  gave. Nothing moves or labels a folder but that correction, or one that's read from corrections/.
+- It undoes the proposed mistake. Each folder is to get the name and label of the sample that this
+  mistake put in it, or an empty label if it's from a skipped row. Just the folders whose wells were
+  loaded as planned are left alone. No folder is in it twice, and no two wells share a folder.
+- With `--empty`, it labels a folder as empty only if that folder read within the range for that empty
+  well, even if the well is ignored. **Without `--empty`, such a folder may have read anything.**
+- Its record has the reading of each folder that it moves, and the line `NAME is ignored` for each
+  `--ignore` that it was approved with.
+- A command doesn't label or move anything, or mark any progress, until it has found each of the
+  correction's folders, looked for open files in it, and seen it read as the record says, if the
+  record has readings.
+- Each folder's old label is renamed aside before its new one is saved. No folder moves until all have
+  their new labels, or corrections/ says that they have.
+- The program never asks to remove a file or to open one for writing. It saves or renames only onto a
+  name that's free. For a label, that means free when it looked, just before.
+- Folders move in cycles, each taking the next one's name. After an interruption, the program works out
+  from their old labels exactly how far each cycle got, unless the disk fails or something else has
+  changed them. It moves nothing unless every cycle's folders are where its own renames could have
+  left them.
+- It then makes each rename that's left once, and marks the correction as done only after the last. A
+  folder that keeps its name, or has arrived, is never moved. The only one that takes two renames is
   the one in each cycle that waits as `NAME.parked`.
-- `finish` only succeeds if, after any moves, it has listed the run and each folder in it that it may
-  read, and each one with a `before-` label had a label file of its own name.
+- `finish` succeeds only if, after any moves, each folder with a `before-` label also has a label file
+  of its own name. It looks at the folders directly in the run that it may read.
 
 These proofs stop at the calls that one command makes to the file system, and at what those return.
 They don't say what a crash leaves on the disk, or that a command gets to its end.
@@ -215,10 +224,11 @@ the system doesn't deny writing in the run, corrections/ or a folder that would 
 **Only tested**
 - Reading the plan's lines, the numbers in `--empty`, a label's text and a reading's number.
 - That a valid `--ignore` is accepted, and that answers and codes without it are as they were before.
-- The counts and words that `check` prints, what a code covers, and the exit codes of `apply` and
-  `finish`.
+- What `check` prints, including its scores and its list of moves, what a code covers, and the exit
+  codes of `apply` and `finish`.
 - How the new and old label files and the parked folder are spelled.
-- That a correction reads back from the journal as it was recorded, and that the latest is found.
+- That a record is written to corrections/ in full and reads back the same, and that the latest is
+  found.
 - That the calls add up to the right folders on a disk, each with its original label. Generated
   layouts are corrected, and compared with what was really loaded.
 - That an interruption leaves a state that the proofs above cover, and that a finished correction
