@@ -1935,3 +1935,40 @@ test "a control that an earlier correction blanked can be ignored, and the recor
     expect recorded_evidence(2).has("T1-C1 is ignored")
   })
 }
+
+test "a proposal names a folder that would move before it has a reading" with scenarios {
+  plan_lines = """
+    T1,A1,Pt-ref,85,95
+    T1,A2,Ni-01,,
+    T1,A3,Ni-02,,
+    T1,B1,Pd-ref,45,55
+    T1,B2,Ni-03,,
+    T1,B3,Ni-04,,
+    """
+  with_readings(plan_lines, "10 20 50  30 ? 90", () => {
+    expected = """
+      fit  miss  unread  explanation
+        2     0       0  tray T1 went in backward
+        0     1       1  row A of tray T1 was skipped
+        0     1       1  row B of tray T1 was skipped
+        0     2       0  loaded as planned
+
+      Proposed correction: tray T1 went in backward.
+        T1-A1 Pt-ref expects 85 to 95: T1-B3 read 90
+        T1-B1 Pd-ref expects 45 to 55: T1-A3 read 50
+
+      folder  label   new name  new label
+      T1-A1   Pt-ref  T1-B3     Ni-04
+      T1-B3   Ni-04   T1-A1     Pt-ref
+      T1-A2   Ni-01   T1-B2     Ni-03
+      T1-B2   Ni-03   T1-A2     Ni-01
+      T1-A3   Ni-02   T1-B1     Pd-ref
+      T1-B1   Pd-ref  T1-A3     Ni-02
+      No reading, so approve only if the instrument has finished: T1-B2
+
+      To approve it, run: plate apply plan.csv run dc3c99b4c141
+
+      """
+    expect run_check() == CommandResult { exit_code: 1, stdout: expected }
+  })
+}
