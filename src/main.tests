@@ -1972,3 +1972,63 @@ test "a proposal names a folder that would move before it has a reading" with sc
     expect run_check() == CommandResult { exit_code: 1, stdout: expected }
   })
 }
+
+// What the instrument has left in a folder where no control was measured.
+table Leftover | reading: Str? {
+  number       | "12.4"
+  zero         | "0"
+  word         | "OVER"
+  blank_file   | ""
+  no_file      | none
+}
+
+// Gives each such folder its leftover. Returns the number that each of them reads, if any.
+fn leave(loaded: Str, leftovers: [Leftover]) -> Map<Text, Text?> {
+  var numbers = Map<Text, Text?>()
+  for index, (tray, well, sample) in lab.wells(loaded) {
+    if sample is "H" | "L" { continue }
+    leftover = leftovers[index]
+    set_reading("{tray}-{well}", leftover.reading)
+    numbers["{tray}-{well}"] = if leftover is :number | :zero { leftover.reading } else { none }
+  }
+
+  numbers
+}
+
+// Returns the first column of a proposal's table of moves.
+fn folders_in_table(output: Str) -> List<Text> {
+  (_, some(rows)) = output.cut_text("new label\n") else panic("there's no table")
+  rows.lines().filter(row => row.starts_with("T") and row[2] == '-').map(row => "{row.cut(' ').0}")
+}
+
+// Returns what the line that begins like this lists. One that lists nothing mustn't be printed.
+fn listed_after(beginning: Str, output: Str) -> List<Text> {
+  line = output.lines().first_where(line => line.starts_with(beginning)) else return []
+  line.trim_prefix(beginning).split_text(", ").map(item => "{item}")
+}
+
+test "whatever is still unmeasured, a proposal names just the folders that would move without it" (
+  mishap: Mishap,
+  leftovers: [Leftover; 12],
+) with scenarios {
+  with_run(mishap.planned, mishap.loaded, () => {
+    numbers = leave(mishap.loaded, leftovers)
+    result = run_check()
+    named =
+      listed_after("No reading, so approve only if the instrument has finished: ", result.stdout)
+    if result.exit_code != 1 {
+      expect result.exit_code == 3 and named.is_empty()
+      return
+    }
+
+    // What counts is which folders an approval really touches.
+    expect run_command(lab.approval()).exit_code == 0
+    touched = lab.files().filter_map((path, _) => {
+      "{try (try path.cut('/').1).strip_suffix(".label.before-1")}"
+    })
+
+    in_table = folders_in_table(result.stdout)
+    expect in_table.sorted() == touched.sorted()
+    expect named == in_table.filter(folder => numbers.has(folder) and numbers[folder] is none)
+  })
+}
