@@ -25,6 +25,7 @@
     anything but what happened, among the explanations tried, whatever the other samples read.
 12. A correction's record names every control that was ignored in approving it.
 13. Without `--ignore`, no well is ignored, so that option changes no other answer or code.
+14. A proposal names every folder that it would move without a reading.
 
 A well that's ignored isn't a control in rules 1, 7 and 11. Rules 8 and 10 still cover its folder.
 

@@ -51,6 +51,15 @@ such as its reading, open files and write access, goes for these too.
 A later check accepts a blank label in place of the plan's sample, and reports it, only in the last
 row and in a folder with a `before-` label. It takes that well as planned empty, with no range.
 
+## Before you approve
+`check` prints each of these lines if it has something to list. They only warn, and change no verdict,
+exit code or approval code.
+
+    No reading, so approve only if the instrument has finished: T1-B2
+
+These folders in the table of moves have a reading that's missing or isn't a number. If the instrument
+writes one after `apply`, it lands in the folder that has that name by then, over another sample's.
+
 ## Who can approve
 `apply` names the folder and exits with 2, before it records or changes anything, if you may not
 write in the run, in an existing corrections/ or in a folder that would move. Measurements, and

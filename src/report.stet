@@ -29,11 +29,12 @@ pub fn scores(run: Survey, found: Diagnosis, shows_all: Bool) -> Text {
     text.add("The controls rule out {hidden} more, which --all lists.\n")
   }
 
-  if not run.emptied.is_empty() {
-    text.add("Labeled as empty, though the plan has a sample: {run.emptied.join(", ")}\n")
-  }
+  text + warning("Labeled as empty, though the plan has a sample", run.emptied)
+}
 
-  text
+// Returns a line that lists the items, or nothing if there are none.
+fn warning(heading: Str, items: [Text]) -> Text {
+  if items.is_empty() { "" } else { "{heading}: {items.join(", ")}\n" }
 }
 
 fn ranked(found: Diagnosis) -> List<Score> {
@@ -72,12 +73,15 @@ pub fn proposal(run: Survey, mistake: Mistake, correction: Correction) -> Text {
   var text = "Proposed correction: {correction.mistake}.\n"
   for line in correction.evidence { text.add("  {line}\n") }
 
-  labels = Map.of(plan.slots.values(), slot => (slot.folder, slot.sample))
+  wells = Map.of_pairs(plan.slots.map((well, slot) => (copy slot.folder, well)))
   var rows: List<List<Text>> = [["folder", "label", "new name", "new label"]]
+  var unread = List<Text>()
   for cycle in correction.cycles {
     for origin, stop in cycle.stops {
       to = cycle.destination(origin)
-      rows.push([stop.folder, shown(labels[stop.folder]), to.folder, shown(to.label)])
+      well = wells[stop.folder]
+      rows.push([stop.folder, shown(plan.slots[well].sample), to.folder, shown(to.label)])
+      if not run.readings.has(well) { unread.push(stop.folder) }
     }
   }
 
@@ -88,7 +92,7 @@ pub fn proposal(run: Survey, mistake: Mistake, correction: Correction) -> Text {
     }
   }
 
-  text
+  text + warning("No reading, so approve only if the instrument has finished", unread)
 }
 
 // Returns the options that `apply` needs, quoted for a shell and each followed by a space.
