@@ -2032,3 +2032,36 @@ test "whatever is still unmeasured, a proposal names just the folders that would
     expect named == in_table.filter(folder => numbers.has(folder) and numbers[folder] is none)
   })
 }
+
+test "a check names the trays that its plan leaves out" with scenarios {
+  t1 = "T1,A1,Pt-ref,85,95\nT1,A2,Ni-01,,\nT1,B1,Pd-ref,45,55\nT1,B2,Ni-02,,"
+  t2 = "T2,A1,Co-01,,\nT2,A2,Pd-ref,45,55\nT2,B1,Co-02,,\nT2,B2,Pt-ref,85,95"
+  with_readings("{t1}\n{t2}", "30 50  40 90    90 10  50 20", () => {
+    write_file("plan.csv", "tray,well,sample,low,high\n{t1}\n")
+    write_file("run/T10-A01/reading.txt", "7\n")
+    write_file("run/T3-notes/todo.txt", "order more silica\n")
+    write_file("run/T4-A1", "a plain file\n")
+    expected = """
+      fit  miss  unread  explanation
+        2     0       0  tray T1 went in backward
+        0     1       1  row A of tray T1 was skipped
+        0     1       1  row B of tray T1 was skipped
+        0     2       0  loaded as planned
+      Trays not in the plan, so not tried in any swap: T10, T2
+
+      Proposed correction: tray T1 went in backward.
+        T1-A1 Pt-ref expects 85 to 95: T1-B2 read 90
+        T1-B1 Pd-ref expects 45 to 55: T1-A2 read 50
+
+      folder  label   new name  new label
+      T1-A1   Pt-ref  T1-B2     Ni-02
+      T1-B2   Ni-02   T1-A1     Pt-ref
+      T1-A2   Ni-01   T1-B1     Pd-ref
+      T1-B1   Pd-ref  T1-A2     Ni-01
+
+      To approve it, run: plate apply plan.csv run d9ca058e8bf0
+
+      """
+    expect run_check() == CommandResult { exit_code: 1, stdout: expected }
+  })
+}
