@@ -2065,3 +2065,65 @@ test "a check names the trays that its plan leaves out" with scenarios {
     expect run_check() == CommandResult { exit_code: 1, stdout: expected }
   })
 }
+
+// Something in the run that the plan doesn't name, and the tray whose well it could be.
+table Extra      | path: Str        | tray: Str? {
+  first_well     | "T2-A1"          | "T2"
+  another_well   | "T2-AB012"       | "T2"
+  longer_number  | "T10-A01"        | "T10"
+  lower_case     | "t1-A1"          | "t1"
+  hyphenated     | "T1-A1-B2"       | "T1-A1"
+  inner_space    | "T2 (2)-A1"      | "T2 (2)"
+  accented       | "é-A1"           | "é"
+  hidden         | ".T3-A1"         | ".T3"
+  no_tray        | "-A1"            | none
+  no_well        | "T4-notes"       | none
+  column_zero    | "T5-A0"          | none
+  lower_well     | "T6-a1"          | none
+  parked         | "T7-A1.parked"   | none
+  leading_space  | " T8-A1"         | none
+  trailing_space | "T8 -A1"         | none
+  two_lines      | "T9\nT9-A1"      | none
+  not_utf8       | "T\u{10fe80}-A1" | none
+  nested         | "T1-A1/T11-A1"   | none
+}
+
+type ExtraKind = folder | file | link
+
+test "whatever else is in the run, a check names just the unplanned trays and changes no answer" (
+  extras: [(Extra, ExtraKind); 8],
+) with scenarios {
+  // The run is sound, is proposed a correction, or is undecided.
+  with_run("Ha Lb", each("Ha Lb", "bL aH", "ab LH"), () => {
+    alone = run_check()
+    var trays = Set<Text>()
+    for (extra, kind) in extras {
+      main_host().run_function(() => {
+        run = io.Folder.open_to_edit("run")
+        if run.exists(extra.path) { return }
+        match kind {
+          :folder => run.make_folders(extra.path)
+          :file => run.save(extra.path, "")
+          :link => file_details.make_symlink_below(run, extra.path, "T1-A2")
+        }
+
+        if kind is :folder and extra.tray is some(tray) { _ = trays.add(tray) }
+      })
+    }
+
+    names = trays.keys().sorted_by(tray => copy tray.bytes).join(", ")
+    line = if trays.is_empty() { "" } else { "{not_in_the_plan}{names}\n" }
+    (scores, some(rest)) = alone.stdout.cut_text("\n\n") else panic("there's no blank line")
+    expect run_check() == CommandResult { ..alone, stdout: "{scores}\n{line}\n{rest}" }
+  })
+}
+
+const not_in_the_plan = "Trays not in the plan, so not tried in any swap: "
+
+test "unplanned trays are named after the folders that were labeled as empty" with scenarios {
+  with_run("H L c", "_ H L", () => {
+    expect run_command(lab.approval()).exit_code == 0
+    write_file("run/T2-A1/reading.txt", "1")
+    expect run_check().stdout.contains("has a sample: T1-C1\n{not_in_the_plan}T2\n\n")
+  })
+}
