@@ -42,7 +42,7 @@ A well that's ignored isn't a control in rules 1, 7 and 11. Rules 8 and 10 still
 - Correcting a skipped last row moves no folder, so it needs no `NAME.parked`, and isn't stopped by
   one. The folders that it relabels are otherwise checked and recorded like those that move.
 - A run with two mistakes normally gets no proposal. Trays with separate mistakes can be corrected by
-  giving each its own plan.
+  giving each its own plan, though no swap between them is then tried.
 - Waiting as `NAME.parked` isn't moving twice: no rename is repeated, and a folder that has arrived
   never moves again.
 - A correction that has been approved is finished as it was recorded, without being scored again.
@@ -51,7 +51,8 @@ A well that's ignored isn't a control in rules 1, 7 and 11. Rules 8 and 10 still
 - A folder whose label isn't the plan's sample stops the check. A blank label is accepted, and
   reported, only as correcting a skipped row leaves it: in the last row, in a folder that has a
   `before-` label. That well is then taken as planned empty, with no range of its own.
-- Folders of trays that the plan doesn't name are ignored, but a planned tray may have no extra wells.
+- Trays that the plan leaves out are named, and otherwise ignored, but a planned tray may have no extra
+  wells. A name that no plan could give a tray, as with a space at either end, isn't listed.
 - Column names in the plan may be in any case, but no two may be the same. Other columns are
   ignored, and a range may end in `inf` or `-inf`. A blank line is skipped, but not one of commas.
 - No link inside a run is followed.

@@ -55,6 +55,12 @@ row and in a folder with a `before-` label. It takes that well as planned empty,
 `check` prints each of these lines if it has something to list. They only warn, and change no verdict,
 exit code or approval code.
 
+    Trays not in the plan, so not tried in any swap: T10, T2
+
+This follows the scores, whatever the verdict. A swap with one of these trays can pass as another
+mistake, or as a sound run, so check again with a plan that has them all. A tray counts if a folder
+directly in the run has a name that a plan could give a well's folder. Files and links don't count.
+
     No reading, so approve only if the instrument has finished: T1-B2
 
 These folders in the table of moves have a reading that's missing or isn't a number. If the instrument

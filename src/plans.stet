@@ -195,7 +195,7 @@ fn Plan.well_of(self, folder: Str) -> Well? {
 
 // Adds a well, and grows the shape to hold it.
 fn Plan.add(edit self, line: Line) {
-  if line.tray.is_empty() or line.tray.has('/') or not is_printable(line.tray) {
+  if not is_tray_name(line.tray) {
     fail Problem("a tray's name can't be empty, or have a slash or a control character")
   }
 
@@ -221,6 +221,19 @@ fn Plan.add(edit self, line: Line) {
     rows: max(@shape.rows, Count(well.row + 1)),
     columns: max(@shape.columns, Count(well.column + 1)),
   }
+}
+
+// If some plan could give a well's folder this name, returns that well's tray.
+pub fn tray_of(folder: Str) -> Str? {
+  (tray, well) = folder.cut_last('-')
+  _ = try trays.parse_well(0, try well)
+
+  // A plan's cells are read without their padding.
+  if is_tray_name(tray) and tray == tray.trim_chars(padding) { tray } else { none }
+}
+
+fn is_tray_name(name: Str) -> Bool {
+  not name.is_empty() and not name.has('/') and is_printable(name)
 }
 
 fn is_printable(name: Str) -> Bool { not name.char_list().any(char => char.is_unsafe_to_print()) }

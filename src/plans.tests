@@ -85,3 +85,10 @@ expect refusal(three_controls, ["T-A1", "T-A02", "T-A1-A2"])
   == "every well that has a low and a high is ignored, so there's no control"
 
 expect refusal(three_controls, ["T-A1", "T-A1", "T-A1"]) == "accepted"
+
+test "a folder has a tray just if a plan can spell that tray" (drawn: Text) {
+  tray = each("{drawn}", " T", "T ", "T\u{a0}", "\u{feff}T", "T\u{202e}", "a,\"b\"")
+  line = "\"{tray.replace("\"", "\"\"")}\",A1,a,1,2"
+  is_spelled = (parse("{header}{line}").tray_names == [tray]) catch _ { false }
+  expect tray_of("{tray}-A1") == if is_spelled { some(tray[..]) } else { none }
+}

@@ -29,7 +29,9 @@ pub fn scores(run: Survey, found: Diagnosis, shows_all: Bool) -> Text {
     text.add("The controls rule out {hidden} more, which --all lists.\n")
   }
 
-  text + warning("Labeled as empty, though the plan has a sample", run.emptied)
+  text
+    + warning("Labeled as empty, though the plan has a sample", run.emptied)
+    + warning("Trays not in the plan, so not tried in any swap", run.other_trays)
 }
 
 // Returns a line that lists the items, or nothing if there are none.

@@ -8,8 +8,9 @@ import ./problem { Problem }
 import ./trays { Well }
 
 // `plan` is the one that was given, less the samples and ranges of the folders in `emptied`. Those
-// are labeled as empty, as they are after a skipped row has been corrected.
-pub data Survey { plan: Plan, readings: Readings, emptied: List<Text> }
+// are labeled as empty, as they are after a skipped row has been corrected. `other_trays` have
+// folders in the run, and aren't in the plan.
+pub data Survey { plan: Plan, readings: Readings, emptied: List<Text>, other_trays: List<Text> }
 
 pub fn read_run(run: io.Folder, plan: Plan) -> Survey {
   claim if succeeds { is_same_but_emptied(plan, result.plan) }
@@ -31,9 +32,9 @@ pub fn read_run(run: io.Folder, plan: Plan) -> Survey {
     every well, slot in plan.slots { was_read_from(slot.folder, result.readings.get(well)) }
   }
 
-  check_folders(run, plan)
+  other_trays = check_folders(run, plan)
 
-  var survey = Survey { plan, readings: Map(), emptied: [] }
+  var survey = Survey { plan, readings: Map(), emptied: [], other_trays }
   for well, slot in plan.slots {
     invariant is_same_but_emptied(plan, survey.plan)
     invariant every other, its in plan.slots {
@@ -161,21 +162,25 @@ spec fn is_no_readable_folder(name: Str) -> Bool {
 }
 
 // A plan that left out a tray's last row or column would turn it about the wrong center, so a
-// planned tray has to have just the folders that the plan lists.
-fn check_folders(run: io.Folder, plan: Plan) {
+// planned tray has to have just the folders that the plan lists. Returns the other trays, sorted.
+fn check_folders(run: io.Folder, plan: Plan) -> List<Text> {
   planned = Set.of(plan.slots.map((_, slot) => copy slot.folder))
+  var other_trays = Set<Text>()
   for name in run.list_names() {
-    (tray, some(well)) = name.cut_last('-') else continue
-    if not planned.has(name)
-        and plan.tray_names.has(tray)
-        and trays.parse_well(0, well) is not none {
+    if planned.has(name) { continue }
+    tray = plans.tray_of(name) else continue
+    if plan.tray_names.has(tray) {
       fail Problem("the run has the folder {name}, but the plan has no line for it")
     }
+
+    if not other_trays.has(tray) and run.stat(name)?.kind == :folder { _ = other_trays.add(tray) }
   }
 
   for name in planned {
     if run.stat(name)?.kind != :folder { fail Problem("the run has no folder {name}") }
   }
+
+  other_trays.keys().sorted()
 }
 
 fn read_label(run: io.Folder, folder: Str) -> Text {
