@@ -2127,3 +2127,87 @@ test "unplanned trays are named after the folders that were labeled as empty" wi
     expect run_check().stdout.contains("has a sample: T1-C1\n{not_in_the_plan}T2\n\n")
   })
 }
+
+test "a proposal shows what the folders that it would label as empty read" with scenarios {
+  readings = "90.3 22.7  12.4 35.4  48.9 61.2    17.5 88.6  41.8 0.9  0 0"
+  with_readings("{example_t1}\n{example_t2}", readings, () => {
+    expected = """
+      fit  miss  unread  explanation
+        4     0       0  row B of tray T1 was skipped
+        3     1       0  loaded as planned
+        3     1       0  row A of tray T1 was skipped
+        3     1       0  row C of tray T1 was skipped
+        2     2       0  tray T1 went in backward
+      The controls rule out 4 more, which --all lists.
+
+      Proposed correction: row B of tray T1 was skipped.
+        T1-A1 Pt-ref expects 85 to 95: T1-A1 read 90.3
+        T1-B1 Pd-ref expects 45 to 55: T1-C1 read 48.9
+        T1-C1 is ignored
+        T2-A2 Pt-ref expects 85 to 95: T2-A2 read 88.6
+        T2-B2 silica expects 0.5 to 2: T2-B2 read 0.9
+
+      folder  label   new name  new label
+      T1-B1   Pd-ref  T1-C1     (empty)
+      T1-C1   silica  T1-B1     Pd-ref
+      T1-B2   Ni-03   T1-C2     (empty)
+      T1-C2   Ni-04   T1-B2     Ni-03
+      silica, planned for T1-C1, was never loaded.
+      Ni-04, planned for T1-C2, was never loaded.
+      To be labeled as empty, whatever they read: T1-B1 (12.4), T1-B2 (35.4)
+
+      To approve it, run: plate apply --ignore=T1-C1 plan.csv run 6f646b8cce89
+
+      """
+    expect run_command("check plan.csv run --ignore=T1-C1")
+      == CommandResult { exit_code: 1, stdout: expected }
+  })
+}
+
+test "wells that were planned empty are shown too, ahead of those with no reading" with scenarios {
+  plan_lines = """
+    T1,A1,Pt-ref,85,95
+    T1,A2,,,
+    T1,A3,Ni-01,,
+    T1,B1,Pd-ref,45,55
+    T1,B2,Ni-02,,
+    T1,B3,,,
+    T2,A1,Co-01,,
+    T2,A2,Pt-ref,85,95
+    T2,A3,Co-02,,
+    T2,B1,Co-03,,
+    T2,B2,Pd-ref,45,55
+    T2,B3,Co-04,,
+    """
+  with_readings(plan_lines, "-0.1 OVER 50  30 ? 90    ? 88 41  17 52 33", () => {
+    expected = """
+      fit  miss  unread  explanation
+        4     0       0  tray T1 went in backward
+        2     1       1  row A of tray T1 was skipped
+        2     1       1  row B of tray T1 was skipped
+        0     1       3  trays T1 and T2 were swapped
+        2     2       0  loaded as planned
+      The controls rule out 3 more, which --all lists.
+
+      Proposed correction: tray T1 went in backward.
+        T1-A1 Pt-ref expects 85 to 95: T1-B3 read 90
+        T1-B1 Pd-ref expects 45 to 55: T1-A3 read 50
+        T2-A2 Pt-ref expects 85 to 95: T2-A2 read 88
+        T2-B2 Pd-ref expects 45 to 55: T2-B2 read 52
+
+      folder  label    new name  new label
+      T1-A1   Pt-ref   T1-B3     (empty)
+      T1-B3   (empty)  T1-A1     Pt-ref
+      T1-A2   (empty)  T1-B2     Ni-02
+      T1-B2   Ni-02    T1-A2     (empty)
+      T1-A3   Ni-01    T1-B1     Pd-ref
+      T1-B1   Pd-ref   T1-A3     Ni-01
+      To be labeled as empty, whatever they read: T1-A1 (-0.1), T1-B2 (no reading)
+      No reading, so approve only if the instrument has finished: T1-A2, T1-B2
+
+      To approve it, run: plate apply plan.csv run bf01a62320aa
+
+      """
+    expect run_check() == CommandResult { exit_code: 1, stdout: expected }
+  })
+}
