@@ -2211,3 +2211,51 @@ test "wells that were planned empty are shown too, ahead of those with no readin
     expect run_check() == CommandResult { exit_code: 1, stdout: expected }
   })
 }
+
+// Mistakes whose corrections label some folders as empty.
+table Blanking      | planned: Str            | loaded: Str             | options: Str {
+  backward          | "Ha_ Lb_"               | "_bL _aH"               | ""
+  swapped           | "H_ Lb / _H dL / LH ef" | "LH ef / _H dL / H_ Lb" | ""
+  spare_row         | "Ha Lb __"              | "__ Ha Lb"              | ""
+  full_tray         | "Ha Lb cd"              | "__ Ha Lb"              | ""
+  control_ignored   | "Ha Lb Hc"              | "__ Ha Lb"              | "--ignore=T1-C1"
+  backward_in_range | "Ha_ Lb_"               | "_bL _aH"               | "--empty=0:13"
+  last_row_in_range | "La Hb"                 | "La __"                 | "--empty=0:13"
+  ignored_in_range  | "Ha Lb Hc"              | "__ Ha Lb"              | "--empty=0:13 --ignore=T1-C1"
+}
+
+test "whatever the mistake and the options, a proposal shows what each folder that it blanks read" (
+  leftovers: [Leftover; 12],
+) with scenarios {
+  set_time_limit(300s)
+  blanking = each(Blanking.all)
+  operands = "{blanking.options} plan.csv run"
+  with_run(blanking.planned, blanking.loaded, () => {
+    numbers = leave(blanking.loaded, leftovers)
+    result = run_command("check {operands}")
+    shown = listed_after("To be labeled as empty, whatever they read: ", result.stdout)
+    if result.exit_code != 1 {
+      expect result.exit_code == 3 and shown.is_empty()
+      expect numbers.any((_, number) => number is none)
+      return
+    }
+
+    expect run_command(lab.approval(operands)).exit_code == 0
+    files = lab.files()
+    var expected = List<Text>()
+    for folder in folders_in_table(result.stdout) {
+      now = files.keys().filter_map(path => path.strip_suffix("/{folder}.label.before-1"))[0]
+      if files["{now}/{now}.label"] != "\n" { continue }
+
+      // With --empty, the evidence may show it instead.
+      number = numbers[folder] else "no reading"
+      if operands.contains("--empty") and result.stdout.contains(": {folder} read {number}\n") {
+        continue
+      }
+
+      expected.push("{folder} ({number})")
+    }
+
+    expect shown == expected
+  })
+}
