@@ -6,6 +6,10 @@
   by the other controls alone would label its folder as empty whatever it read, even 91. For now rule
   10 wins: the scores leave the well out, but if its folder has no reading within the range, nothing
   is proposed, and `check` names the folder and exits with 3.
+- **With `--empty`, should a proposal show what an ignored empty well read?** "To be labeled as empty"
+  was asked for without `--empty`. But the evidence has no reading for an ignored well, so rule 14
+  would fail if its folder is to be labeled as empty. For now rule 14 wins: with `--empty`, the line
+  lists just such folders. Despite its "whatever they read", rule 10 still applies to them.
 
 ## Rules that must always hold
 1. A correction is proposed only when it alone, among the mistakes tried, fits every control.
@@ -25,7 +29,8 @@
     anything but what happened, among the explanations tried, whatever the other samples read.
 12. A correction's record names every control that was ignored in approving it.
 13. Without `--ignore`, no well is ignored, so that option changes no other answer or code.
-14. A proposal names every folder that it would move without a reading.
+14. A proposal names every folder that it would move without a reading, and shows what each folder that
+    it would label as empty read.
 
 A well that's ignored isn't a control in rules 1, 7 and 11. Rules 8 and 10 still cover its folder.
 

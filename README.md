@@ -61,6 +61,12 @@ This follows the scores, whatever the verdict. A swap with one of these trays ca
 mistake, or as a sound run, so check again with a plan that has them all. A tray counts if a folder
 directly in the run has a name that a plan could give a well's folder. Files and links don't count.
 
+    To be labeled as empty, whatever they read: T1-B1 (12.4), T1-B2 (no reading)
+
+These folders in the table of moves get an empty label. If one doesn't read as an empty well would,
+don't approve: a control may have gone bad. With `--empty`, the evidence shows those readings, so the
+line only lists a folder that takes an ignored well's name. That folder still has to read as empty.
+
     No reading, so approve only if the instrument has finished: T1-B2
 
 These folders in the table of moves have a reading that's missing or isn't a number. If the instrument

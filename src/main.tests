@@ -544,6 +544,7 @@ test "a proposal shows each move, and the samples that were never loaded" with s
       T1-B1   L      T1-A1     H
       T1-C1   c      T1-B1     L
       c, planned for T1-C1, was never loaded.
+      To be labeled as empty, whatever they read: T1-A1 (0)
 
       To approve it, run: plate apply plan.csv run
       """
@@ -2220,7 +2221,7 @@ table Blanking      | planned: Str            | loaded: Str             | option
   full_tray         | "Ha Lb cd"              | "__ Ha Lb"              | ""
   control_ignored   | "Ha Lb Hc"              | "__ Ha Lb"              | "--ignore=T1-C1"
   backward_in_range | "Ha_ Lb_"               | "_bL _aH"               | "--empty=0:13"
-  last_row_in_range | "La Hb"                 | "La __"                 | "--empty=0:13"
+  last_row_in_range | "Ha Hb"                 | "Ha __"                 | "--empty=0:13"
   ignored_in_range  | "Ha Lb Hc"              | "__ Ha Lb"              | "--empty=0:13 --ignore=T1-C1"
 }
 
@@ -2257,5 +2258,14 @@ test "whatever the mistake and the options, a proposal shows what each folder th
     }
 
     expect shown == expected
+  })
+}
+
+test "with --empty, a proposal shows the reading that an ignored well's evidence leaves out"
+    with scenarios {
+  with_row_b_skipped(() => {
+    expect run_command("check --ignore=T1-C1 {with_empty}").stdout.contains(
+      "was never loaded.\nTo be labeled as empty, whatever they read: T1-B1 (0)\n\nTo approve it"
+    )
   })
 }

@@ -77,13 +77,20 @@ pub fn proposal(run: Survey, mistake: Mistake, correction: Correction) -> Text {
 
   wells = Map.of_pairs(plan.slots.map((well, slot) => (copy slot.folder, well)))
   var rows: List<List<Text>> = [["folder", "label", "new name", "new label"]]
-  var unread = List<Text>()
+  var blanked = List<Text>(), unread = List<Text>()
   for cycle in correction.cycles {
     for origin, stop in cycle.stops {
       to = cycle.destination(origin)
       well = wells[stop.folder]
       rows.push([stop.folder, shown(plan.slots[well].sample), to.folder, shown(to.label)])
-      if not run.readings.has(well) { unread.push(stop.folder) }
+      reading = run.readings.get(well)
+      if reading is none { unread.push(stop.folder) }
+
+      // With --empty, the evidence has an empty well's reading, unless that well is ignored.
+      is_in_evidence = plan.empty_range is not none and not plan.slots[wells[to.folder]].is_ignored
+      if to.label.is_empty() and not is_in_evidence {
+        blanked.push("{stop.folder} ({reading.map(number => "{number}") else "no reading"})")
+      }
     }
   }
 
@@ -94,7 +101,9 @@ pub fn proposal(run: Survey, mistake: Mistake, correction: Correction) -> Text {
     }
   }
 
-  text + warning("No reading, so approve only if the instrument has finished", unread)
+  text
+    + warning("To be labeled as empty, whatever they read", blanked)
+    + warning("No reading, so approve only if the instrument has finished", unread)
 }
 
 // Returns the options that `apply` needs, quoted for a shell and each followed by a space.
