@@ -2269,3 +2269,31 @@ test "with --empty, a proposal shows the reading that an ignored well's evidence
     )
   })
 }
+
+test "a correction isn't finished while a new label is changed or deleted" with scenarios {
+  with_example(() => {
+    stop_once_there_is("run/corrections/1.labeled")
+    path = "run/T1-A2/T1-C1.label"
+    is_deleted = each(false, true)
+    if is_deleted { remove_file(path) } else { write_file(path, "Pt-ref\n") }
+    before = lab.files()
+    state = if is_deleted { "is missing" } else { `says "Pt-ref"` }
+    expect run_command(each("finish run", example_approval))
+      == unfinished("{path} {state}, but was approved as \"silica\"")
+    expect lab.files() == before
+
+    write_file(path, "silica\n")
+    expect run_command("finish run") == example_done
+  })
+}
+
+test "a correction isn't finished while a folder has its old label again" with scenarios {
+  with_example(() => {
+    stop_once_there_is("run/T1-A1/T1-C2.label")
+    write_file("run/T1-A1/T1-A1.label", "Pt-ref\n")
+    before = lab.files()
+    expect run_command(each(example_approval, "finish run"))
+      == unfinished("run/T1-A1/T1-A1.label is there again, though this correction set it aside")
+    expect lab.files() == before
+  })
+}
