@@ -1056,10 +1056,7 @@ test "readings are compared as numbers, and whatever isn't one is no reading" wi
   })
 }
 
-fn set_reading(folder: Str, reading: Str?) {
-  path = "run/{folder}/reading.txt"
-  if reading is some(text) { write_file(path, text) } else { remove_file(path) }
-}
+fn set_reading(folder: Str, reading: Str?) { set_file("run/{folder}/reading.txt", reading) }
 
 test "a reading doesn't matter in a folder that stays put, or once it's done" with scenarios {
   with_example(() => {
@@ -2295,5 +2292,75 @@ test "a correction isn't finished while a folder has its old label again" with s
     expect run_command(each(example_approval, "finish run"))
       == unfinished("run/T1-A1/T1-A1.label is there again, though this correction set it aside")
     expect lab.files() == before
+  })
+}
+
+// Expects both ways of resuming to refuse while this file is so, and then puts it back.
+fn expect_waits(approval: Str, path: Str, contents: Str?, reason: Str) {
+  original = read_file(path)
+  set_file(path, contents)
+  before = lab.files()
+  for command in ["finish run", approval] {
+    expect run_command(command) == unfinished("{path} {reason}")
+  }
+
+  expect lab.files() == before
+  set_file(path, original)
+}
+
+fn set_file(path: Str, contents: Str?) {
+  if contents is some(text) { write_file(path, text) } else { remove_file(path) }
+}
+
+test "wherever it was interrupted, a correction waits until each folder has just its approved label"
+    with scenarios {
+  set_time_limit(300s)
+  small = each(Small.all)
+  change = each(0..change_count)
+  with_run(small.planned, small.loaded, () => {
+    approval = lab.approval(small.operands)
+    if not interrupt(approval, change) { return }
+    files = lab.files()
+    var saved = Map<Text, Text>()
+    for old_label, _ in files {
+      (folder, some(origin)) = (old_label.strip_suffix(".label.before-1") else continue).cut('/')
+        else panic("it's in a folder")
+      if small is not :last_row {
+        reason = "is there again, though this correction set it aside"
+        expect_waits(approval, "run/{folder}/{origin}.label", files[old_label], reason)
+      }
+
+      for file, contents in files {
+        if not (file.starts_with("{folder}/") and file.ends_with(".label")) { continue }
+        path = "run/{file}"
+        approved = "but was approved as \"{contents.trim()}\""
+        for wrong in ["z", "{contents.trim()}z", ""] {
+          if wrong == contents.trim() { continue }
+          expect_waits(approval, path, "{wrong}\n", "says \"{wrong}\", {approved}")
+        }
+
+        if files.has("corrections/1.labeled") {
+          expect_waits(approval, path, none, "is missing, {approved}")
+        }
+
+        saved[path] = contents
+      }
+    }
+
+    // A label that's been mended in another editor is the same to `check`.
+    for path, contents in saved { write_file(path, "\u{feff} {contents.trim()}\r\n") }
+    expect run_command("finish run").exit_code == 0
+    expect run_check().exit_code == 0
+  })
+}
+
+test "a new label is looked at even if its folder's old one has been put back" with scenarios {
+  with_example(() => {
+    stop_once_there_is("run/T1-B2/T1-B1.label")
+    remove_file("run/T1-A1/T1-C2.label")  // Resuming would save this first.
+    main_host()
+      .run_function(() => io.rename("run/T1-B2/T1-B2.label.before-1", "run/T1-B2/T1-B2.label"))
+    expect_waits(example_approval, "run/T1-B2/T1-B1.label", "z\n", "is in the way")
+    expect run_command("finish run") == example_done
   })
 }
