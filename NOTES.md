@@ -31,6 +31,7 @@
 13. Without `--ignore`, no well is ignored, so that option changes no other answer or code.
 14. A proposal names every folder that it would move without a reading, and shows what each folder that
     it would label as empty read.
+15. An unfinished correction changes nothing while a label that it has saved differs from its record.
 
 A well that's ignored isn't a control in rules 1, 7 and 11. Rules 8 and 10 still cover its folder.
 
@@ -75,8 +76,13 @@ A well that's ignored isn't a control in rules 1, 7 and 11. Rules 8 and 10 still
 - Until an interrupted correction is finished, the run can't be checked. If one of its folders is
   gone, or its label files show that something else has moved them, `finish` moves nothing and says
   where.
+- An unfinished correction looks for its folders under their own names and `NAME.parked`, so a copy
+  under another name doesn't hold it up. It reports a changed reading ahead of a changed label.
+- A wrong label under a folder's new name stops an unfinished correction before any change, even if
+  that folder has no `before-` label.
 - If `finish` completes one correction in a run that has lost another's record, it says both, and
   exits with 2. A repeated `apply` only speaks for its own correction.
-- A folder with a label file of its own name counts as in its place, whatever other labels it has.
+- A folder with a label file of its own name counts as in its place, whatever other labels it has,
+  unless its correction is unfinished.
 - A run can be corrected again, as after a fix to its plan. There's no separate undo.
 - Commands wait for each other by an flock on the run's folder.

@@ -91,6 +91,13 @@ isn't a number is "no reading". A record from an earlier version has no readings
 without comparing them. An earlier version may refuse a run that this one has corrected, so upgrade
 every copy.
 
+They also look at each folder that has this correction's `before-` label, wherever it has got to. They
+name it as it's called now, change nothing and exit with 2, until you've mended any of these:
+- Its new label differs from the record. As in `check`, space around a label doesn't count.
+- Its new label is missing, though corrections/ says that all were saved.
+- It has a label file under its old name again, and that isn't also its new name. Copying the
+  instrument's files over the run does that.
+
 **An approval can't be withdrawn.** To measure a tray again, measure it into a new run folder.
 
 Don't delete corrections/. With no unfinished record, `finish` exits with 2 and changes nothing if a
@@ -98,8 +105,8 @@ folder directly in the run has a `before-` label but no label file of its own na
 first in byte order, and passes over folders that it may not read. Put the record back to go on.
 
 No correction is begun or resumed while a file in a folder that it moves is open for writing. Open
-files and readings are checked before a command starts to change things, and not again, so keep the
-instrument out of the run until it ends.
+files, readings and labels are checked before a command starts to change things, and not again, so keep
+the instrument out of the run until it ends.
 
 ## The mistakes that it tries
 It compares the plan as it stands with each of these, one at a time:

@@ -1,4 +1,15 @@
-// The names of a folder's label files: its own, and the old ones that corrections have kept.
+// A folder's label files: its own, and the old ones that corrections have kept.
+
+// Labels and readings are read without a byte-order mark, or any space around them.
+pub fn without_padding(text: Str) -> Text { text.trim_prefix("\u{feff}").trim() }
+
+// What a correction saves always counts, even for a sample whose name begins like padding.
+pub fn says(contents: Str, label: Str) -> Bool {
+  without_padding(contents) == label or contents == "{label}\n"
+}
+
+expect says(each("Pt", "Pt\n", "\u{feff} Pt\r\n"), "Pt") and says("\u{feff}Pt\n", "\u{feff}Pt")
+expect not says(each("", "pt", "Pt2", "Pt\nPt\n"), "Pt") and not says("Pt", "")
 
 pub fn label_name(folder: Str) -> Text { "{folder}.label" }
 

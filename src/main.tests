@@ -1650,7 +1650,8 @@ test "a label that the instrument wrote again doesn't pass for the empty one" wi
     stop_once_there_is("run/T1-B1/T1-B1.label.before-1", with_empty)
     lab.measure("Ha Lb", "Ha __")
     before = lab.files()
-    expect run_command("finish run") == unfinished("run/T1-B1/T1-B1.label is in the way")
+    expect run_command("finish run")
+      == unfinished(`run/T1-B1/T1-B1.label says "L", but was approved as ""`)
     expect lab.files() == before
   })
 }

@@ -4,7 +4,7 @@
 // No count of steps is saved, since a crash could come between a rename and its record. Each folder
 // carries its old label's file, whose name says where it started, and that shows what's left to do.
 import io
-import ./corrections { Correction, Cycle }
+import ./corrections { Correction, Cycle, Stop }
 import ./journal
 import ./labels { kept_by, label_name, old_label_name }
 import ./permissions { check_may_write_in, was_found_writable }
@@ -152,6 +152,7 @@ fn check_is_as_approved(run: io.Folder, entry: journal.Entry) {
   claim if succeeds { is_as_approved(entry) }
 
   for cycle in entry.correction.cycles { check_folders_of(run, entry, cycle) }
+  for cycle in entry.correction.cycles { check_labels_of(run, entry, cycle) }
 }
 
 fn check_folders_of(run: io.Folder, entry: journal.Entry, cycle: Cycle) {
@@ -160,8 +161,7 @@ fn check_folders_of(run: io.Folder, entry: journal.Entry, cycle: Cycle) {
   }
 
   var is_found = List.filled(cycle.stops.size, false)
-  spot_count = if cycle.moves() { cycle.stops.size + 1 } else { 1 }
-  for spot in 0..spot_count {
+  for spot in 0..spot_count(cycle) {
     invariant every origin in 0..cycle.stops.size {
       if is_found[origin] { was_found_unchanged(entry, cycle, origin) }
     }
@@ -204,6 +204,47 @@ fn check_reads(run: io.Folder, folder: Str, approved: F64?) {
 
 fn shown(reading: F64?) -> Text {
   reading.map(number => "the reading {number}") else "no reading"
+}
+
+// A label that was changed or copied back during an interruption would move with its folder.
+fn check_labels_of(run: io.Folder, entry: journal.Entry, cycle: Cycle) {
+  for spot in 0..spot_count(cycle) {
+    name = spot_name(cycle, spot)
+    if not run.exists(name) { continue }
+    if origin_of(run, entry.correction.number, cycle, name) is some(origin) {
+      check_relabeled(run, entry.stage, name, cycle.stops[origin].folder, cycle.destination(origin))
+    } else if entry.stage is :approved and cycle.moves() and spot < cycle.stops.size {
+      check_can_be_relabeled(run, name, cycle.destination(spot))
+    }
+  }
+}
+
+// `name` is what the folder is called now, and `own` is what it was called at first.
+fn check_relabeled(run: io.Folder, stage: journal.Stage, name: Str, own: Str, to: Stop) {
+  old_path = "{name}/{label_name(own)}"
+  if own != to.folder and run.exists(old_path) {
+    fail Problem("{run.name_of(old_path)} is there again, though this correction set it aside")
+  }
+
+  path = "{name}/{label_name(to.folder)}"
+  if not run.exists(path) {
+    if stage is :approved { return }
+    fail Problem("{run.name_of(path)} is missing, but was approved as \"{to.label}\"")
+  }
+
+  contents = run.read_text(path)
+  if not labels.says(contents, to.label) {
+    found = labels.without_padding(contents)
+    fail Problem("{run.name_of(path)} says \"{found}\", but was approved as \"{to.label}\"")
+  }
+}
+
+// A folder may have a new label already, as when someone has put its old one back.
+fn check_can_be_relabeled(run: io.Folder, name: Str, to: Stop) {
+  path = "{name}/{label_name(to.folder)}"
+  if run.exists(path) and not labels.says(run.read_text(path), to.label) {
+    fail in_the_way(run, path)
+  }
 }
 
 spec fn is_as_approved(entry: journal.Entry) -> Bool {
@@ -280,13 +321,13 @@ fn relabel(run: io.Folder, number: Int, cycle: Cycle, origin: Size) {
         or last origin_of(_, number, cycle, own) returned some(found) and found == origin)
   }
 
-  // A label that was already there has to be the very same.
+  // A label that was already there has to say the same.
   claim if succeeds {
     save_if_free returned true
-      or save_if_free returned false and any io.Folder.read(place, path) returned contents {
+      or save_if_free returned false and any io.Folder.read_text(place, path) returned contents {
         is_opened_as(place, own)
           and path == label_name(to_stop.folder)
-          and contents == "{to_stop.label}\n".bytes
+          and labels.says(contents, to_stop.label)
       }
   }
 
@@ -311,8 +352,8 @@ fn relabel(run: io.Folder, number: Int, cycle: Cycle, origin: Size) {
 
   destination = cycle.destination(origin)
   file = label_name(destination.folder)
-  label = "{destination.label}\n"
-  if not save_if_free(folder, file, label) and folder.read(file) != label.bytes {
+  if not save_if_free(folder, file, "{destination.label}\n")
+      and not labels.says(folder.read_text(file), destination.label) {
     fail in_the_way(folder, file)
   }
 
@@ -348,6 +389,10 @@ pub fn save_if_free(folder: io.Folder, file: Str, contents: Str) -> Bool {
   if folder.exists(file) { return false }
   folder.save(file, contents)
   true
+}
+
+fn spot_count(cycle: Cycle) -> Int {
+  if cycle.moves() { cycle.stops.size + 1 } else { 1 }
 }
 
 fn spot_name(cycle: Cycle, spot: Size) -> Text {

@@ -2,7 +2,7 @@
 import io
 import system
 import ./diagnosis { Readings }
-import ./labels { kept_by, label_name }
+import ./labels { kept_by, label_name, without_padding }
 import ./plans { Plan, Slot }
 import ./problem { Problem }
 import ./trays { Well }
@@ -204,5 +204,3 @@ pub fn read_reading(run: io.Folder, folder: Str) -> F64? {
 
   without_padding(try contents.utf8()).to_float()
 }
-
-fn without_padding(text: Str) -> Text { text.trim_prefix("\u{feff}").trim() }
