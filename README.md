@@ -228,6 +228,9 @@ wrong proposal, or let a run pass as sound.
 - A command doesn't label or move anything, or mark any progress, until it has found each of the
   correction's folders, looked for open files in it, and seen it read as the record says, if the
   record has readings.
+- Nor does it until it has looked at each of those that has this correction's `before-` label. Its new
+  label has to match the record, or be missing before corrections/ says that all were saved. It has no
+  label under its old name, unless that's its new name too.
 - Each folder's old label is renamed aside before its new one is saved. No folder moves until all have
   their new labels, or corrections/ says that they have.
 - The program never asks to remove a file or to open one for writing. It saves or renames only onto a
@@ -250,10 +253,11 @@ it needs are free, no folder that would move has an old label with its number or
 the system doesn't deny writing in the run, corrections/ or a folder that would move.
 
 **Only tested**
-- Reading the plan's lines, the numbers in `--empty`, a label's text and a reading's number.
+- Reading the plan's lines, the numbers in `--empty`, a label's text and a reading's number, and when
+  a label counts as matching the record.
 - That a valid `--ignore` is accepted, and that answers and codes without it are as they were before.
-- What `check` prints, including its scores and its list of moves, what a code covers, and the exit
-  codes of `apply` and `finish`.
+- What `check` prints, including its scores, its list of moves and its warnings, what a code covers,
+  and the exit codes of `apply` and `finish`.
 - How the new and old label files and the parked folder are spelled.
 - That a record is written to corrections/ in full and reads back the same, and that the latest is
   found.
@@ -262,7 +266,7 @@ the system doesn't deny writing in the run, corrections/ or a folder that would 
 - That an interruption leaves a state that the proofs above cover, and that a finished correction
   survives a power cut. The tests simulate a kill, a power cut or a disk fault at each file
   operation, and test/kills.py kills the real program while the kernel reports its renames.
-- That a correction whose readings are unchanged, or have been put back, isn't refused, and which
-  folder a refusal names.
+- That a correction whose readings and labels are unchanged, or have been put back, isn't refused, and
+  which folder a refusal names.
 - That a file which is open for writing stops a correction, and that commands which run at the same
   time take turns.

@@ -152,7 +152,13 @@ fn check_is_as_approved(run: io.Folder, entry: journal.Entry) {
   claim if succeeds { is_as_approved(entry) }
 
   for cycle in entry.correction.cycles { check_folders_of(run, entry, cycle) }
-  for cycle in entry.correction.cycles { check_labels_of(run, entry, cycle) }
+  for at, cycle in entry.correction.cycles {
+    invariant every earlier in entry.correction.cycles[..at] {
+      were_labels_found_right(entry, earlier)
+    }
+
+    check_labels_of(run, entry, cycle)
+  }
 }
 
 fn check_folders_of(run: io.Folder, entry: journal.Entry, cycle: Cycle) {
@@ -208,6 +214,8 @@ fn shown(reading: F64?) -> Text {
 
 // A label that was changed or copied back during an interruption would move with its folder.
 fn check_labels_of(run: io.Folder, entry: journal.Entry, cycle: Cycle) {
+  claim if succeeds { were_labels_found_right(entry, cycle) }
+
   for spot in 0..spot_count(cycle) {
     name = spot_name(cycle, spot)
     if not run.exists(name) { continue }
@@ -221,6 +229,8 @@ fn check_labels_of(run: io.Folder, entry: journal.Entry, cycle: Cycle) {
 
 // `name` is what the folder is called now, and `own` is what it was called at first.
 fn check_relabeled(run: io.Folder, stage: journal.Stage, name: Str, own: Str, to: Stop) {
+  claim if succeeds { was_found_labeled(stage, name, own, to) }
+
   old_path = "{name}/{label_name(own)}"
   if own != to.folder and run.exists(old_path) {
     fail Problem("{run.name_of(old_path)} is there again, though this correction set it aside")
@@ -248,9 +258,35 @@ fn check_can_be_relabeled(run: io.Folder, name: Str, to: Stop) {
 }
 
 spec fn is_as_approved(entry: journal.Entry) -> Bool {
-  every cycle in entry.correction.cycles {
+  (every cycle in entry.correction.cycles {
     every origin in 0..cycle.stops.size { was_found_unchanged(entry, cycle, origin) }
+  }) and every cycle in entry.correction.cycles { were_labels_found_right(entry, cycle) }
+}
+
+// Whether each folder with this correction's old label was seen to have just the approved label,
+// under whichever of the cycle's names it has now.
+spec fn were_labels_found_right(entry: journal.Entry, cycle: Cycle) -> Bool {
+  every spot in 0..=cycle.stops.size {
+    name = spot_name(cycle, spot)
+    (spot == cycle.stops.size and not cycle.moves())
+      or io.Folder.exists(_, name) returned false
+      or any origin_of(_, number, searched, folder) returned found {
+        number == entry.correction.number and searched == cycle and folder == name and match found {
+          none => true
+          some(origin) => cycle.stops.get(origin) is some(stop)
+            and was_found_labeled(entry.stage, name, stop.folder, cycle.destination(origin))
+        }
+      }
   }
+}
+
+// The new label may only be missing while labels are still being saved.
+spec fn was_found_labeled(stage: journal.Stage, name: Str, own: Str, to: Stop) -> Bool {
+  (own == to.folder or io.Folder.exists(_, "{name}/{own}.label") returned false)
+    and ((stage is :approved and io.Folder.exists(_, "{name}/{to.folder}.label") returned false)
+      or any io.Folder.read_text(_, path) returned contents {
+        path == "{name}/{to.folder}.label" and labels.says(contents, to.label)
+      })
 }
 
 // Whether the folder that started at this stop has no file open, and reads as any record says.
