@@ -3,6 +3,7 @@
 
 It needs root, to give the files away. Without its capabilities, root is like any other user.
 """
+import itertools
 import os
 import pathlib
 import shutil
@@ -63,3 +64,47 @@ for sticky in [run, run / "T1-B2"]:
         os.chown(path, OTHER, OTHER)
     sticky.chmod(0o1777)
     expect_refusal([*UNPRIVILEGED, PROGRAM, "apply", PLAN, "run", "be3d44ceb088"], sticky)
+
+
+def is_any_rename_denied(prefix, paths):
+    """Asks the kernel, by making each rename and taking it back."""
+    script = 'for path; do mv -T "$path" "$path~" && mv -T "$path~" "$path" || exit; done'
+    return execute(*prefix, "sh", "-c", script, "sh", *paths).returncode != 0
+
+
+# Wherever the bit is and whoever owns what, an approval is refused just if the kernel would deny one
+# of its renames. Otherwise it's carried out.
+outcomes = set()
+for is_last_row, prefix, sticky, is_theirs, their_entries in itertools.product(
+    [False, True],
+    [[], UNPRIVILEGED, ["setpriv", "--bounding-set=-fowner", "--inh-caps=-fowner"]],
+    [run, run / "T1-C2", run / "T2-A1", run / "corrections"],
+    [False, True],
+    ["*", "T1-C2*", "[!T]*", "T2*"],
+):
+    measure()
+    (run / "corrections").mkdir()
+    (run / "corrections").chmod(0o777)
+    (run / "corrections/notes.txt").touch()
+    if is_last_row:
+        for well, reading in [("A1", 90), ("B1", 50), ("C1", 0), ("C2", 0)]:
+            (run / f"T1-{well}/reading.txt").write_text(str(reading))
+    operands = ["--empty=-0.2:0.2", PLAN, "run"]
+    code = execute(PROGRAM, "check", *operands).stdout.split()[-1]
+
+    for path in [*sticky.glob(their_entries), *[sticky] * is_theirs]:
+        os.chown(path, OTHER, OTHER)
+    sticky.chmod(0o1777)
+
+    folders = list(run.glob("T1-C*" if is_last_row else "T1-*"))
+    renamed = [folder / f"{folder.name}.label" for folder in folders] + folders * (not is_last_row)
+    command = [*prefix, PROGRAM, "apply", *operands, code]
+    is_denied = is_any_rename_denied(prefix, renamed)
+    outcomes.add(is_denied)
+    if is_denied:
+        expect_refusal(command, sticky)
+    else:
+        result = execute(*command)
+        assert result.returncode == 0 and (run / "corrections/1.done").exists(), result
+
+assert outcomes == {False, True}
