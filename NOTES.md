@@ -69,7 +69,8 @@ A well that's ignored isn't a control in rules 1, 7 and 11. Rules 8 and 10 still
   leaves the code working. The record has the reading at `apply`.
 - An unfinished correction with a record that has no readings still waits for open files.
 - Only a new approval asks where the user may write. It goes ahead if the system can't be asked, as
-  before Linux 5.8. It doesn't foresee that a sticky bit on the run may stop a folder from moving.
+  before Linux 5.8. Only a new approval looks for sticky bits, too. With no /proc/self/status, it takes
+  root, and nobody else, to override one.
 - A correction isn't begun if `corrections/` already has a mark with its number, such as `1.done`
   without `1.json`, or if a folder that would move has a `before-` label with that number or a higher
   one. So a corrected run has to keep its `corrections/` to be corrected again.

@@ -78,6 +78,11 @@ write in the run, in an existing corrections/ or in a folder that would move. Me
 folders that are left alone, may be read-only. If a folder turns read-only later, mend that and
 `finish`.
 
+It refuses in the same way, and names the folder with the bit, if a sticky bit would stop it from
+renaming a folder or a label. That's when you own neither the sticky folder nor what's to be renamed,
+and lack root's CAP_FOWNER, which it looks for in /proc/self/status. It can't foresee that root's power
+doesn't reach a file, as on an NFS disk that squashes root or from inside a user namespace.
+
 The new label files and corrections/ belong to the approver, and follow their umask, so under 077
 nobody else can check the run. **Other users' open files go unnoticed:** Linux only tells whether a
 file is open for writing if it's on a local disk, and is yours or you're root.
@@ -249,8 +254,9 @@ These proofs stop at the calls that one command makes to the file system, and at
 They don't say what a crash leaves on the disk, or that a command gets to its end.
 
 **Checked on every run:** before a correction is recorded, the folders match the plan, the names that
-it needs are free, no folder that would move has an old label with its number or a higher one, and
-the system doesn't deny writing in the run, corrections/ or a folder that would move.
+it needs are free, no folder that would move has an old label with its number or a higher one, the
+system doesn't deny writing in the run, corrections/ or a folder that would move, and no sticky bit is
+found to stop a rename.
 
 **Only tested**
 - Reading the plan's lines, the numbers in `--empty`, a label's text and a reading's number, and when
@@ -268,5 +274,7 @@ the system doesn't deny writing in the run, corrections/ or a folder that would 
   operation, and test/kills.py kills the real program while the kernel reports its renames.
 - That a correction whose readings and labels are unchanged, or have been put back, isn't refused, and
   which folder a refusal names.
+- That a sticky bit stops an approval just when it would stop a rename. test/sticky.py compares that
+  with the kernel, if it's run as root.
 - That a file which is open for writing stops a correction, and that commands which run at the same
   time take turns.

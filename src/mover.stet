@@ -7,7 +7,7 @@ import io
 import ./corrections { Correction, Cycle, Stop }
 import ./journal
 import ./labels { kept_by, label_name, old_label_name }
-import ./permissions { check_may_write_in, was_found_writable }
+import ./permissions { check_may_rename, check_may_write_in, was_found_writable }
 import ./problem { Problem }
 import ./rotation
 import ./survey
@@ -39,7 +39,10 @@ pub fn check_way_is_clear(run: io.Folder, correction: Correction) {
 
       check_old_labels(run, stop.folder, correction.number)
       check_is_written(run, stop.folder)
-      check_may_write_in(run.subfolder(stop.folder))
+      folder = run.subfolder(stop.folder)
+      check_may_write_in(folder)
+      check_may_rename(folder, label_name(stop.folder))
+      if cycle.moves() { check_may_rename(run, stop.folder) }
     }
   }
 }
