@@ -1,11 +1,6 @@
 # Notes
 
 ## Open questions
-- **Should `--ignore` be able to override rule 10?** With `--empty`, an ignored control may be a well
-  that a correction leaves empty: one that's planned empty, or a sample that was never loaded. Going
-  by the other controls alone would label its folder as empty whatever it read, even 91. For now rule
-  10 wins: the scores leave the well out, but if its folder has no reading within the range, nothing
-  is proposed, and `check` names the folder and exits with 3.
 - **With `--empty`, should a proposal show what an ignored empty well read?** "To be labeled as empty"
   was asked for without `--empty`. But the evidence has no reading for an ignored well, so rule 14
   would fail if its folder is to be labeled as empty. For now rule 14 wins: with `--empty`, the line
@@ -33,7 +28,8 @@
     it would label as empty read.
 15. An unfinished correction changes nothing while a label that it has saved differs from its record.
 
-A well that's ignored isn't a control in rules 1, 7 and 11. Rules 8 and 10 still cover its folder.
+A well that's ignored isn't a control in rules 1, 7 and 11. Rules 8, 10 and 14 still cover its folder,
+so `--ignore` doesn't override rule 10.
 
 ## Other rules
 - When a row is skipped, the last row's samples are never loaded, and its folders are labeled as

@@ -2365,3 +2365,25 @@ test "a new label is looked at even if its folder's old one has been put back" w
     expect run_command("finish run") == example_done
   })
 }
+
+test "ignoring a bad blank doesn't get its folder labeled as empty" with scenarios {
+  plan_lines = "T1,A1,Pt-ref,85,95\nT1,A2,,-1,1\nT1,B1,Pd-ref,45,55\nT1,B2,Ni-01,,"
+  with_readings(plan_lines, "30 50  7 90", () => {
+    expected = """
+      fit  miss  unread  explanation
+        2     0       0  tray T1 went in backward
+        0     2       0  loaded as planned
+        0     3       0  row A of tray T1 was skipped
+        0     3       0  row B of tray T1 was skipped
+
+      No correction is proposed: T1-B1 would be labeled as empty, but has no reading from -1 to 1.
+      The closest is "tray T1 went in backward":
+        T1-A1 Pt-ref expects 85 to 95: T1-B2 read 90
+        T1-A2 is ignored
+        T1-B1 Pd-ref expects 45 to 55: T1-A2 read 50
+
+      """
+    expect run_command("check plan.csv run --empty=-1:1 --ignore=T1-A2")
+      == CommandResult { exit_code: 3, stdout: expected }
+  })
+}
