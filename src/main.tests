@@ -8,26 +8,16 @@ import server/scenarios {
   write_file,
 }
 import ./corrections { Correction }
-import ./lab
-
-fn with_run(planned: Str, loaded: Str, scene: fn()) {
-  scenarios.run(main, autostart: false, () => {
-    lab.measure(planned, loaded)
-    scene()
-  })
+import ./scenes/support/commands {
+  change_count, check_with_empty, example_done, interrupt, printed_approval, refusal, row_b_done,
+  row_c_done, run_check, stop_once_there_is, unfinished, with_empty,
 }
-
-fn with_readings(plan_lines: Str, readings: Str, scene: fn()) {
-  scenarios.run(main, autostart: false, () => {
-    lab.record(plan_lines, readings)
-    scene()
-  })
-}
-
-fn run_check() -> CommandResult { run_command("check plan.csv run") }
-
-fn refusal(message: Str) -> CommandResult {
-  CommandResult { exit_code: 2, stderr: "plate: {message}\n" }
+import ./scenes/support/lab
+import ./scenes/support/runs {
+  Mishap, Small, controls_in_each_row, corner_controls, example_approval, example_t1, example_t2,
+  good_catalyst_in_last_well, poisoned_approval, record_without_readings, row_b_approval,
+  undo_last_rename, with_example, with_last_row_approved, with_poisoned_control, with_readings,
+  with_row_b_skipped, with_row_c_skipped, with_run, with_t1_corrected, with_two_bad_controls,
 }
 
 test "a sound run is scored and left alone" with scenarios {
@@ -97,15 +87,6 @@ test "a control with no room is a miss if the row is shown to be loaded" with sc
   })
 }
 
-const corner_controls = """
-  T1,A1,Pt-ref,85,95
-  T1,A2,Ni-01,,
-  T1,B1,Ni-02,,
-  T1,B2,Ni-03,,
-  T1,C1,Ni-04,,
-  T1,C2,silica,0,2
-  """
-
 test "a skipped row doesn't pass as sound when a dead catalyst reads like silica" with scenarios {
   with_readings(corner_controls, "90 40  0 0  30 1.1", () => {
     expected = """
@@ -122,8 +103,6 @@ test "a skipped row doesn't pass as sound when a dead catalyst reads like silica
     expect run_check() == CommandResult { exit_code: 3, stdout: expected }
   })
 }
-
-const good_catalyst_in_last_well = "0 0  90 40  30 88"
 
 test "a skipped row doesn't pass as backward when a good catalyst reads like Pt-ref"
     with scenarios {
@@ -257,18 +236,6 @@ test "a control with no reading doesn't show that the last row was loaded" with 
   })
 }
 
-const controls_in_each_row = """
-  T1,A1,Pt-ref,85,95
-  T1,A2,Ni-01,,
-  T1,A3,silica,0,2
-  T1,B1,Pt-ref,85,95
-  T1,B2,Ni-02,,
-  T1,B3,silica,0,2
-  T1,C1,Pt-ref,85,95
-  T1,C2,Ni-03,,
-  T1,C3,silica,0,2
-  """
-
 test "a run is sound if each row is shown to be loaded" with scenarios {
   with_readings(controls_in_each_row, "90 40 1  91 30 1.5  89 55 0.8", () => {
     expected = """
@@ -337,7 +304,7 @@ test "a skipped row is proposed once the controls with no room are cleared" with
     .replace("C1,Pt-ref,85,95", "C1,Pt-ref,,")
     .replace("C3,silica,0,2", "C3,silica,,")
   with_readings(cleared, row_b_skipped, () => {
-    expect run_command(lab.approval())
+    expect run_command(printed_approval())
       == CommandResult { stdout: "Correction 1 is done: row B of tray T1 was skipped.\n" }
   })
 }
@@ -384,7 +351,7 @@ test "a blank label doesn't take a sample's name out of a correction" with scena
 test "a corrected folder's label may be blank only in the last row" with scenarios {
   (folder, sample) = each(("T1-A1", "H"), ("T1-A2", "a"))
   with_run("Ha Lb", "bL aH", () => {
-    expect run_command(lab.approval()).exit_code == 0
+    expect run_command(printed_approval()).exit_code == 0
     write_file("run/{folder}/{folder}.label", "")
     expect run_check() == refusal("{folder} is labeled \"\", but the plan has \"{sample}\"")
   })
@@ -423,9 +390,10 @@ test "a run whose only control is labeled as empty is undecided" with scenarios 
 
 test "a sample that was never loaded stays so through a second correction" with scenarios {
   with_run("H L c", "_ H L", () => {
-    expect run_command(lab.approval()).exit_code == 0
+    expect run_command(printed_approval()).exit_code == 0
     write_file("plan.csv", "tray,well,sample,low,high\nT1,A1,H,0,0\nT1,B1,L,5,15\nT1,C1,c,,")
-    expect run_command(lab.approval()).stdout == "Correction 2 is done: tray T1 went in backward.\n"
+    expect run_command(printed_approval()).stdout
+      == "Correction 2 is done: tray T1 went in backward.\n"
     expect read_file("run/T1-C1/T1-C1.label") == "\n"
     expect run_check().exit_code == 0
   })
@@ -462,18 +430,11 @@ test "bad arguments and a bad plan exit with 2" with scenarios {
   })
 }
 
-table Mishap        | planned: Str            | loaded: Str {
-  backward          | "Hab Lcd efg"           | "gfe dcL baH"
-  spare_row_skipped | "Ha Lb cH __"           | "Ha __ Lb cH"
-  full_tray_skipped | "Ha Lb cd"              | "__ Ha Lb"
-  swapped           | "Ha Lb / cH dL / LH ef" | "LH ef / cH dL / Ha Lb"
-}
-
 test "an approved correction gives each folder its sample's name and label" with scenarios {
   mishap = each(Mishap.all)
   with_run(mishap.planned, mishap.loaded, () => {
     before = lab.files()
-    approval = lab.approval()
+    approval = printed_approval()
     expect lab.files() == before
 
     expect run_command(approval).exit_code == 0
@@ -525,7 +486,7 @@ test "in any layout, a proposal is never the wrong correction" (fillings: [Filli
       expect code is 0 | 1 | 3
       if code == 0 { expect loaded == planned }
       if code == 1 {
-        expect run_command(lab.approval(operands)).exit_code == 0
+        expect run_command(printed_approval(operands)).exit_code == 0
         lab.expect_corrected(planned, loaded)
       }
     })
@@ -549,7 +510,7 @@ test "a proposal shows each move, and the samples that were never loaded" with s
       To approve it, run: plate apply plan.csv run
       """
     expect run_check().stdout.contains(expected)
-    expect run_command(lab.approval())
+    expect run_command(printed_approval())
       == CommandResult { stdout: "Correction 1 is done: row A of tray T1 was skipped.\n" }
     expect run_check().stdout.contains("Labeled as empty, though the plan has a sample: T1-C1\n")
   })
@@ -557,14 +518,14 @@ test "a proposal shows each move, and the samples that were never loaded" with s
 
 test "the command that's printed works for a run whose name begins with a dash" with scenarios {
   with_run("Ha Lb", "bL aH", () => {
-    main_host().run_function(() => io.rename("run", "-run"))
-    expect run_command(lab.approval("-- plan.csv -run")).exit_code == 0
+    lab.rename("run", "-run")
+    expect run_command(printed_approval("-- plan.csv -run")).exit_code == 0
   })
 }
 
 test "a code is refused once the readings have changed" with scenarios {
   with_run("Ha Lb", "bL aH", () => {
-    approval = lab.approval()
+    approval = printed_approval()
     for (reading, message) in [
       ("91", "that isn't the code of the correction that's proposed now, so check the run again"),
       ("50", "no correction is proposed for this run"),
@@ -579,7 +540,7 @@ test "a code is refused once the readings have changed" with scenarios {
 
 test "a code is refused after the least change to a reading, a range or a label" with scenarios {
   with_run("Ha Lb", "bL aH", () => {
-    approval = lab.approval()
+    approval = printed_approval()
     plan = read_file("plan.csv") else panic("it was just written")
     match each(0..5) {
       0 => write_file("run/T1-B2/reading.txt", "90.50000000001")
@@ -608,7 +569,7 @@ test "nothing changes if a name that the correction needs is taken" with scenari
   with_run("Ha Lb", "bL aH", () => {
     write_file(path, "someone's work")
     before = lab.files()
-    expect run_command(lab.approval()) == refusal("{path} is in the way")
+    expect run_command(printed_approval()) == refusal("{path} is in the way")
     expect lab.files() == before
   })
 }
@@ -618,7 +579,7 @@ test "a mark that's left from a lost record doesn't pass for progress" with scen
   with_run("Ha Lb", "bL aH", () => {
     write_file(path, "")
     before = lab.files()
-    expect run_command(lab.approval()) == refusal("{path} is in the way")
+    expect run_command(printed_approval()) == refusal("{path} is in the way")
     expect lab.files() == before
   })
 }
@@ -629,7 +590,7 @@ test "an old label from a correction that isn't on record stops a new one" with 
   with_run("Ha Lb", "bL aH", () => {
     write_file(path, "z\n")
     before = lab.files()
-    expect run_command(lab.approval())
+    expect run_command(printed_approval())
       == refusal("{path} is from a correction that this run has no record of")
     expect lab.files() == before
   })
@@ -637,12 +598,13 @@ test "an old label from a correction that isn't on record stops a new one" with 
 
 test "a second correction keeps the original label too" with scenarios {
   with_run("Ha Lb", "bL aH", () => {
-    expect run_command(lab.approval()).exit_code == 0
+    expect run_command(printed_approval()).exit_code == 0
     write_file(
       "plan.csv",
       "tray,well,sample,low,high\nT1,A1,H,49,51\nT1,A2,a,5,15\nT1,B1,L,,\nT1,B2,b,,",
     )
-    expect run_command(lab.approval()).stdout == "Correction 2 is done: tray T1 went in backward.\n"
+    expect run_command(printed_approval()).stdout
+      == "Correction 2 is done: tray T1 went in backward.\n"
     expect read_file("run/T1-A1/raw/spectrum") == "[b] in T1-A1"
     expect read_file("run/T1-A1/T1-A1.label.before-1") == "H\n"
     expect read_file("run/T1-A1/T1-B2.label.before-2") == "b\n"
@@ -680,7 +642,7 @@ test "a later correction is resumed by its own old labels, whatever earlier ones
 test "approving twice, or finishing what's done, moves nothing" with scenarios {
   with_run("Ha Lb", "bL aH", () => {
     expect run_command("finish run").stdout.ends_with("there's nothing to finish.\n")
-    approval = lab.approval()
+    approval = printed_approval()
     expect run_command(approval).exit_code == 0
     done = CommandResult { stdout: "Correction 1 was already done: tray T1 went in backward.\n" }
     expect run_command(approval) == done and run_command("finish run") == done
@@ -688,47 +650,17 @@ test "approving twice, or finishing what's done, moves nothing" with scenarios {
   })
 }
 
-const with_empty = "--empty=-0.5:0.5 plan.csv run"
-
-// Cycles of three folders, of two and of one.
-table Small | planned: Str | loaded: Str | operands: Str {
-  skipped   | "H L c"      | "_ H L"     | "plan.csv run"
-  backward  | "Ha Lb"      | "bL aH"     | "plan.csv run"
-  last_row  | "Ha Lb"      | "Ha __"     | with_empty
-}
-
 test "whatever fails, the same command finishes the correction for good" with scenarios {
   set_time_limit(300s)
   small = each(Small.all)
   with_run(small.planned, small.loaded, () => {
-    approval = lab.approval(small.operands)
+    approval = printed_approval(small.operands)
     first = simulate(() => run_command(approval))
     if first.exit_code != 0 { expect run_command(approval).exit_code == 0 }
     power_loss()
     lab.expect_corrected(small.planned, small.loaded)
     expect run_check().exit_code == 0
   })
-}
-
-// Fails the run's change with this number, and returns whether that left the correction unfinished.
-fn interrupt(command: Str, change: Int) -> Bool {
-  main_host().edit_disk(disk => disk.failing_changes = [change])
-  code = run_command(command).exit_code
-  main_host().edit_disk(disk => disk.failing_changes = [])
-  code != 0
-    and read_file("run/corrections/1.json") is not none
-    and read_file("run/corrections/1.done") is none
-}
-
-// Approves the correction, and gets it just as far as making this file.
-fn stop_once_there_is(path: Str, operands: Str = "plan.csv run") {
-  approval = lab.approval(operands)
-  for change in 0..100 {
-    _ = interrupt(approval, change)
-    if read_file(path) is not none { return }
-  }
-
-  panic("{path} was never made")
 }
 
 test "whatever fails while it's being finished, it can be finished without the plan"
@@ -751,7 +683,7 @@ test "what an interrupted command left unsynced is synced by the one that finish
   set_time_limit(300s)
   change = each(0..change_count)
   with_run("H L c", "_ H L", () => {
-    approval = lab.approval()
+    approval = printed_approval()
     _ = interrupt(approval, change)
     expect run_command(approval).exit_code == 0
     main_host().edit_disk(disk => disk.restart(0))  // This loses all that wasn't synced.
@@ -760,13 +692,10 @@ test "what an interrupted command left unsynced is synced by the one that finish
   })
 }
 
-// More than the changes that a small correction makes, so that a test can fail each of them.
-const change_count = 80
-
 test "correcting a small tray takes few enough changes to fail each" with scenarios {
   small = each(Small.all)
   with_run(small.planned, small.loaded, () => {
-    approval = lab.approval(small.operands)
+    approval = printed_approval(small.operands)
     before = main_host().edit_disk(disk => disk.changes_tried)
     expect run_command(approval).exit_code == 0
     expect main_host().edit_disk(disk => disk.changes_tried) - before < change_count
@@ -777,22 +706,16 @@ test "a correction is finished on a disk whose renames can't refuse to replace" 
   set_time_limit(300s)
   with_run("H a b", "b a H", () => {
     main_host().edit_disk(disk => disk.supports_new_renames = false)
-    approval = lab.approval()
+    approval = printed_approval()
     _ = simulate(() => run_command(approval))
     expect run_command(approval).exit_code == 0
     lab.expect_corrected("H a b", "b a H")
   })
 }
 
-fn set_mode(path: Str, mode: Int) {
-  main_host().run_function(() => {
-    file_details.set_metadata(io.Folder.open_to_edit("."), path, mode: mode)
-  })
-}
-
 test "one read-only folder doesn't leave the run half relabeled" with scenarios {
   with_example(() => {
-    set_mode("run/T1-B2", 0o555)
+    lab.set_mode("run/T1-B2", 0o555)
     before = lab.files()
     expect run_command(example_approval) == refusal("can't write in run/T1-B2: access is denied")
     expect lab.files() == before
@@ -805,19 +728,19 @@ test "whatever is read-only, a correction is either done or not begun" with scen
   (planned, loaded) = ("H a b / L c d", "b a H / L c d")
   needed: List<Text> = ["run", "run/corrections", "run/T1-A1", "run/T1-C1"]
   with_run(planned, loaded, () => {
-    approval = lab.approval()
+    approval = printed_approval()
     if each(false, true) {
       main_host().run_function(() => io.make_folders("run/corrections"))
     }
 
-    paths = paths_in_run()
+    paths = lab.paths_in_run()
     before = lab.files()
     path = paths[each(0..paths.size)]
-    set_mode(path, 0o555)
+    lab.set_mode(path, 0o555)
     result = run_command(approval)
     if needed.has(path) {
       expect result == refusal("can't write in {path}: access is denied")
-      expect lab.files() == before and paths_in_run() == paths
+      expect lab.files() == before and lab.paths_in_run() == paths
     } else {
       expect result.exit_code == 0
       lab.expect_corrected(planned, loaded)
@@ -825,19 +748,13 @@ test "whatever is read-only, a correction is either done or not begun" with scen
   })
 }
 
-// Returns the run's own path, and that of each file and folder in it.
-fn paths_in_run() -> List<Text> {
-  entries = main_host().run_function(() => io.walk("run", _ => true))
-  ["run"] + entries.map(entry => "run/{entry.name}")
-}
-
 test "a correction whose folder turns read-only is finished once that's mended" with scenarios {
   with_run("Ha Lb", "bL aH", () => {
     stop_once_there_is("run/corrections/1.json")
-    set_mode("run/T1-B2", 0o555)
+    lab.set_mode("run/T1-B2", 0o555)
     expect run_command(each("finish run", "apply plan.csv run 188cf3a98141"))
       == unfinished(`"run/T1-B2/T1-B2.label": access is denied`)
-    set_mode("run/T1-B2", 0o755)
+    lab.set_mode("run/T1-B2", 0o755)
     expect run_command("finish run").exit_code == 0
     lab.expect_corrected("Ha Lb", "bL aH")
   })
@@ -849,7 +766,7 @@ test "nothing moves in a run that someone disturbed after the interruption" with
     match each(0..3) {
       0 => write_file("run/T1-A1/reading.txt", "a new measurement")
       1 => remove_file("run/T1-B1/T1-B1.label.before-1")
-      else => main_host().run_function(() => io.rename("run/T1-C1", "run/T1-A1"))
+      else => lab.rename("run/T1-C1", "run/T1-A1")
     }
 
     before = lab.files()
@@ -878,7 +795,7 @@ test "a label that someone wrote after the interruption is neither replaced nor 
 
 test "folders that have moved aren't labeled again if the journal loses its marks" with scenarios {
   with_run("H L c", "_ H L", () => {
-    expect run_command(lab.approval()).exit_code == 0
+    expect run_command(printed_approval()).exit_code == 0
     for mark in ["labeled", "done"] { remove_file("run/corrections/1.{mark}") }
     before = lab.files()
     result = run_command("finish run")
@@ -903,7 +820,7 @@ test "a damaged journal is refused" with scenarios {
 
 test "a record that was copied under another number is refused" with scenarios {
   with_run("Ha Lb", "bL aH", () => {
-    expect run_command(lab.approval()).exit_code == 0
+    expect run_command(printed_approval()).exit_code == 0
     write_file(
       "run/corrections/2.json",
       read_file("run/corrections/1.json") else panic("it's done"),
@@ -931,37 +848,6 @@ test "another code doesn't finish an interrupted correction" with scenarios {
       == refusal("correction 1 was interrupted, and `plate finish` has to complete it first")
     expect lab.files() == before
   })
-}
-
-// The README's example. T1 went in backward.
-const example_t1 = """
-  T1,A1,Pt-ref,85,95
-  T1,A2,Ni-01,,
-  T1,B1,Pd-ref,45,55
-  T1,B2,Ni-03,,
-  T1,C1,silica,0.5,2
-  T1,C2,Ni-04,,
-  """
-
-const example_t2 = """
-  T2,A1,Co-01,,
-  T2,A2,Pt-ref,85,95
-  T2,B1,Co-02,,
-  T2,B2,silica,0.5,2
-  T2,C1,,,
-  T2,C2,,,
-  """
-
-fn with_example(scene: fn()) {
-  readings = "61.2 1.1  35.4 48.9  22.7 90.3    17.5 88.6  41.8 0.9  0 0"
-  with_readings("{example_t1}\n{example_t2}", readings, scene)
-}
-
-const example_approval = "apply plan.csv run be3d44ceb088"
-const example_done = CommandResult { stdout: "Correction 1 is done: tray T1 went in backward.\n" }
-
-fn unfinished(reason: Str) -> CommandResult {
-  refusal("{reason}. Correction 1 is unfinished: mend that, and run `plate finish`")
 }
 
 test "the example's proposal and code are as they've always been" with scenarios {
@@ -1047,23 +933,21 @@ test "readings are compared as numbers, and whatever isn't one is no reading" wi
     (none, "no reading"),
   )
   with_example(() => {
-    set_reading("T1-A1", approved)
+    lab.set_reading("T1-A1", approved)
     stop_once_there_is("run/corrections/1.json")
-    set_reading("T1-A1", now)
+    lab.set_reading("T1-A1", now)
     refused = unfinished("run/T1-A1 has {now_words}, but was approved with {approved_words}")
     expect run_command("finish run")
       == if now_words == approved_words { example_done } else { refused }
   })
 }
 
-fn set_reading(folder: Str, reading: Str?) { set_file("run/{folder}/reading.txt", reading) }
-
 test "a reading doesn't matter in a folder that stays put, or once it's done" with scenarios {
   with_example(() => {
     stop_once_there_is("run/corrections/1.json")
-    set_reading("T2-A2", "5")
+    lab.set_reading("T2-A2", "5")
     expect run_command("finish run") == example_done
-    set_reading("T1-A1", "5")
+    lab.set_reading("T1-A1", "5")
     expect run_command(each("finish run", example_approval))
       == CommandResult { stdout: "Correction 1 was already done: tray T1 went in backward.\n" }
   })
@@ -1083,7 +967,7 @@ test "a changed reading is named, even if measuring again has filled the free sp
 test "nothing is labeled while one of the correction's folders is gone" with scenarios {
   with_example(() => {
     stop_once_there_is("run/corrections/1.json")
-    main_host().run_function(() => io.rename("run/T1-B2", "run/elsewhere"))
+    lab.rename("run/T1-B2", "run/elsewhere")
     before = lab.files()
     expect run_command("finish run") == unfinished(
       "something else has changed the folders T1-B1, T1-B2, so put them back as they were left"
@@ -1092,35 +976,11 @@ test "nothing is labeled while one of the correction's folders is gone" with sce
   })
 }
 
-// The example's record, as it was saved before records had readings.
-const record_without_readings = [
-  `{"number": 1, "mistake": "tray T1 went in backward", "evidence": [`,
-  `"T1-A1 Pt-ref expects 85 to 95: T1-C2 read 90.3",`,
-  `"T1-B1 Pd-ref expects 45 to 55: T1-B2 read 48.9",`,
-  `"T1-C1 silica expects 0.5 to 2: T1-A2 read 1.1"], "cycles": [`,
-  `{"stops": [{"folder": "T1-A1", "label": "Pt-ref"}, {"folder": "T1-C2", "label": "Ni-04"}]},`,
-  `{"stops": [{"folder": "T1-A2", "label": "Ni-01"}, {"folder": "T1-C1", "label": "silica"}]},`,
-  `{"stops": [{"folder": "T1-B1", "label": "Pd-ref"}, {"folder": "T1-B2", "label": "Ni-03"}]}]}`,
-].join("\n")
-
-// Corrects the example's T1, on its own.
-fn with_t1_corrected(scene: fn()) {
-  with_readings(example_t1, "61.2 1.1  35.4 48.9  22.7 90.3", () => {
-    expect run_command(lab.approval()) == example_done
-    scene()
-  })
-}
-
-fn undo_last_rename() {
-  remove_file("run/corrections/1.done")
-  main_host().run_function(() => io.rename("run/T1-B2", "run/T1-B1.parked"))
-}
-
 test "a record without readings is finished without comparing them" with scenarios {
   with_t1_corrected(() => {
     undo_last_rename()
     write_file("run/corrections/1.json", record_without_readings)
-    set_reading("T1-B1.parked", each("35.4", "36"))
+    lab.set_reading("T1-B1.parked", each("35.4", "36"))
     expect run_command("finish run") == example_done
 
     expected = """
@@ -1144,7 +1004,7 @@ test "wherever it was interrupted, a correction waits until each folder reads as
   small = each(Small.all)
   change = each(0..change_count)
   with_run(small.planned, small.loaded, () => {
-    approval = lab.approval(small.operands)
+    approval = printed_approval(small.operands)
     if not interrupt(approval, change) { return }
     for path, approved in lab.files() {
       folder = path.strip_suffix("/reading.txt") else continue
@@ -1225,7 +1085,7 @@ test "wherever the record was lost, finish names the first folder that's on its 
   small = each(Small.all)
   change = each(0..change_count)
   with_run(small.planned, small.loaded, () => {
-    _ = interrupt(lab.approval(small.operands), change)
+    _ = interrupt(printed_approval(small.operands), change)
     remove_journal()
 
     // A folder is on its way from when its label is set aside until it has another well's name.
@@ -1252,7 +1112,7 @@ test "finish passes over a folder that it may not read, and any below the run's 
     relabel_first_folder(1)
     write_file("run/T1-A2/copy/T1-A2.label.before-1", "Ni-01\n")
     write_file("run/T1-A2.label.before-1", "Ni-01\n")
-    set_mode("run/T1-A1", each(0o000, 0o333))
+    lab.set_mode("run/T1-A1", each(0o000, 0o333))
     expect run_command("finish run") == nothing_to_finish
 
     write_file("run/other/T1-A2.label.before-1", "Ni-01\n")
@@ -1285,21 +1145,8 @@ test "finishing one tray's correction doesn't hide that another's was lost" with
 test "two commands at once act as if one ran after the other" with scenarios {
   set_time_limit(300s)
   with_run("H a b", "b a H", () => {
-    commands: List<Text> = [lab.approval(), "finish run", "check plan.csv run"]
+    commands: List<Text> = [printed_approval(), "finish run", "check plan.csv run"]
     check_concurrent(commands[each(0..3)], commands[each(0..3)])
-  })
-}
-
-// Approves the correction of "H b" for a skipped last row, and does none of it.
-fn with_last_row_approved(scene: fn()) {
-  with_run("H b", "H _", () => {
-    write_file(
-      "run/corrections/1.json",
-      `{"number": 1, "mistake": "row B of tray T1 was skipped", "evidence": [], `
-        + `"cycles": [{"stops": [{"folder": "T1-B1", "label": ""}]}], "readings": {"T1-B1": 0}}`,
-    )
-    main_host().run_function(() => io.sync_tree("run"))
-    scene()
   })
 }
 
@@ -1330,15 +1177,6 @@ test "a label that's replaced under its own name survives a kill and then a powe
     lab.expect_corrected("H b", "H _")
   })
 }
-
-fn check_with_empty() -> CommandResult { run_command("check plan.csv run --empty=-0.5:0.5") }
-
-fn with_row_b_skipped(scene: fn()) {
-  with_readings(controls_in_each_row, "90 40 1  0 -0.2 0.5  91 30 1.5", scene)
-}
-
-const row_b_approval = "apply --empty=-0.5:0.5 plan.csv run 15b162aaac93"
-const row_b_done = CommandResult { stdout: "Correction 1 is done: row B of tray T1 was skipped.\n" }
 
 test "with --empty, a full tray's skipped row is proposed" with scenarios {
   with_row_b_skipped(() => {
@@ -1462,12 +1300,6 @@ test "a row that looks empty doesn't by itself rule out the plan" with scenarios
   })
 }
 
-// Row C was skipped. T1-C2 reads as given, and T1-C3 was planned empty.
-fn with_row_c_skipped(c2: Str, scene: fn()) {
-  plan_lines = controls_in_each_row.replace("C3,silica,0,2", "C3,,,")
-  with_readings(plan_lines, "90 40 1  91 30 1.5  0 {c2} 0.1", scene)
-}
-
 test "an empty well with no reading is unread" with scenarios {
   with_row_c_skipped("?", () => {
     expected = """
@@ -1540,14 +1372,12 @@ test "an interrupted correction is finished without the option" with scenarios {
 
 test "the printed command has the option as it was typed, ahead of any --" with scenarios {
   with_row_b_skipped(() => {
-    main_host().run_function(() => io.rename("run", "-run"))
-    approval = lab.approval("--empty -.50:5e-1 -- plan.csv -run")
+    lab.rename("run", "-run")
+    approval = printed_approval("--empty -.50:5e-1 -- plan.csv -run")
     expect approval == "apply --empty=-.50:5e-1 -- plan.csv -run 15b162aaac93"
     expect run_command(approval) == row_b_done
   })
 }
-
-const row_c_done = CommandResult { stdout: "Correction 1 is done: row C of tray T1 was skipped.\n" }
 
 test "a skipped last row is relabeled where it is, except for a well that was planned empty"
     with scenarios {
@@ -1572,7 +1402,7 @@ test "a skipped last row is relabeled where it is, except for a well that was pl
       corrected["{folder}/{folder}.label.before-1"] = "{sample}\n"
     }
 
-    expect run_command(lab.approval(with_empty)) == row_c_done
+    expect run_command(printed_approval(with_empty)) == row_c_done
     var found = lab.files()
     saved = found["corrections/1.json"]
     expect json.decode_saved<Correction>(saved).readings
@@ -1607,13 +1437,13 @@ test "a skipped last row is listed by column, and its evidence in the plan's ord
 test "a folder that's only relabeled has to be writable, and one that's left alone needn't be"
     with scenarios {
   with_row_c_skipped("0", () => {
-    approval = lab.approval(with_empty)
-    for folder in ["T1-C2", "T1-C3"] { set_mode("run/{folder}", 0o555) }
+    approval = printed_approval(with_empty)
+    for folder in ["T1-C2", "T1-C3"] { lab.set_mode("run/{folder}", 0o555) }
     before = lab.files()
     expect run_command(approval) == refusal("can't write in run/T1-C2: access is denied")
     expect lab.files() == before
 
-    set_mode("run/T1-C2", 0o755)
+    lab.set_mode("run/T1-C2", 0o755)
     write_file("run/T1-C1.parked", "someone's work")
     expect run_command(approval) == row_c_done
   })
@@ -1628,16 +1458,16 @@ test "a stray old label stops a folder from being relabeled" with scenarios {
   with_row_c_skipped("0", () => {
     write_file("run/T1-C2/{file}", "z\n")
     before = lab.files()
-    expect run_command(lab.approval(with_empty)) == refusal("run/T1-C2/{file} {reason}")
+    expect run_command(printed_approval(with_empty)) == refusal("run/T1-C2/{file} {reason}")
     expect lab.files() == before
   })
 }
 
 test "a skipped last row can be a run's second correction" with scenarios {
   with_run("Ha Lb", "bL aH", () => {
-    expect run_command(lab.approval()).exit_code == 0
-    for folder in ["T1-B1", "T1-B2"] { set_reading(folder, "0") }
-    expect run_command(lab.approval(with_empty)).stdout
+    expect run_command(printed_approval()).exit_code == 0
+    for folder in ["T1-B1", "T1-B2"] { lab.set_reading(folder, "0") }
+    expect run_command(printed_approval(with_empty)).stdout
       == "Correction 2 is done: row B of tray T1 was skipped.\n"
     expect read_file("run/T1-B1/T1-A2.label.before-1") == "a\n"
     expect read_file("run/T1-B1/T1-B1.label.before-2") == "L\n"
@@ -1659,17 +1489,10 @@ test "a label that the instrument wrote again doesn't pass for the empty one" wi
 test "commands take turns over a skipped last row too" with scenarios {
   set_time_limit(300s)
   with_run("H L", "H _", () => {
-    commands: List<Text> = [lab.approval(with_empty), "finish run", "check {with_empty}"]
+    commands: List<Text> = [printed_approval(with_empty), "finish run", "check {with_empty}"]
     check_concurrent(commands[0], commands[each(0..3)])
   })
 }
-
-// T1 went in backward, and the Pt-ref that was planned for T1-B1 is poisoned.
-fn with_poisoned_control(scene: fn()) {
-  with_readings(controls_in_each_row, "1 55 89  0.8 30 41  1.5 40 91", scene)
-}
-
-const poisoned_approval = "apply --ignore=T1-B1 plan.csv run a57747325f0c"
 
 test "a mistake is proposed once the control that has gone bad is ignored" with scenarios {
   with_poisoned_control(() => {
@@ -1737,10 +1560,6 @@ test "its approval needs the option, its record names it, and a later check forg
 fn recorded_evidence(number: Int) -> List<Text> {
   saved = read_file("run/corrections/{number}.json") else panic("it was approved")
   json.decode_saved<Correction>(saved).evidence
-}
-
-fn with_two_bad_controls(scene: fn()) {
-  with_readings(controls_in_each_row, "OVER 40 1  0 -0.2 0.1  91 30 17", scene)
 }
 
 test "the printed command ignores each well once, in the plan's order, after --empty"
@@ -1856,14 +1675,14 @@ test "only a control can be ignored, and not every one" with scenarios {
 
 test "a code needs just the same wells to be ignored, whatever they read" with scenarios {
   with_poisoned_control(() => {
-    set_reading("T1-B3", "90")
+    lab.set_reading("T1-B3", "90")
     stale =
       refusal("that isn't the code of the correction that's proposed now, so check the run again")
     for options in ["", "--ignore=T1-A1", "--ignore=T1-A1 --ignore=T1-B1"] {
       expect run_command("apply plan.csv run a57747325f0c {options}") == stale
     }
 
-    expect run_command("{lab.approval()} --ignore=T1-B1") == stale
+    expect run_command("{printed_approval()} --ignore=T1-B1") == stale
     expect run_command(poisoned_approval) == example_done
   })
 }
@@ -1874,10 +1693,10 @@ test "an interrupted correction is finished without --ignore, if that well reads
   with_poisoned_control(() => {
     stop_once_there_is("run/corrections/1.json", "--ignore=T1-B1 plan.csv run")
     remove_file("plan.csv")
-    set_reading("T1-B3", "90")
+    lab.set_reading("T1-B3", "90")
     expect run_command(command)
       == unfinished("run/T1-B3 has the reading 90, but was approved with the reading 41")
-    set_reading("T1-B3", "41")
+    lab.set_reading("T1-B3", "41")
     expect run_command(command) == example_done
     expect read_file("run/T1-B1/reading.txt") == "41"
   })
@@ -1887,8 +1706,8 @@ test "an ignored control that was never loaded is labeled as empty only if its f
     with scenarios {
   with_row_b_skipped(() => {
     operands = "--ignore=T1-C1 {with_empty}"
-    approval = lab.approval(operands)
-    set_reading("T1-B1", each(some("41"), some("0.6")))
+    approval = printed_approval(operands)
+    lab.set_reading("T1-B1", each(some("41"), some("0.6")))
     beginning = """
       fit  miss  unread  explanation
         6     0       0  row B of tray T1 was skipped
@@ -1913,7 +1732,7 @@ test "an ignored control that was never loaded is labeled as empty only if its f
     expect run_command(approval) == refusal("no correction is proposed for this run")
     expect lab.files() == before
 
-    set_reading("T1-B1", "0.1")
+    lab.set_reading("T1-B1", "0.1")
     expect run_command(approval) == row_b_done
   })
 }
@@ -1922,14 +1741,14 @@ test "a control that an earlier correction blanked can be ignored, and the recor
     with scenarios {
   operands = "--ignore=T1-C1 " + each("plan.csv run", with_empty)
   with_run("Ha Lb Hc", "__ Ha Lb", () => {
-    expect run_command(lab.approval(with_empty)).exit_code == 0
+    expect run_command(printed_approval(with_empty)).exit_code == 0
 
     // Now it reads as if it had gone in backward.
     for at, (tray, well, _) in lab.wells("Ha Lb Hc") {
-      set_reading("{tray}-{well}", ["0", "0", "50", "10", "50", "90"][at])
+      lab.set_reading("{tray}-{well}", ["0", "0", "50", "10", "50", "90"][at])
     }
 
-    expect run_command(lab.approval(operands)).stdout
+    expect run_command(printed_approval(operands)).stdout
       == "Correction 2 is done: tray T1 went in backward.\n"
     expect recorded_evidence(2).has("T1-C1 is ignored")
   })
@@ -1987,7 +1806,7 @@ fn leave(loaded: Str, leftovers: [Leftover]) -> Map<Text, Text?> {
   for index, (tray, well, sample) in lab.wells(loaded) {
     if sample is "H" | "L" { continue }
     leftover = leftovers[index]
-    set_reading("{tray}-{well}", leftover.reading)
+    lab.set_reading("{tray}-{well}", leftover.reading)
     numbers["{tray}-{well}"] = if leftover is :number | :zero { leftover.reading } else { none }
   }
 
@@ -2021,7 +1840,7 @@ test "whatever is still unmeasured, a proposal names just the folders that would
     }
 
     // What counts is which folders an approval really touches.
-    expect run_command(lab.approval()).exit_code == 0
+    expect run_command(printed_approval()).exit_code == 0
     touched = lab.files().filter_map((path, _) => {
       "{try (try path.cut('/').1).strip_suffix(".label.before-1")}"
     })
@@ -2121,7 +1940,7 @@ const not_in_the_plan = "Trays not in the plan, so not tried in any swap: "
 
 test "unplanned trays are named after the folders that were labeled as empty" with scenarios {
   with_run("H L c", "_ H L", () => {
-    expect run_command(lab.approval()).exit_code == 0
+    expect run_command(printed_approval()).exit_code == 0
     write_file("run/T2-A1/reading.txt", "1")
     expect run_check().stdout.contains("has a sample: T1-C1\n{not_in_the_plan}T2\n\n")
   })
@@ -2239,7 +2058,7 @@ test "whatever the mistake and the options, a proposal shows what each folder th
       return
     }
 
-    expect run_command(lab.approval(operands)).exit_code == 0
+    expect run_command(printed_approval(operands)).exit_code == 0
     files = lab.files()
     var expected = List<Text>()
     for folder in folders_in_table(result.stdout) {
@@ -2299,18 +2118,14 @@ test "a correction isn't finished while a folder has its old label again" with s
 // Expects both ways of resuming to refuse while this file is so, and then puts it back.
 fn expect_waits(approval: Str, path: Str, contents: Str?, reason: Str) {
   original = read_file(path)
-  set_file(path, contents)
+  lab.set_file(path, contents)
   before = lab.files()
   for command in ["finish run", approval] {
     expect run_command(command) == unfinished("{path} {reason}")
   }
 
   expect lab.files() == before
-  set_file(path, original)
-}
-
-fn set_file(path: Str, contents: Str?) {
-  if contents is some(text) { write_file(path, text) } else { remove_file(path) }
+  lab.set_file(path, original)
 }
 
 test "wherever it was interrupted, a correction waits until each folder has just its approved label"
@@ -2319,7 +2134,7 @@ test "wherever it was interrupted, a correction waits until each folder has just
   small = each(Small.all)
   change = each(0..change_count)
   with_run(small.planned, small.loaded, () => {
-    approval = lab.approval(small.operands)
+    approval = printed_approval(small.operands)
     if not interrupt(approval, change) { return }
     files = lab.files()
     var saved = Map<Text, Text>()
@@ -2359,8 +2174,7 @@ test "a new label is looked at even if its folder's old one has been put back" w
   with_example(() => {
     stop_once_there_is("run/T1-B2/T1-B1.label")
     remove_file("run/T1-A1/T1-C2.label")  // Resuming would save this first.
-    main_host()
-      .run_function(() => io.rename("run/T1-B2/T1-B2.label.before-1", "run/T1-B2/T1-B2.label"))
+    lab.rename("run/T1-B2/T1-B2.label.before-1", "run/T1-B2/T1-B2.label")
     expect_waits(example_approval, "run/T1-B2/T1-B1.label", "z\n", "is in the way")
     expect run_command("finish run") == example_done
   })

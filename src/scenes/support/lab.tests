@@ -1,5 +1,7 @@
-// Plays the team and the instrument, for the tests that run the whole program.
-import server/scenarios { main_host, run_command, write_file }
+// Plays the team and the instrument, and looks at the files that the program leaves.
+import file_details
+import io
+import server/scenarios { main_host, remove_file, write_file }
 
 // Trays are drawn as in "Ha Lb __ / cH de fg", with a word for each row and a letter for each
 // sample. H and L are controls, and _ is an empty well. Returns each well's tray, name and sample.
@@ -57,11 +59,25 @@ pub fn record(plan_lines: Str, readings: Str) {
   }
 }
 
-// Returns the command with which `check` says to approve its proposal.
-pub fn approval(operands: Str = "plan.csv run") -> Text {
-  (_, some(command)) = run_command("check {operands}").stdout.cut_text("run: plate ")
-    else panic("nothing was proposed")
-  command.trim()
+// Writes the file, or removes it if there are no contents.
+pub fn set_file(path: Str, contents: Str?) {
+  if contents is some(text) { write_file(path, text) } else { remove_file(path) }
+}
+
+pub fn set_reading(folder: Str, reading: Str?) { set_file("run/{folder}/reading.txt", reading) }
+
+pub fn set_mode(path: Str, mode: Int) {
+  main_host().run_function(() => {
+    file_details.set_metadata(io.Folder.open_to_edit("."), path, mode: mode)
+  })
+}
+
+pub fn rename(from: Path, to: Path) { main_host().run_function(() => io.rename(from, to)) }
+
+// Returns the run's own path, and that of each file and folder in it.
+pub fn paths_in_run() -> List<Text> {
+  entries = main_host().run_function(() => io.walk("run", _ => true))
+  ["run"] + entries.map(entry => "run/{entry.name}")
 }
 
 // Returns the contents of each file of the run, by its path.
