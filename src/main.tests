@@ -9,8 +9,9 @@ import server/scenarios {
 }
 import ./corrections { Correction }
 import ./scenes/support/commands {
-  change_count, check_with_empty, example_done, interrupt, printed_approval, refusal, row_b_done,
-  row_c_done, run_check, stop_once_there_is, unfinished, with_empty,
+  change_count, check_with_empty, example_done, has_to_be_finished, interrupt, nothing_proposed,
+  printed_approval, refusal, row_b_done, row_c_done, run_check, run_without_change, stale_code,
+  stop_once_there_is, unfinished, with_empty,
 }
 import ./scenes/support/lab
 import ./scenes/support/runs {
@@ -124,10 +125,7 @@ test "a skipped row doesn't pass as backward when a good catalyst reads like Pt-
 
 test "the code for a backward tray is refused while a skipped row is open" with scenarios {
   with_readings(corner_controls, good_catalyst_in_last_well, () => {
-    before = lab.files()
-    expect run_command("apply plan.csv run 95a11d5ad599")
-      == refusal("no correction is proposed for this run")
-    expect lab.files() == before
+    expect run_without_change("apply plan.csv run 95a11d5ad599") == nothing_proposed
   })
 }
 
@@ -433,11 +431,7 @@ test "bad arguments and a bad plan exit with 2" with scenarios {
 test "an approved correction gives each folder its sample's name and label" with scenarios {
   mishap = each(Mishap.all)
   with_run(mishap.planned, mishap.loaded, () => {
-    before = lab.files()
-    approval = printed_approval()
-    expect lab.files() == before
-
-    expect run_command(approval).exit_code == 0
+    expect run_command(printed_approval()).exit_code == 0
     lab.expect_corrected(mishap.planned, mishap.loaded)
     expect run_check().stdout.starts_with("fit  miss  unread  explanation\n")
     expect run_check().stdout.lines()[1].ends_with(" 0       0  loaded as planned")
@@ -526,14 +520,9 @@ test "the command that's printed works for a run whose name begins with a dash" 
 test "a code is refused once the readings have changed" with scenarios {
   with_run("Ha Lb", "bL aH", () => {
     approval = printed_approval()
-    for (reading, message) in [
-      ("91", "that isn't the code of the correction that's proposed now, so check the run again"),
-      ("50", "no correction is proposed for this run"),
-    ] {
+    for (reading, expected) in [("91", stale_code), ("50", nothing_proposed)] {
       write_file("run/T1-B2/reading.txt", reading)
-      before = lab.files()
-      expect run_command(approval) == refusal(message)
-      expect lab.files() == before
+      expect run_without_change(approval) == expected
     }
   })
 }
@@ -556,11 +545,7 @@ test "a code is refused after the least change to a reading, a range or a label"
       }
     }
 
-    before = lab.files()
-    expect run_command(approval) == refusal(
-      "that isn't the code of the correction that's proposed now, so check the run again"
-    )
-    expect lab.files() == before
+    expect run_without_change(approval) == stale_code
   })
 }
 
@@ -568,9 +553,7 @@ test "nothing changes if a name that the correction needs is taken" with scenari
   path = each("run/T1-A2.parked", "run/T1-B2/T1-A1.label", "run/T1-B2/T1-B2.label.before-1")
   with_run("Ha Lb", "bL aH", () => {
     write_file(path, "someone's work")
-    before = lab.files()
-    expect run_command(printed_approval()) == refusal("{path} is in the way")
-    expect lab.files() == before
+    expect run_without_change(printed_approval()) == refusal("{path} is in the way")
   })
 }
 
@@ -578,9 +561,7 @@ test "a mark that's left from a lost record doesn't pass for progress" with scen
   path = each("run/corrections/1.labeled", "run/corrections/1.done")
   with_run("Ha Lb", "bL aH", () => {
     write_file(path, "")
-    before = lab.files()
-    expect run_command(printed_approval()) == refusal("{path} is in the way")
-    expect lab.files() == before
+    expect run_without_change(printed_approval()) == refusal("{path} is in the way")
   })
 }
 
@@ -589,10 +570,8 @@ test "an old label from a correction that isn't on record stops a new one" with 
   path = "run/T1-A1/" + each("T1-B2.label.before-1", "T1-A2.label.before-1", "T1-A1.label.before-2")
   with_run("Ha Lb", "bL aH", () => {
     write_file(path, "z\n")
-    before = lab.files()
-    expect run_command(printed_approval())
+    expect run_without_change(printed_approval())
       == refusal("{path} is from a correction that this run has no record of")
-    expect lab.files() == before
   })
 }
 
@@ -669,8 +648,7 @@ test "whatever fails while it's being finished, it can be finished without the p
   path = each("run/T1-A1/T1-A1.label.before-1", "run/T1-A1.parked/reading.txt")
   with_run("H L c", "_ H L", () => {
     stop_once_there_is(path)
-    expect run_check()
-      == refusal("correction 1 was interrupted, and `plate finish` has to complete it first")
+    expect run_check() == has_to_be_finished
     remove_file("plan.csv")
     _ = simulate(() => run_command("finish run"))
     expect run_command("finish run").exit_code == 0
@@ -716,9 +694,8 @@ test "a correction is finished on a disk whose renames can't refuse to replace" 
 test "one read-only folder doesn't leave the run half relabeled" with scenarios {
   with_example(() => {
     lab.set_mode("run/T1-B2", 0o555)
-    before = lab.files()
-    expect run_command(example_approval) == refusal("can't write in run/T1-B2: access is denied")
-    expect lab.files() == before
+    expect run_without_change(example_approval)
+      == refusal("can't write in run/T1-B2: access is denied")
     expect run_check().exit_code == 1
   })
 }
@@ -734,15 +711,13 @@ test "whatever is read-only, a correction is either done or not begun" with scen
     }
 
     paths = lab.paths_in_run()
-    before = lab.files()
     path = paths[each(0..paths.size)]
     lab.set_mode(path, 0o555)
-    result = run_command(approval)
     if needed.has(path) {
-      expect result == refusal("can't write in {path}: access is denied")
-      expect lab.files() == before and lab.paths_in_run() == paths
+      expect run_without_change(approval) == refusal("can't write in {path}: access is denied")
+      expect lab.paths_in_run() == paths
     } else {
-      expect result.exit_code == 0
+      expect run_command(approval).exit_code == 0
       lab.expect_corrected(planned, loaded)
     }
   })
@@ -769,11 +744,9 @@ test "nothing moves in a run that someone disturbed after the interruption" with
       else => lab.rename("run/T1-C1", "run/T1-A1")
     }
 
-    before = lab.files()
-    result = run_command("finish run")
+    result = run_without_change("finish run")
     expect result.exit_code == 2
       and result.stderr.contains("something else has changed the folders")
-    expect lab.files() == before
   })
 }
 
@@ -797,11 +770,9 @@ test "folders that have moved aren't labeled again if the journal loses its mark
   with_run("H L c", "_ H L", () => {
     expect run_command(printed_approval()).exit_code == 0
     for mark in ["labeled", "done"] { remove_file("run/corrections/1.{mark}") }
-    before = lab.files()
-    result = run_command("finish run")
+    result = run_without_change("finish run")
     expect result.exit_code == 2
       and result.stderr.contains("something else has changed the folders")
-    expect lab.files() == before
   })
 }
 
@@ -810,11 +781,9 @@ test "a damaged journal is refused" with scenarios {
     stop_once_there_is("run/T1-A1.parked/reading.txt")
     saved = read_file("run/corrections/1.json") else panic("it was approved")
     write_file("run/corrections/1.json", each(saved[..40], saved.replace(`"T1-B1"`, `"../T1-B1"`)))
-    before = lab.files()
-    result = run_command("finish run")
+    result = run_without_change("finish run")
     expect result.exit_code == 2
       and result.stderr.starts_with("plate: run/corrections/1.json is damaged")
-    expect lab.files() == before
   })
 }
 
@@ -825,9 +794,8 @@ test "a record that was copied under another number is refused" with scenarios {
       "run/corrections/2.json",
       read_file("run/corrections/1.json") else panic("it's done"),
     )
-    before = lab.files()
-    expect run_command("finish run") == refusal("run/corrections/2.json has another number inside")
-    expect lab.files() == before
+    expect run_without_change("finish run")
+      == refusal("run/corrections/2.json has another number inside")
   })
 }
 
@@ -843,10 +811,7 @@ test "a journal that can't be read isn't taken for an empty one" with scenarios 
 test "another code doesn't finish an interrupted correction" with scenarios {
   with_run("H L c", "_ H L", () => {
     stop_once_there_is("run/T1-A1.parked/reading.txt")
-    before = lab.files()
-    expect run_command("apply plan.csv run 000000000000")
-      == refusal("correction 1 was interrupted, and `plate finish` has to complete it first")
-    expect lab.files() == before
+    expect run_without_change("apply plan.csv run 000000000000") == has_to_be_finished
   })
 }
 
@@ -910,10 +875,8 @@ test "a tray that was measured again isn't turned around" with scenarios {
   with_example(() => {
     stop_once_there_is("run/corrections/1.json")
     lab.record(example_t1, "90.1 60.8  49.2 35.0  1.2 22.9")
-    before = lab.files()
-    expect run_command(each("finish run", example_approval))
+    expect run_without_change(each("finish run", example_approval))
       == unfinished("run/T1-A1 has the reading 90.1, but was approved with the reading 61.2")
-    expect lab.files() == before
   })
 }
 
@@ -957,10 +920,8 @@ test "a changed reading is named, even if measuring again has filled the free sp
   with_run("H L c", "_ H L", () => {
     stop_once_there_is("run/T1-A1.parked/reading.txt")
     lab.measure("H L c", "H L c")
-    before = lab.files()
-    expect run_command("finish run")
+    expect run_without_change("finish run")
       == unfinished("run/T1-B1 has the reading 10, but was approved with the reading 90.5")
-    expect lab.files() == before
   })
 }
 
@@ -968,11 +929,9 @@ test "nothing is labeled while one of the correction's folders is gone" with sce
   with_example(() => {
     stop_once_there_is("run/corrections/1.json")
     lab.rename("run/T1-B2", "run/elsewhere")
-    before = lab.files()
-    expect run_command("finish run") == unfinished(
+    expect run_without_change("finish run") == unfinished(
       "something else has changed the folders T1-B1, T1-B2, so put them back as they were left"
     )
-    expect lab.files() == before
   })
 }
 
@@ -1010,12 +969,11 @@ test "wherever it was interrupted, a correction waits until each folder reads as
       folder = path.strip_suffix("/reading.txt") else continue
       if small is :last_row and folder.starts_with("T1-A") { continue }  // It's left alone.
       write_file("run/{path}", "7.25")
-      before = lab.files()
       expected = unfinished(
         "run/{folder} has the reading 7.25, but was approved with the reading {approved.trim()}"
       )
-      expect run_command("finish run") == expected and run_command(approval) == expected
-      expect lab.files() == before
+      expect run_without_change("finish run") == expected
+        and run_without_change(approval) == expected
       write_file("run/{path}", approved)
     }
 
@@ -1026,12 +984,6 @@ test "wherever it was interrupted, a correction waits until each folder reads as
 
 fn stranded(folder: Str) -> CommandResult {
   refusal("run/{folder} was relabeled and isn't in its place, so a correction's record is missing")
-}
-
-fn expect_finish_names(folder: Str) {
-  before = lab.files()
-  expect run_command("finish run") == stranded(folder)
-  expect lab.files() == before
 }
 
 fn remove_journal() {
@@ -1049,14 +1001,14 @@ test "a parked folder whose record is gone isn't nothing to finish" with scenari
   with_t1_corrected(() => {
     undo_last_rename()
     remove_file("run/corrections/1.json")
-    expect_finish_names("T1-B1.parked")
+    expect run_without_change("finish run") == stranded("T1-B1.parked")
   })
 }
 
 test "nor is a folder with another well's label" with scenarios {
   with_example(() => {
     relabel_first_folder(1)
-    expect_finish_names("T1-A1")
+    expect run_without_change("finish run") == stranded("T1-A1")
   })
 }
 
@@ -1064,7 +1016,7 @@ test "an earlier correction doesn't pass for the one whose record is gone" with 
   with_t1_corrected(() => {
     write_file("run/corrections/1.json", record_without_readings)
     relabel_first_folder(2)
-    expect_finish_names("T1-A1")
+    expect run_without_change("finish run") == stranded("T1-A1")
   })
 }
 
@@ -1100,7 +1052,7 @@ test "wherever the record was lost, finish names the first folder that's on its 
     })
 
     match on_their_way.min() {
-      some(folder) => expect_finish_names(folder)
+      some(folder) => expect run_without_change("finish run") == stranded(folder)
       none => expect run_command("finish run") == nothing_to_finish
     }
   })
@@ -1116,7 +1068,7 @@ test "finish passes over a folder that it may not read, and any below the run's 
     expect run_command("finish run") == nothing_to_finish
 
     write_file("run/other/T1-A2.label.before-1", "Ni-01\n")
-    expect_finish_names("other")
+    expect run_without_change("finish run") == stranded("other")
   })
 }
 
@@ -1138,7 +1090,7 @@ test "finishing one tray's correction doesn't hide that another's was lost" with
         + "so a correction's record is missing"
     )
     expect read_file("run/T1-A1/reading.txt") == "90.3\n"
-    expect_finish_names("T3-A1.parked")
+    expect run_without_change("finish run") == stranded("T3-A1.parked")
   })
 }
 
@@ -1338,27 +1290,17 @@ test "an --empty that isn't a range is refused, and nothing changes" with scenar
   range = each("0.5:-0.5", "", "0", "0:", "x:1", "nan:1", "0:1:2")
   command = each("check plan.csv run", "apply plan.csv run 15b162aaac93")
   with_row_b_skipped(() => {
-    before = lab.files()
-    result = run_command("{command} --empty={range}")
+    result = run_without_change("{command} --empty={range}")
     expect result.exit_code == 2 and result.stdout == "" and result.stderr.contains("--empty")
-    expect lab.files() == before
   })
 }
 
 test "a new approval is judged with the option that apply is given" with scenarios {
   with_row_b_skipped(() => {
-    before = lab.files()
-    expect run_command("apply plan.csv run 15b162aaac93")
-      == refusal("no correction is proposed for this run")
-    expect run_command("apply --empty=-0.5:0.6 plan.csv run 15b162aaac93") == refusal(
-      "that isn't the code of the correction that's proposed now, so check the run again"
-    )
+    expect run_without_change("apply plan.csv run 15b162aaac93") == nothing_proposed
+    expect run_without_change("apply --empty=-0.5:0.6 plan.csv run 15b162aaac93") == stale_code
     write_file("run/T1-B2/reading.txt", "-0.3")
-    expect run_command(row_b_approval) == refusal(
-      "that isn't the code of the correction that's proposed now, so check the run again"
-    )
-    write_file("run/T1-B2/reading.txt", "-0.2\n")
-    expect lab.files() == before
+    expect run_without_change(row_b_approval) == stale_code
   })
 }
 
@@ -1439,9 +1381,7 @@ test "a folder that's only relabeled has to be writable, and one that's left alo
   with_row_c_skipped("0", () => {
     approval = printed_approval(with_empty)
     for folder in ["T1-C2", "T1-C3"] { lab.set_mode("run/{folder}", 0o555) }
-    before = lab.files()
-    expect run_command(approval) == refusal("can't write in run/T1-C2: access is denied")
-    expect lab.files() == before
+    expect run_without_change(approval) == refusal("can't write in run/T1-C2: access is denied")
 
     lab.set_mode("run/T1-C2", 0o755)
     write_file("run/T1-C1.parked", "someone's work")
@@ -1457,9 +1397,7 @@ test "a stray old label stops a folder from being relabeled" with scenarios {
   )
   with_row_c_skipped("0", () => {
     write_file("run/T1-C2/{file}", "z\n")
-    before = lab.files()
-    expect run_command(printed_approval(with_empty)) == refusal("run/T1-C2/{file} {reason}")
-    expect lab.files() == before
+    expect run_without_change(printed_approval(with_empty)) == refusal("run/T1-C2/{file} {reason}")
   })
 }
 
@@ -1479,10 +1417,8 @@ test "a label that the instrument wrote again doesn't pass for the empty one" wi
   with_run("Ha Lb", "Ha __", () => {
     stop_once_there_is("run/T1-B1/T1-B1.label.before-1", with_empty)
     lab.measure("Ha Lb", "Ha __")
-    before = lab.files()
-    expect run_command("finish run")
+    expect run_without_change("finish run")
       == unfinished(`run/T1-B1/T1-B1.label says "L", but was approved as ""`)
-    expect lab.files() == before
   })
 }
 
@@ -1533,10 +1469,7 @@ test "a mistake is proposed once the control that has gone bad is ignored" with 
 test "its approval needs the option, its record names it, and a later check forgets it"
     with scenarios {
   with_poisoned_control(() => {
-    before = lab.files()
-    expect run_command("apply plan.csv run a57747325f0c")
-      == refusal("no correction is proposed for this run")
-    expect lab.files() == before
+    expect run_without_change("apply plan.csv run a57747325f0c") == nothing_proposed
 
     expect run_command(poisoned_approval) == example_done
     expect recorded_evidence(1)[2] == "T1-B1 is ignored"
@@ -1667,22 +1600,18 @@ test "only a control can be ignored, and not every one" with scenarios {
     ),
   )
   with_one_control_in_each_row(() => {
-    before = lab.files()
-    expect run_command("{command} --ignore=T1-B1 {options}") == refusal("plan.csv: {reason}")
-    expect lab.files() == before
+    expect run_without_change("{command} --ignore=T1-B1 {options}") == refusal("plan.csv: {reason}")
   })
 }
 
 test "a code needs just the same wells to be ignored, whatever they read" with scenarios {
   with_poisoned_control(() => {
     lab.set_reading("T1-B3", "90")
-    stale =
-      refusal("that isn't the code of the correction that's proposed now, so check the run again")
     for options in ["", "--ignore=T1-A1", "--ignore=T1-A1 --ignore=T1-B1"] {
-      expect run_command("apply plan.csv run a57747325f0c {options}") == stale
+      expect run_command("apply plan.csv run a57747325f0c {options}") == stale_code
     }
 
-    expect run_command("{printed_approval()} --ignore=T1-B1") == stale
+    expect run_command("{printed_approval()} --ignore=T1-B1") == stale_code
     expect run_command(poisoned_approval) == example_done
   })
 }
@@ -1728,9 +1657,7 @@ test "an ignored control that was never loaded is labeled as empty only if its f
     expect result.exit_code == 3
     expect result.stdout.starts_with(beginning) and result.stdout.ends_with(ending)
 
-    before = lab.files()
-    expect run_command(approval) == refusal("no correction is proposed for this run")
-    expect lab.files() == before
+    expect run_without_change(approval) == nothing_proposed
 
     lab.set_reading("T1-B1", "0.1")
     expect run_command(approval) == row_b_done
@@ -2093,11 +2020,9 @@ test "a correction isn't finished while a new label is changed or deleted" with 
     path = "run/T1-A2/T1-C1.label"
     is_deleted = each(false, true)
     if is_deleted { remove_file(path) } else { write_file(path, "Pt-ref\n") }
-    before = lab.files()
     state = if is_deleted { "is missing" } else { `says "Pt-ref"` }
-    expect run_command(each("finish run", example_approval))
+    expect run_without_change(each("finish run", example_approval))
       == unfinished("{path} {state}, but was approved as \"silica\"")
-    expect lab.files() == before
 
     write_file(path, "silica\n")
     expect run_command("finish run") == example_done
@@ -2108,10 +2033,8 @@ test "a correction isn't finished while a folder has its old label again" with s
   with_example(() => {
     stop_once_there_is("run/T1-A1/T1-C2.label")
     write_file("run/T1-A1/T1-A1.label", "Pt-ref\n")
-    before = lab.files()
-    expect run_command(each(example_approval, "finish run"))
+    expect run_without_change(each(example_approval, "finish run"))
       == unfinished("run/T1-A1/T1-A1.label is there again, though this correction set it aside")
-    expect lab.files() == before
   })
 }
 
@@ -2119,12 +2042,10 @@ test "a correction isn't finished while a folder has its old label again" with s
 fn expect_waits(approval: Str, path: Str, contents: Str?, reason: Str) {
   original = read_file(path)
   lab.set_file(path, contents)
-  before = lab.files()
   for command in ["finish run", approval] {
-    expect run_command(command) == unfinished("{path} {reason}")
+    expect run_without_change(command) == unfinished("{path} {reason}")
   }
 
-  expect lab.files() == before
   lab.set_file(path, original)
 }
 

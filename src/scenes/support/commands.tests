@@ -1,5 +1,6 @@
 // Runs the program's commands, and names the answers that several tests expect.
 import server/scenarios { CommandResult, main_host, read_file, run_command }
+import ./lab
 
 // The operands of a command that is told what an empty well reads.
 pub const with_empty = "--empty=-0.5:0.5 plan.csv run"
@@ -8,9 +9,17 @@ pub fn run_check() -> CommandResult { run_command("check plan.csv run") }
 
 pub fn check_with_empty() -> CommandResult { run_command("check plan.csv run --empty=-0.5:0.5") }
 
+// Runs a command, and expects it to leave every file of the run as it was.
+pub fn run_without_change(command: Str) -> CommandResult {
+  before = lab.files()
+  result = run_command(command)
+  expect lab.files() == before
+  result
+}
+
 // Returns the command with which `check` says to approve its proposal.
 pub fn printed_approval(operands: Str = "plan.csv run") -> Text {
-  (_, some(command)) = run_command("check {operands}").stdout.cut_text("run: plate ")
+  (_, some(command)) = run_without_change("check {operands}").stdout.cut_text("run: plate ")
     else panic("nothing was proposed")
   command.trim()
 }
@@ -46,6 +55,14 @@ pub fn refusal(message: Str) -> CommandResult {
 pub fn unfinished(reason: Str) -> CommandResult {
   refusal("{reason}. Correction 1 is unfinished: mend that, and run `plate finish`")
 }
+
+pub const nothing_proposed = refusal("no correction is proposed for this run")
+
+pub const stale_code =
+  refusal("that isn't the code of the correction that's proposed now, so check the run again")
+
+pub const has_to_be_finished =
+  refusal("correction 1 was interrupted, and `plate finish` has to complete it first")
 
 pub const example_done = CommandResult {
   stdout: "Correction 1 is done: tray T1 went in backward.\n",
