@@ -100,7 +100,7 @@ test "once empty wells have a range, a full tray's skipped row is found" {
   expect verdict("H. L. H.", "95 15 00", only_zero) == :correct(:skipped_row(0, 2))
 }
 
-test "and controls in just the corners can show a tray to be sound" {
+test "controls in just the corners can show a tray to be sound, once empty wells have a range" {
   expect verdict("H. .. .L", "95 55 51") == :undecided
   expect verdict("H. .. .L", "95 55 51", only_zero) == :as_planned
 }
@@ -155,7 +155,7 @@ test "ignoring a control that was never loaded doesn't get a folder wrongly labe
     == withheld(:skipped_row(0, 2), 2, 0, only_zero)
 }
 
-test "nor does ignoring an empty well, which goes by its own range if its folder moves" {
+test "an ignored empty well's folder has to read within that well's own range, if it moves" {
   wide = Range { low: 0.0, high: 3.0 }
   expect verdict("H0 L.", "51 09", wide, ["T0-A2"]) == :correct(:backward(0))
   expect verdict("H0 L.", "51 39", wide, ["T0-A2"]) == withheld(:backward(0), 1, 0, only_zero)
@@ -322,7 +322,7 @@ test "with no range for empty wells, ignoring a control is just like clearing it
   }
 }
 
-test "with one, scores are the model's and a verdict is what happened, whatever the ignored read" (
+test "with a range for empty wells and bad controls ignored, scores and verdicts are the model's" (
   rows: [[Filling; 2]; 6],
   picks: [Bool; 12],
   reading: u8,

@@ -8,8 +8,9 @@ import server/scenarios {
   write_file,
 }
 import ./corrections { Correction }
+import ./mistakes { Mistake }
 import ./scenes/support/commands {
-  change_count, check_with_empty, example_done, has_to_be_finished, interrupt, nothing_proposed,
+  backward_done, change_count, check_with_empty, has_to_be_finished, interrupt, nothing_proposed,
   printed_approval, refusal, row_b_done, row_c_done, run_check, run_without_change, stale_code,
   stop_once_there_is, unfinished, with_empty,
 }
@@ -143,15 +144,13 @@ test "an approved correction is finished, even if it wouldn't be proposed now" w
         `{"stops": [{"folder": "T1-B1", "label": "Ni-02"}, {"folder": "T1-B2", "label": "Ni-03"}]}]}`,
       ].join("\n"),
     )
-    expect run_command(command)
-      == CommandResult { stdout: "Correction 1 is done: tray T1 went in backward.\n" }
+    expect run_command(command) == backward_done
     expect read_file("run/T1-A1/reading.txt") == "88\n"
     expect read_file("run/T1-A1/T1-A1.label") == "Pt-ref\n"
   })
 }
 
-test "a backward tray is still proposed if other controls rule the skipped rows out"
-    with scenarios {
+test "a backward tray is proposed if other controls rule the skipped rows out" with scenarios {
   with_readings(corner_controls, "1.1 61  35 48  22 90", () => {
     expected = """
       fit  miss  unread  explanation
@@ -271,10 +270,10 @@ test "an explanation that's still open is listed, however many there are" with s
   })
 }
 
-const row_b_skipped = "90 40 1  0 0 0  91 30 1.5"
+const row_b_reads_zero = "90 40 1  0 0 0  91 30 1.5"
 
 test "a row isn't shown to be loaded by only some of its controls" with scenarios {
-  with_readings(controls_in_each_row, row_b_skipped, () => {
+  with_readings(controls_in_each_row, row_b_reads_zero, () => {
     expected = """
       fit  miss  unread  explanation
         4     0       2  row B of tray T1 was skipped
@@ -301,9 +300,8 @@ test "a skipped row is proposed once the controls with no room are cleared" with
   cleared = controls_in_each_row
     .replace("C1,Pt-ref,85,95", "C1,Pt-ref,,")
     .replace("C3,silica,0,2", "C3,silica,,")
-  with_readings(cleared, row_b_skipped, () => {
-    expect run_command(printed_approval())
-      == CommandResult { stdout: "Correction 1 is done: row B of tray T1 was skipped.\n" }
+  with_readings(cleared, row_b_reads_zero, () => {
+    expect run_command(printed_approval()) == row_b_done
   })
 }
 
@@ -441,16 +439,17 @@ test "an approved correction gives each folder its sample's name and label" with
 type Filling = high | low | sample | empty
 
 // Misloads a tray by rearranging its picture, as a person would its samples.
-fn misloaded(trays: [List<Text>], kind: Int, tray: Size, row: Size) -> List<List<Text>> {
+fn misloaded(trays: [List<Text>], mistake: Mistake) -> List<List<Text>> {
   var loaded = copy trays
-  match kind {
-    0 => loaded[tray] = trays[tray].reversed().map(word => word.bytes.reversed().utf8_lossy())
-    1 => {
+  match mistake {
+    :as_planned => {}
+    :backward(tray) =>
+      loaded[tray] = trays[tray].reversed().map(word => word.bytes.reversed().utf8_lossy())
+    :skipped_row(tray, row) => {
       loaded[tray].insert(row, "__")
       _ = loaded[tray].pop()
     }
-    2 => loaded.swap(0, 1)
-    else => {}
+    :swapped(first, second) => loaded.swap(first, second)
   }
 
   loaded
@@ -471,9 +470,9 @@ test "in any layout, a proposal is never the wrong correction" (fillings: [Filli
   trays =
     List.filled_by(2, tray => List.filled_by(3, row => "{letters[tray * 6 + row * 2..][..2]}"))
   planned = trays.map(rows => rows.join(" ")).join(" / ")
-  loaded = misloaded(trays, Sim.below(4), Sim.below(2), Sim.below(3))
-    .map(rows => rows.join(" "))
-    .join(" / ")
+  (tray, row) = (Sim.below(2), Sim.below(3))
+  mistakes: List<Mistake> = [:backward(tray), :skipped_row(tray, row), :swapped(0, 1), :as_planned]
+  loaded = misloaded(trays, sim.one_of(mistakes)).map(rows => rows.join(" ")).join(" / ")
   for operands in ["plan.csv run", with_empty] {
     with_run(planned, loaded, () => {
       code = run_command("check {operands}").exit_code
@@ -527,19 +526,21 @@ test "a code is refused once the readings have changed" with scenarios {
   })
 }
 
+type Change = reading | low | high | blanked_label | sample_name
+
 test "a code is refused after the least change to a reading, a range or a label" with scenarios {
   with_run("Ha Lb", "bL aH", () => {
     approval = printed_approval()
     plan = read_file("plan.csv") else panic("it was just written")
-    match each(0..5) {
-      0 => write_file("run/T1-B2/reading.txt", "90.50000000001")
-      1 => write_file("plan.csv", plan.replace("85,95", "85.00000000001,95"))
-      2 => write_file("plan.csv", plan.replace("85,95", "85,95.00000000001"))
-      3 => {
+    match each(Change.all) {
+      :reading => write_file("run/T1-B2/reading.txt", "90.50000000001")
+      :low => write_file("plan.csv", plan.replace("85,95", "85.00000000001,95"))
+      :high => write_file("plan.csv", plan.replace("85,95", "85,95.00000000001"))
+      :blanked_label => {
         write_file("run/T1-B2/T1-B2.label", "")
         write_file("run/T1-B2/T1-A2.label.before-1", "a")
       }
-      else => {
+      :sample_name => {
         write_file("plan.csv", plan.replace("A2,a,", "A2,A,"))
         write_file("run/T1-A2/T1-A2.label", "A")
       }
@@ -575,7 +576,7 @@ test "an old label from a correction that isn't on record stops a new one" with 
   })
 }
 
-test "a second correction keeps the original label too" with scenarios {
+test "a second correction keeps the original label" with scenarios {
   with_run("Ha Lb", "bL aH", () => {
     expect run_command(printed_approval()).exit_code == 0
     write_file(
@@ -642,7 +643,7 @@ test "whatever fails, the same command finishes the correction for good" with sc
   })
 }
 
-test "whatever fails while it's being finished, it can be finished without the plan"
+test "whatever fails while a correction is being finished, it can be finished without the plan"
     with scenarios {
   set_time_limit(300s)
   path = each("run/T1-A1/T1-A1.label.before-1", "run/T1-A1.parked/reading.txt")
@@ -735,13 +736,15 @@ test "a correction whose folder turns read-only is finished once that's mended" 
   })
 }
 
+type Disturbance = free_spot_filled | old_label_removed | folder_moved
+
 test "nothing moves in a run that someone disturbed after the interruption" with scenarios {
   with_run("H L c", "_ H L", () => {
     stop_once_there_is("run/T1-A1.parked/reading.txt")
-    match each(0..3) {
-      0 => write_file("run/T1-A1/reading.txt", "a new measurement")
-      1 => remove_file("run/T1-B1/T1-B1.label.before-1")
-      else => lab.rename("run/T1-C1", "run/T1-A1")
+    match each(Disturbance.all) {
+      :free_spot_filled => write_file("run/T1-A1/reading.txt", "a new measurement")
+      :old_label_removed => remove_file("run/T1-B1/T1-B1.label.before-1")
+      :folder_moved => lab.rename("run/T1-C1", "run/T1-A1")
     }
 
     result = run_without_change("finish run")
@@ -808,7 +811,7 @@ test "a journal that can't be read isn't taken for an empty one" with scenarios 
   })
 }
 
-test "another code doesn't finish an interrupted correction" with scenarios {
+test "an interrupted correction isn't finished by another correction's code" with scenarios {
   with_run("H L c", "_ H L", () => {
     stop_once_there_is("run/T1-A1.parked/reading.txt")
     expect run_without_change("apply plan.csv run 000000000000") == has_to_be_finished
@@ -849,7 +852,7 @@ test "the example's proposal and code are as they've always been" with scenarios
       """
     expect run_command("check plan.csv run --all")
       == CommandResult { exit_code: 1, stdout: expected }
-    expect run_command(example_approval) == example_done
+    expect run_command(example_approval) == backward_done
   })
 }
 
@@ -858,7 +861,7 @@ test "an approval records what each folder that moves reads then" with scenarios
     // No control was measured in these, so the code still works.
     write_file("run/T1-A1/reading.txt", "62")
     write_file("run/T1-B1/reading.txt", "OVER")
-    expect run_command(example_approval) == example_done
+    expect run_command(example_approval) == backward_done
 
     saved = read_file("run/corrections/1.json") else panic("it was approved")
     expect json.decode_saved<Correction>(saved).readings == Map<Text, F64>.of_pairs([
@@ -901,15 +904,16 @@ test "readings are compared as numbers, and whatever isn't one is no reading" wi
     lab.set_reading("T1-A1", now)
     refused = unfinished("run/T1-A1 has {now_words}, but was approved with {approved_words}")
     expect run_command("finish run")
-      == if now_words == approved_words { example_done } else { refused }
+      == if now_words == approved_words { backward_done } else { refused }
   })
 }
 
-test "a reading doesn't matter in a folder that stays put, or once it's done" with scenarios {
+test "a reading doesn't matter in a folder that stays put, or once the correction is done"
+    with scenarios {
   with_example(() => {
     stop_once_there_is("run/corrections/1.json")
     lab.set_reading("T2-A2", "5")
-    expect run_command("finish run") == example_done
+    expect run_command("finish run") == backward_done
     lab.set_reading("T1-A1", "5")
     expect run_command(each("finish run", example_approval))
       == CommandResult { stdout: "Correction 1 was already done: tray T1 went in backward.\n" }
@@ -940,7 +944,7 @@ test "a record without readings is finished without comparing them" with scenari
     undo_last_rename()
     write_file("run/corrections/1.json", record_without_readings)
     lab.set_reading("T1-B1.parked", each("35.4", "36"))
-    expect run_command("finish run") == example_done
+    expect run_command("finish run") == backward_done
 
     expected = """
       fit  miss  unread  explanation
@@ -997,7 +1001,7 @@ fn relabel_first_folder(number: Int) {
   write_file("run/T1-A1/T1-C2.label", "Ni-04\n")
 }
 
-test "a parked folder whose record is gone isn't nothing to finish" with scenarios {
+test "finish names a parked folder whose record is gone" with scenarios {
   with_t1_corrected(() => {
     undo_last_rename()
     remove_file("run/corrections/1.json")
@@ -1005,7 +1009,7 @@ test "a parked folder whose record is gone isn't nothing to finish" with scenari
   })
 }
 
-test "nor is a folder with another well's label" with scenarios {
+test "finish names a folder that has another well's label and no record" with scenarios {
   with_example(() => {
     relabel_first_folder(1)
     expect run_without_change("finish run") == stranded("T1-A1")
@@ -1105,8 +1109,7 @@ test "two commands at once act as if one ran after the other" with scenarios {
 test "a folder that keeps its name is relabeled, and isn't moved" with scenarios {
   with_last_row_approved(() => {
     write_file("run/T1-B1.parked", "someone's work")
-    expect run_command("finish run")
-      == CommandResult { stdout: "Correction 1 is done: row B of tray T1 was skipped.\n" }
+    expect run_command("finish run") == row_b_done
     lab.expect_corrected("H b", "H _")
     expect read_file("run/T1-B1.parked") == "someone's work"
   })
@@ -1167,7 +1170,8 @@ test "with --empty, a full tray's skipped row is proposed" with scenarios {
   })
 }
 
-test "once that's corrected, the run is sound with the option or without" with scenarios {
+test "once a full tray's skipped row is corrected, the run is sound with --empty or without"
+    with scenarios {
   with_row_b_skipped(() => {
     expect run_command(row_b_approval) == row_b_done
     with_option = """
@@ -1227,7 +1231,7 @@ test "with --empty, a well that's planned empty counts, by its own range if it h
   })
 }
 
-test "a row that looks empty doesn't by itself rule out the plan" with scenarios {
+test "with --empty, a row that looks empty doesn't by itself rule out the plan" with scenarios {
   plan_lines = """
     T1,A1,Pt-ref,85,95
     T1,A2,Ni-01,,
@@ -1252,7 +1256,7 @@ test "a row that looks empty doesn't by itself rule out the plan" with scenarios
   })
 }
 
-test "an empty well with no reading is unread" with scenarios {
+test "with --empty, an empty well with no reading is unread" with scenarios {
   with_row_c_skipped("?", () => {
     expected = """
       fit  miss  unread  explanation
@@ -1277,7 +1281,7 @@ test "an empty well with no reading is unread" with scenarios {
   })
 }
 
-test "an empty well that's out of range is shown as a miss" with scenarios {
+test "with --empty, an empty well that's out of range is shown as a miss" with scenarios {
   with_row_c_skipped("0", () => {
     write_file("run/T1-C3/reading.txt", "0.6")
     result = check_with_empty()
@@ -1295,7 +1299,7 @@ test "an --empty that isn't a range is refused, and nothing changes" with scenar
   })
 }
 
-test "a new approval is judged with the option that apply is given" with scenarios {
+test "a new approval is judged with the --empty that apply is given" with scenarios {
   with_row_b_skipped(() => {
     expect run_without_change("apply plan.csv run 15b162aaac93") == nothing_proposed
     expect run_without_change("apply --empty=-0.5:0.6 plan.csv run 15b162aaac93") == stale_code
@@ -1304,7 +1308,7 @@ test "a new approval is judged with the option that apply is given" with scenari
   })
 }
 
-test "an interrupted correction is finished without the option" with scenarios {
+test "an interrupted correction is finished without --empty" with scenarios {
   with_row_b_skipped(() => {
     stop_once_there_is("run/T1-B1.parked/reading.txt", with_empty)
     expect run_command(each("finish run", "apply plan.csv run 15b162aaac93", row_b_approval))
@@ -1312,7 +1316,7 @@ test "an interrupted correction is finished without the option" with scenarios {
   })
 }
 
-test "the printed command has the option as it was typed, ahead of any --" with scenarios {
+test "the printed command has --empty as it was typed, ahead of any --" with scenarios {
   with_row_b_skipped(() => {
     lab.rename("run", "-run")
     approval = printed_approval("--empty -.50:5e-1 -- plan.csv -run")
@@ -1422,7 +1426,7 @@ test "a label that the instrument wrote again doesn't pass for the empty one" wi
   })
 }
 
-test "commands take turns over a skipped last row too" with scenarios {
+test "commands take turns over a skipped last row" with scenarios {
   set_time_limit(300s)
   with_run("H L", "H _", () => {
     commands: List<Text> = [printed_approval(with_empty), "finish run", "check {with_empty}"]
@@ -1466,12 +1470,12 @@ test "a mistake is proposed once the control that has gone bad is ignored" with 
   })
 }
 
-test "its approval needs the option, its record names it, and a later check forgets it"
+test "an approval needs its check's --ignore, its record names it, and a later check forgets it"
     with scenarios {
   with_poisoned_control(() => {
     expect run_without_change("apply plan.csv run a57747325f0c") == nothing_proposed
 
-    expect run_command(poisoned_approval) == example_done
+    expect run_command(poisoned_approval) == backward_done
     expect recorded_evidence(1)[2] == "T1-B1 is ignored"
 
     expected = """
@@ -1612,7 +1616,7 @@ test "a code needs just the same wells to be ignored, whatever they read" with s
     }
 
     expect run_command("{printed_approval()} --ignore=T1-B1") == stale_code
-    expect run_command(poisoned_approval) == example_done
+    expect run_command(poisoned_approval) == backward_done
   })
 }
 
@@ -1626,7 +1630,7 @@ test "an interrupted correction is finished without --ignore, if that well reads
     expect run_command(command)
       == unfinished("run/T1-B3 has the reading 90, but was approved with the reading 41")
     lab.set_reading("T1-B3", "41")
-    expect run_command(command) == example_done
+    expect run_command(command) == backward_done
     expect read_file("run/T1-B1/reading.txt") == "41"
   })
 }
@@ -1909,7 +1913,8 @@ test "a proposal shows what the folders that it would label as empty read" with 
   })
 }
 
-test "wells that were planned empty are shown too, ahead of those with no reading" with scenarios {
+test "a proposal shows what the wells that were planned empty read, ahead of the unmeasured ones"
+    with scenarios {
   plan_lines = """
     T1,A1,Pt-ref,85,95
     T1,A2,,,
@@ -2025,7 +2030,7 @@ test "a correction isn't finished while a new label is changed or deleted" with 
       == unfinished("{path} {state}, but was approved as \"silica\"")
 
     write_file(path, "silica\n")
-    expect run_command("finish run") == example_done
+    expect run_command("finish run") == backward_done
   })
 }
 
@@ -2097,7 +2102,7 @@ test "a new label is looked at even if its folder's old one has been put back" w
     remove_file("run/T1-A1/T1-C2.label")  // Resuming would save this first.
     lab.rename("run/T1-B2/T1-B2.label.before-1", "run/T1-B2/T1-B2.label")
     expect_waits(example_approval, "run/T1-B2/T1-B1.label", "z\n", "is in the way")
-    expect run_command("finish run") == example_done
+    expect run_command("finish run") == backward_done
   })
 }
 

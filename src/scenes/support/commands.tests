@@ -64,7 +64,7 @@ pub const stale_code =
 pub const has_to_be_finished =
   refusal("correction 1 was interrupted, and `plate finish` has to complete it first")
 
-pub const example_done = CommandResult {
+pub const backward_done = CommandResult {
   stdout: "Correction 1 is done: tray T1 went in backward.\n",
 }
 

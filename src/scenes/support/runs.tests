@@ -3,7 +3,7 @@
 import io
 import server/scenarios { main_host, remove_file, run_command, write_file }
 import ../../main
-import ./commands { example_done, printed_approval, with_empty }
+import ./commands { backward_done, printed_approval, with_empty }
 import ./lab
 
 // Both are pictures of trays, as `lab.wells` describes.
@@ -65,7 +65,7 @@ pub const example_approval = "apply plan.csv run be3d44ceb088"
 // Corrects the example's T1, on its own.
 pub fn with_t1_corrected(scene: fn()) {
   with_readings(example_t1, "61.2 1.1  35.4 48.9  22.7 90.3", () => {
-    expect run_command(printed_approval()) == example_done
+    expect run_command(printed_approval()) == backward_done
     scene()
   })
 }
