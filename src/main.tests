@@ -1,4 +1,5 @@
-// These tests run the real main on a simulated machine.
+// Runs the real main on a simulated machine. These tests are of the command line as a whole, and
+// scenes/ has a file of them for each rule. Their helpers are in scenes/support/.
 import server/scenarios { CommandResult, check_concurrent, run_command, write_file }
 import ./scenes/support/commands { backward_done, printed_approval, refusal, run_check, with_empty }
 import ./scenes/support/runs { example_approval, with_example, with_run }

@@ -1,16 +1,67 @@
 // The command that `check` prints, and what its code approves.
 import server/scenarios { CommandResult, read_file, run_command, write_file }
 import ./support/commands {
-  backward_done, has_to_be_finished, nothing_proposed, printed_approval, row_b_done,
+  backward_done, has_to_be_finished, nothing_proposed, printed_approval, row_b_done, run_check,
   run_without_change, stale_code, stop_once_there_is,
 }
 import ./support/lab
 import ./support/runs {
-  poisoned_approval, row_b_approval, with_poisoned_control, with_row_b_skipped, with_run,
-  with_two_bad_controls,
+  example_approval, poisoned_approval, row_b_approval, with_poisoned_control, with_readings,
+  with_row_b_skipped, with_run, with_two_bad_controls,
 }
 
 type Change = reading | low | high | blanked_label | sample_name
+
+test "a swap is approved by its own code, and only once" with scenarios {
+  plan_lines = """
+    T1,A1,Pt-ref,85,95
+    T1,A2,Ni-01,,
+    T1,B1,Pd-ref,45,55
+    T1,B2,Ni-02,,
+    T2,A1,Pd-ref,45,55
+    T2,A2,Co-01,,
+    T2,B1,silica,0.5,2
+    T2,B2,Co-02,,
+    """
+  with_readings(plan_lines, "51 17.5  1.2 41.8    90.3 22.7  48.9 35.4", () => {
+    expected = """
+      fit  miss  unread  explanation
+        4     0       0  trays T1 and T2 were swapped
+        1     2       1  row A of tray T2 was skipped
+        0     3       1  row A of tray T1 was skipped
+        0     3       1  row B of tray T1 was skipped
+        0     3       1  row B of tray T2 was skipped
+      The controls rule out 3 more, which --all lists.
+
+      Proposed correction: trays T1 and T2 were swapped.
+        T1-A1 Pt-ref expects 85 to 95: T2-A1 read 90.3
+        T1-B1 Pd-ref expects 45 to 55: T2-B1 read 48.9
+        T2-A1 Pd-ref expects 45 to 55: T1-A1 read 51
+        T2-B1 silica expects 0.5 to 2: T1-B1 read 1.2
+
+      folder  label   new name  new label
+      T1-A1   Pt-ref  T2-A1     Pd-ref
+      T2-A1   Pd-ref  T1-A1     Pt-ref
+      T1-A2   Ni-01   T2-A2     Co-01
+      T2-A2   Co-01   T1-A2     Ni-01
+      T1-B1   Pd-ref  T2-B1     silica
+      T2-B1   silica  T1-B1     Pd-ref
+      T1-B2   Ni-02   T2-B2     Co-02
+      T2-B2   Co-02   T1-B2     Ni-02
+
+      To approve it, run: plate apply plan.csv run 23804081c340
+
+      """
+    expect run_check() == CommandResult { exit_code: 1, stdout: expected }
+    expect run_without_change(example_approval) == stale_code
+
+    approval = "apply plan.csv run 23804081c340"
+    expect run_command(approval)
+      == CommandResult { stdout: "Correction 1 is done: trays T1 and T2 were swapped.\n" }
+    expect run_without_change(approval)
+      == CommandResult { stdout: "Correction 1 was already done: trays T1 and T2 were swapped.\n" }
+  })
+}
 
 test "the command that's printed works for a run whose name begins with a dash" with scenarios {
   with_run("Ha Lb", "bL aH", () => {

@@ -1,14 +1,14 @@
 // An unfinished correction changes nothing while its folders' readings, places or labels aren't as
-// it left them. The tests are in that order.
+// it left them. The tests take those in turn, and then which of two faults is reported.
 import server/scenarios { CommandResult, read_file, remove_file, run_command, write_file }
 import ./support/commands {
-  backward_done, change_count, interrupt, printed_approval, run_check, run_without_change,
-  stop_once_there_is, unfinished, with_empty,
+  backward_done, change_count, has_to_be_finished, interrupt, printed_approval, run_check,
+  run_without_change, stop_once_there_is, unfinished, with_empty,
 }
 import ./support/lab
 import ./support/runs {
   Small, example_approval, example_t1, record_without_readings, undo_last_rename, with_example,
-  with_run, with_t1_corrected,
+  with_readings, with_run, with_t1_corrected,
 }
 
 type Disturbance = free_spot_filled | old_label_removed | folder_moved
@@ -22,6 +22,24 @@ fn expect_waits(approval: Str, path: Str, contents: Str?, reason: Str) {
   }
 
   lab.set_file(path, original)
+}
+
+// A backward tray whose folders all have their new labels, and haven't begun to move.
+fn with_all_relabeled(scene: fn()) {
+  plan_lines = "T1,A1,Pt-ref,85,95\nT1,A2,Ni-01,,\nT1,B1,Pd-ref,45,55\nT1,B2,Ni-02,,"
+  with_readings(plan_lines, "35.4 48.9  22.7 90.3", () => {
+    expect run_command(printed_approval()) == backward_done
+    remove_file("run/corrections/1.done")
+    exchange("run/T1-A1", "run/T1-B2")
+    exchange("run/T1-A2", "run/T1-B1")
+    scene()
+  })
+}
+
+fn exchange(one: Path, other: Path) {
+  lab.rename(one, "aside")
+  lab.rename(other, one)
+  lab.rename("aside", other)
 }
 
 test "a tray that was measured again isn't turned around" with scenarios {
@@ -259,5 +277,24 @@ test "wherever it was interrupted, a correction waits until each folder has just
     for path, contents in saved { write_file(path, "\u{feff} {contents.trim()}\r\n") }
     expect run_command("finish run").exit_code == 0
     expect run_check().exit_code == 0
+  })
+}
+
+test "a changed reading is reported ahead of a changed label in an earlier cycle" with scenarios {
+  with_all_relabeled(() => {
+    write_file("run/T1-A1/T1-B2.label", "Ni-09\n")
+    lab.set_reading("T1-B1", "23.1\n")
+    expect run_without_change("finish run")
+      == unfinished("run/T1-B1 has the reading 23.1, but was approved with the reading 22.7")
+    expect run_check() == has_to_be_finished
+  })
+}
+
+test "a changed reading is reported ahead of a later folder that can't be read" with scenarios {
+  with_all_relabeled(() => {
+    lab.set_reading("T1-A1", "5")
+    lab.set_mode("run/T1-B2", 0o000)
+    expect run_without_change("finish run")
+      == unfinished("run/T1-A1 has the reading 5, but was approved with the reading 35.4")
   })
 }

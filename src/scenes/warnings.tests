@@ -3,7 +3,7 @@
 import file_details
 import io
 import server/scenarios { CommandResult, main_host, run_command, write_file }
-import ./support/commands { printed_approval, run_check, with_empty }
+import ./support/commands { printed_approval, row_b_done, run_check, with_empty }
 import ./support/lab
 import ./support/runs {
   Mishap, example_t1, example_t2, with_readings, with_row_b_skipped, with_run,
@@ -241,6 +241,47 @@ test "with --empty, a proposal shows the reading that an ignored well's evidence
     expect run_command("check --ignore=T1-C1 {with_empty}").stdout.contains(
       "was never loaded.\nTo be labeled as empty, whatever they read: T1-B1 (0)\n\nTo approve it"
     )
+  })
+}
+
+test "with --empty, just the folders that take an ignored well's name are listed as to be blanked"
+    with scenarios {
+  plan_lines = """
+    T1,A1,Pt-ref,85,95
+    T1,A2,Ni-01,,
+    T1,A3,Ni-02,,
+    T1,B1,Pd-ref,45,55
+    T1,B2,silica,0.5,2
+    T1,B3,,,
+    """
+  with_readings(plan_lines, "90.3 22.7 35.4  0.1 -0.1 0", () => {
+    expected = """
+      fit  miss  unread  explanation
+        3     0       0  row B of tray T1 was skipped
+        2     1       0  loaded as planned
+        0     3       0  tray T1 went in backward
+        0     3       0  row A of tray T1 was skipped
+
+      Proposed correction: row B of tray T1 was skipped.
+        T1-A1 Pt-ref expects 85 to 95: T1-A1 read 90.3
+        T1-B1 (empty, as Pd-ref was never loaded) expects -0.2 to 0.2: T1-B1 read 0.1
+        T1-B2 is ignored
+        T1-B3 (empty) expects -0.2 to 0.2: T1-B3 read 0
+
+      folder  label   new name  new label
+      T1-B1   Pd-ref  T1-B1     (empty)
+      T1-B2   silica  T1-B2     (empty)
+      Pd-ref, planned for T1-B1, was never loaded.
+      silica, planned for T1-B2, was never loaded.
+      To be labeled as empty, whatever they read: T1-B2 (-0.1)
+
+      To approve it, run: plate apply --empty=-0.2:0.2 --ignore=T1-B2 plan.csv run 760b4571103c
+
+      """
+    expect run_command("check plan.csv run --empty=-0.2:0.2 --ignore=T1-B2")
+      == CommandResult { exit_code: 1, stdout: expected }
+    expect run_command("apply --empty=-0.2:0.2 --ignore=T1-B2 plan.csv run 760b4571103c")
+      == row_b_done
   })
 }
 

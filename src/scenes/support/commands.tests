@@ -37,7 +37,7 @@ pub fn interrupt(command: Str, change: Int) -> Bool {
     and read_file("run/corrections/1.done") is none
 }
 
-// Approves the correction, and gets it just as far as making this file.
+// Approves the correction, and interrupts it soon after it has made this file.
 pub fn stop_once_there_is(path: Str, operands: Str = "plan.csv run") {
   approval = printed_approval(operands)
   for change in 0..100 {
