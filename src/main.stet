@@ -8,6 +8,7 @@ import ./diagnosis { Diagnosis }
 import ./journal
 import ./mistakes { Mistake }
 import ./mover
+import ./obstacles
 import ./permissions
 import ./plans { Plan, Range }
 import ./problem { Problem }
@@ -248,7 +249,7 @@ fn approve(run: io.Folder, plan: Plan, number: Int, code: Str) -> journal.Entry 
     last propose returned proposal and identical(proposal, begun)
   }
 
-  claim before journal.begin(_, begun) { mover.check_way_is_clear(_, begun) returned _ }
+  claim before journal.begin(_, begun) { obstacles.check_way_is_clear(_, begun) returned _ }
   claim never uses files except [files.read, permissions.check_may_write_in, journal.begin]
 
   (seen, found) = examine(run, plan)
@@ -260,7 +261,7 @@ fn approve(run: io.Folder, plan: Plan, number: Int, code: Str) -> journal.Entry 
     )
   }
 
-  mover.check_way_is_clear(run, correction)
+  obstacles.check_way_is_clear(run, correction)
   journal.begin(run, correction)
 }
 

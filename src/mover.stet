@@ -1,88 +1,14 @@
 // Carries out a correction. First every folder gets its new label, and then the folders move.
 // One that's alone in its cycle is checked and labeled like the rest, and then stays where it is.
-//
-// No count of steps is saved, since a crash could come between a rename and its record. Each folder
-// carries its old label's file, whose name says where it started, and that shows what's left to do.
 import io
-import ./corrections { Correction, Cycle, Stop }
+import ./corrections { Cycle, Stop }
 import ./journal
-import ./labels { kept_by, label_name, old_label_name }
-import ./permissions { check_may_rename, check_may_write_in, was_found_writable }
+import ./labels { label_name, old_label_name }
+import ./obstacles { check_is_free, check_none_open_for_writing, in_the_way }
 import ./problem { Problem }
 import ./rotation
+import ./spots { disturbed, is_marked_as, origin_of, spot_count, spot_name, was_seen_from }
 import ./survey
-
-// Refuses a correction that couldn't be finished, while nothing has changed yet.
-pub fn check_way_is_clear(run: io.Folder, correction: Correction) {
-  claim if succeeds {
-    every cycle in correction.cycles {
-      every stop in cycle.stops {
-        check_old_labels(_, stop.folder, correction.number) returned _
-          and check_is_written(_, stop.folder) returned _
-          and was_found_writable(stop.folder)
-      }
-    }
-  }
-
-  claim if succeeds {
-    any check_may_write_in(asked) returned _ { identical(asked, run) }
-  }
-
-  check_may_write_in(run)
-  for cycle in correction.cycles {
-    if cycle.moves() { check_is_free(run, spot_name(cycle, cycle.stops.size)) }
-    for origin, stop in cycle.stops {
-      check_is_free(run, "{stop.folder}/{old_label_name(stop.folder, correction.number)}")
-      if cycle.moves() {
-        check_is_free(run, "{stop.folder}/{label_name(cycle.destination(origin).folder)}")
-      }
-
-      check_old_labels(run, stop.folder, correction.number)
-      check_is_written(run, stop.folder)
-      folder = run.subfolder(stop.folder)
-      check_may_write_in(folder)
-      check_may_rename(folder, label_name(stop.folder))
-      if cycle.moves() { check_may_rename(run, stop.folder) }
-    }
-  }
-}
-
-fn check_is_free(run: io.Folder, path: Str) {
-  if run.exists(path) { fail in_the_way(run, path) }
-}
-
-fn in_the_way(folder: io.Folder, path: Str) -> Problem {
-  Problem("{folder.name_of(path)} is in the way")
-}
-
-// An old label with this correction's number would pass for where the folder started, and one with
-// a higher number would make the label that's kept now look like the original.
-fn check_old_labels(run: io.Folder, folder: Str, number: Int) {
-  claim if succeeds {
-    any io.Folder.list_names(_, listed) returned files {
-      listed == folder and every file in files {
-        if kept_by(file) is some(other) { other < number }
-      }
-    }
-  }
-
-  for file in run.list_names(folder) {
-    if kept_by(file) is some(other) and other >= number {
-      path = run.name_of("{folder}/{file}")
-      fail Problem("{path} is from a correction that this run has no record of")
-    }
-  }
-}
-
-// An instrument that's still at work would write its next file into another sample's folder.
-fn check_is_written(run: io.Folder, folder: Str) {
-  for entry in run.walk(folder, enter: _ => true) {
-    path = "{folder}/{entry.name}"
-    if run.is_open_for_writing(path) == true {
-      fail Problem("{run.name_of(path)} is still being written")
-    }
-  }
-}
 
 // Does whatever is left of a correction, from any point at which it was interrupted.
 pub fn carry_out(run: io.Folder, entry: journal.Entry) {
@@ -177,7 +103,7 @@ fn check_folders_of(run: io.Folder, entry: journal.Entry, cycle: Cycle) {
 
     origin = folder_at(run, entry, cycle, spot) else continue
     name = spot_name(cycle, spot)
-    check_is_written(run, name)
+    check_none_open_for_writing(run, name)
     if entry.correction.readings is some(approved) {
       check_reads(run, name, approved.get(cycle.stops[origin].folder))
     }
@@ -294,7 +220,7 @@ spec fn was_found_labeled(stage: journal.Stage, name: Str, own: Str, to: Stop) -
 
 // Whether the folder that started at this stop has no file open, and reads as any record says.
 spec fn was_found_unchanged(entry: journal.Entry, cycle: Cycle, origin: Size) -> Bool {
-  cycle.stops.get(origin) is some(stop) and any check_is_written(_, name) returned _ {
+  cycle.stops.get(origin) is some(stop) and any check_none_open_for_writing(_, name) returned _ {
     is_now_called(entry, cycle, origin, name) and match entry.correction.readings {
       none => true
       some(approved) => any survey.read_reading(_, from) returned reading {
@@ -310,31 +236,6 @@ spec fn is_now_called(entry: journal.Entry, cycle: Cycle, origin: Size, name: St
     or (entry.stage is :approved
       and cycle.stops.get(origin)?.folder == name
       and origin_of(_, entry.correction.number, cycle, name) returned none)
-}
-
-// Returns the stop at which the folder with this name started, or none if it hasn't been relabeled.
-fn origin_of(run: io.Folder, number: Int, cycle: Cycle, name: Str) -> Size? {
-  claim if succeeds and result is some(origin) { was_seen_from(number, cycle, name, origin) }
-  claim if succeeds and cycle.stops.all_distinct(stop => stop.folder) {
-    any io.Folder.list_names(_, listed) returned names {
-      listed == name and every origin, stop in cycle.stops {
-        if is_marked_as(names, stop.folder, number) { result == origin }
-      }
-    }
-  }
-
-  prove every one in cycle.stops {
-    every other in cycle.stops {
-      kept_by(old_label_name(one.folder, number)) == number
-        and (old_label_name(one.folder, number) != old_label_name(other.folder, number)
-          or one.folder == other.folder)
-    }
-  } by {
-    labels.old_labels_read_back(one.folder, other.folder, number)
-  }
-
-  files = Set.of(run.list_names(name))
-  cycle.stops.find_where(stop => files.has(old_label_name(stop.folder, number)))
 }
 
 fn relabel(run: io.Folder, number: Int, cycle: Cycle, origin: Size) {
@@ -430,14 +331,6 @@ pub fn save_if_free(folder: io.Folder, file: Str, contents: Str) -> Bool {
   true
 }
 
-fn spot_count(cycle: Cycle) -> Int {
-  if cycle.moves() { cycle.stops.size + 1 } else { 1 }
-}
-
-fn spot_name(cycle: Cycle, spot: Size) -> Text {
-  if spot == cycle.stops.size { "{cycle.stops[0].folder}.parked" } else { cycle.stops[spot].folder }
-}
-
 fn steps_done(run: io.Folder, number: Int, cycle: Cycle) -> Size {
   require cycle.moves()
 
@@ -500,32 +393,11 @@ spec fn is_left_after(number: Int, cycle: Cycle, done: Int) -> Bool {
     }
 }
 
-// Whether a folder with these files has one old label from this correction, which was `folder`'s.
-// It may have any other files, and any old labels from other corrections.
-spec fn is_marked_as(files: [Text], folder: Str, number: Int) -> Bool {
-  files.has(old_label_name(folder, number)) and every file in files {
-    if kept_by(file) == number { file == old_label_name(folder, number) }
-  }
-}
-
 spec fn was_seen_at(number: Int, cycle: Cycle, spot: Int, folder: Size?) -> Bool {
   0 <= spot <= cycle.stops.size and match folder {
     none => io.Folder.exists(_, spot_name(cycle, spot)) returned false
     some(origin) => was_seen_from(number, cycle, spot_name(cycle, spot), origin)
   }
-}
-
-spec fn was_seen_from(number: Int, cycle: Cycle, name: Str, origin: Size) -> Bool {
-  any io.Folder.list_names(_, listed) returned files {
-    listed == name
-      and cycle.stops.get(origin) is some(stop)
-      and files.has(old_label_name(stop.folder, number))
-  }
-}
-
-fn disturbed(cycle: Cycle) -> Problem {
-  names = cycle.stops.map(stop => copy stop.folder).join(", ")
-  Problem("something else has changed the folders {names}, so put them back as they were left")
 }
 
 // Each rename is durable before the next begins, so a power cut can't keep them out of order.
