@@ -12,6 +12,7 @@ import ./obstacles
 import ./permissions
 import ./plans { Plan, Range }
 import ./problem { Problem }
+import ./relabeling
 import ./report
 import ./survey { Survey }
 
@@ -25,8 +26,8 @@ claim never uses files except [
   io.Folder.make_folders,
   io.Folder.save_new,
   io.Folder.rename_new,
-  mover.rename_if_free,
-  mover.save_if_free,
+  relabeling.rename_if_free,
+  relabeling.save_if_free,
   permissions.check_may_write_in,
 ]
 
@@ -34,8 +35,8 @@ claim never uses files except [
 claim never uses journal.begin except [approve]
 
 // Nothing else changes a run's folders, or marks a correction's progress.
-claim never uses mover.rename_if_free except [mover.carry_out]
-claim never uses mover.save_if_free except [mover.carry_out]
+claim never uses relabeling.rename_if_free except [mover.carry_out]
+claim never uses relabeling.save_if_free except [mover.carry_out]
 claim never uses journal.mark except [mover.carry_out]
 claim never uses io.Folder.rename_new except [mover.carry_out, journal.begin]
 claim never uses io.Folder.save_new except [mover.carry_out, journal.begin]
