@@ -6,35 +6,51 @@ import ./journal
 import ./labels { label_name }
 import ./obstacles { check_none_open_for_writing, in_the_way }
 import ./problem { Problem }
-import ./spots { disturbed, origin_of, spot_count, spot_name, was_seen_from }
+import ./spots {
+  Occupant, disturbed, look_at, origin_of, spot_count, spot_name, was_seen_from, was_seen_in,
+}
 import ./survey
 
 // Nobody can tell how a tray was loaded if it's been measured again, so the moves may not suit it.
 pub fn check_is_as_approved(run: io.Folder, entry: journal.Entry) {
   claim if succeeds { is_as_approved(entry) }
 
-  for cycle in entry.correction.cycles { check_folders_of(run, entry, cycle) }
-  for at, cycle in entry.correction.cycles {
-    invariant every earlier in entry.correction.cycles[..at] {
-      were_labels_found_right(entry, earlier)
-    }
+  // A changed reading in any cycle is reported ahead of a changed label.
+  cycles = entry.correction.cycles
+  found = cycles.map(cycle => check_folders_of(run, entry, cycle))
+  prove every at, cycle in cycles {
+    was_each_spot_seen(entry.correction.number, cycle, found[at])
+  }
 
-    check_labels_of(run, entry, cycle)
+  for at, cycle in cycles {
+    invariant every earlier in cycles[..at] { were_labels_found_right(entry, earlier) }
+
+    check_labels_of(run, entry.stage, cycle, found[at])
+    prove was_each_spot_seen(entry.correction.number, cycle, found[at])
+    prove were_labels_found_right(entry, cycle)
   }
 }
 
-fn check_folders_of(run: io.Folder, entry: journal.Entry, cycle: Cycle) {
+// Finds each of the cycle's folders, and checks what was measured in it. Returns what's in each
+// spot.
+fn check_folders_of(run: io.Folder, entry: journal.Entry, cycle: Cycle) -> List<Occupant> {
   claim if succeeds {
     every origin in 0..cycle.stops.size { was_found_unchanged(entry, cycle, origin) }
   }
 
-  var is_found = List.filled(cycle.stops.size, false)
+  claim if succeeds { was_each_spot_seen(entry.correction.number, cycle, result) }
+
+  var occupants = List<Occupant>(), is_found = List.filled(cycle.stops.size, false)
   for spot in 0..spot_count(cycle) {
+    invariant occupants.size == spot
+    invariant every at, seen in occupants { was_seen_in(entry.correction.number, cycle, at, seen) }
     invariant every origin in 0..cycle.stops.size {
       if is_found[origin] { was_found_unchanged(entry, cycle, origin) }
     }
 
-    origin = folder_at(run, entry, cycle, spot) else continue
+    occupant = look_at(run, entry.correction.number, cycle, spot)
+    occupants.push(occupant)
+    origin = origin_in(entry.stage, cycle, spot, occupant) else continue
     name = spot_name(cycle, spot)
     check_none_open_for_writing(run, name)
     if entry.correction.readings is some(approved) {
@@ -45,20 +61,17 @@ fn check_folders_of(run: io.Folder, entry: journal.Entry, cycle: Cycle) {
   }
 
   if is_found.has(false) { fail disturbed(cycle) }
+  occupants
 }
 
 // Returns the stop at which the folder in this spot started, or none if the cycle has none there.
-fn folder_at(run: io.Folder, entry: journal.Entry, cycle: Cycle, spot: Size) -> Size? {
-  require spot <= cycle.stops.size
-
-  claim if succeeds and result is some(origin) {
-    origin < cycle.stops.size and is_now_called(entry, cycle, origin, spot_name(cycle, spot))
+// Until all are relabeled, one with no old label is taken to be where it started.
+fn origin_in(stage: journal.Stage, cycle: Cycle, spot: Size, occupant: Occupant) -> Size? {
+  match occupant {
+    :relabeled(origin) => origin
+    :unmarked if stage is :approved and spot < cycle.stops.size => spot
+    :unmarked | :nothing => none
   }
-
-  name = spot_name(cycle, spot)
-  if not run.exists(name) { return none }
-  if origin_of(run, entry.correction.number, cycle, name) is some(origin) { return origin }
-  if entry.stage is :approved and spot < cycle.stops.size { spot } else { none }
 }
 
 fn check_reads(run: io.Folder, folder: Str, approved: F64?) {
@@ -75,16 +88,20 @@ fn shown(reading: F64?) -> Text {
 }
 
 // A label that was changed or copied back during an interruption would move with its folder.
-fn check_labels_of(run: io.Folder, entry: journal.Entry, cycle: Cycle) {
-  claim if succeeds { were_labels_found_right(entry, cycle) }
+fn check_labels_of(run: io.Folder, stage: journal.Stage, cycle: Cycle, occupants: [Occupant]) {
+  claim if succeeds {
+    every spot, occupant in occupants {
+      if occupant is :relabeled(origin) { was_labeled_in(stage, cycle, spot, origin) }
+    }
+  }
 
-  for spot in 0..spot_count(cycle) {
+  for spot, occupant in occupants {
+    origin = origin_in(stage, cycle, spot, occupant) else continue
     name = spot_name(cycle, spot)
-    if not run.exists(name) { continue }
-    if origin_of(run, entry.correction.number, cycle, name) is some(origin) {
-      check_relabeled(run, entry.stage, name, cycle.stops[origin].folder, cycle.destination(origin))
-    } else if entry.stage is :approved and cycle.moves() and spot < cycle.stops.size {
-      check_can_be_relabeled(run, name, cycle.destination(spot))
+    if occupant is :relabeled(_) {
+      check_relabeled(run, stage, name, cycle.stops[origin].folder, cycle.destination(origin))
+    } else if cycle.moves() {
+      check_can_be_relabeled(run, name, cycle.destination(origin))
     }
   }
 }
@@ -125,6 +142,11 @@ pub spec fn is_as_approved(entry: journal.Entry) -> Bool {
   }) and every cycle in entry.correction.cycles { were_labels_found_right(entry, cycle) }
 }
 
+spec fn was_each_spot_seen(number: Int, cycle: Cycle, occupants: [Occupant]) -> Bool {
+  occupants.size == spot_count(cycle)
+    and every spot, occupant in occupants { was_seen_in(number, cycle, spot, occupant) }
+}
+
 // Whether each folder with this correction's old label was seen to have just the approved label,
 // under whichever of the cycle's names it has now.
 spec fn were_labels_found_right(entry: journal.Entry, cycle: Cycle) -> Bool {
@@ -135,11 +157,16 @@ spec fn were_labels_found_right(entry: journal.Entry, cycle: Cycle) -> Bool {
       or any origin_of(_, number, searched, folder) returned found {
         number == entry.correction.number and searched == cycle and folder == name and match found {
           none => true
-          some(origin) => cycle.stops.get(origin) is some(stop)
-            and was_found_labeled(entry.stage, name, stop.folder, cycle.destination(origin))
+          some(origin) => was_labeled_in(entry.stage, cycle, spot, origin)
         }
       }
   }
+}
+
+spec fn was_labeled_in(stage: journal.Stage, cycle: Cycle, spot: Size, origin: Size) -> Bool {
+  spot <= cycle.stops.size
+    and cycle.stops.get(origin) is some(stop)
+    and was_found_labeled(stage, spot_name(cycle, spot), stop.folder, cycle.destination(origin))
 }
 
 // The new label may only be missing while labels are still being saved.

@@ -6,7 +6,7 @@ import ./disturbances { check_is_as_approved, is_as_approved }
 import ./journal
 import ./relabeling { relabel }
 import ./rotation
-import ./spots { disturbed, is_marked_as, origin_of, spot_name, was_seen_from }
+import ./spots { disturbed, is_marked_as, look_at, spot_count, spot_name, was_seen_from }
 
 // Does whatever is left of a correction, from any point at which it was interrupted.
 pub fn carry_out(run: io.Folder, entry: journal.Entry) {
@@ -70,10 +70,19 @@ pub fn carry_out(run: io.Folder, entry: journal.Entry) {
   // Every cycle is looked at before any is turned, so nothing moves in a run that was disturbed.
   moving = correction.cycles.filter(cycle => cycle.moves())
   progress = moving.map(cycle => steps_done(run, correction.number, cycle))
-  for index, cycle in moving { turn(run, cycle, progress[index]) }
+  prove moving == to_turn
+  for index, cycle in moving {
+    invariant turn.calls.size == index
+
+    done = progress[index]
+    prove steps_done(_, correction.number, cycle) returned done
+    turn(run, cycle, done)
+  }
+
   journal.mark(run, correction, :done)
 }
 
+// Returns how many of the cycle's renames have been made, once all its folders are relabeled.
 fn steps_done(run: io.Folder, number: Int, cycle: Cycle) -> Size {
   require cycle.moves()
 
@@ -96,7 +105,7 @@ fn steps_done(run: io.Folder, number: Int, cycle: Cycle) -> Size {
   claim never uses files except [files.read]
 
   var seen = List<Size?>()
-  for spot in 0..cycle.stops.size + 1 {
+  for spot in 0..spot_count(cycle) {
     invariant seen.size == spot
     invariant every at, folder in seen { was_seen_at(number, cycle, at, folder) }
     invariant every done in 0..=size + 1 {
@@ -105,12 +114,10 @@ fn steps_done(run: io.Folder, number: Int, cycle: Cycle) -> Size {
       }
     }
 
-    name = spot_name(cycle, spot)
-    if run.exists(name) {
-      origin = origin_of(run, number, cycle, name) else fail disturbed(cycle)
-      seen.push(origin)
-    } else {
-      seen.push(none)
+    match look_at(run, number, cycle, spot) {
+      :nothing => seen.push(none)
+      :relabeled(origin) => seen.push(origin)
+      :unmarked => fail disturbed(cycle)
     }
   }
 
