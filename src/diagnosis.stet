@@ -4,6 +4,8 @@ import ./mistakes { Mistake }
 import ./plans { Plan, Range, Slot }
 import ./trays { Shape, Well }
 
+part specs/diagnosis, proofs/diagnosis
+
 // By the well in which each was measured. A well with no usable reading is left out.
 pub type Readings = Map<Well, F64>
 
@@ -74,11 +76,6 @@ fn wells_to_score(plan: Plan) -> Map<Well, Slot> {
 fn may_count(plan: Plan, well: Well, slot: Slot) -> Bool {
   may_be_empty = slot.sample.is_empty() or well.row == plan.shape.rows - 1
   slot.range is not none or (plan.empty_range is not none and may_be_empty)
-}
-
-spec fn has_every_control(plan: Plan, wells: Map<Well, Slot>) -> Bool {
-  (every well, slot in wells { identical(plan.slots.get(well), some(slot)) })
-    and every well, slot in plan.slots { wells.has(well) or not may_count(plan, well, slot) }
 }
 
 fn score_of(plan: Plan, readings: Readings, wells: Map<Well, Slot>, mistake: Mistake) -> Score {
@@ -228,196 +225,4 @@ fn false_blank(plan: Plan, readings: Readings, mistake: Mistake) -> FalseBlank? 
   }
 
   none
-}
-
-pub spec fn has_no_false_blank(plan: Plan, readings: Readings, mistake: Mistake) -> Bool {
-  every well, slot in plan.slots { not is_false_blank(plan, readings, mistake, well, slot) }
-}
-
-// Whether correcting the mistake gives this well's name and an empty label to a folder that has no
-// reading within the range for that empty well.
-spec fn is_false_blank(
-  plan: Plan,
-  readings: Readings,
-  mistake: Mistake,
-  well: Well,
-  slot: Slot,
-) -> Bool {
-  empty = plan.empty_range else return false
-  (slot.sample == "" or plan.is_never_loaded(mistake, well))
-    and not corrections.is_as_planned(plan, mistake, well)
-    and not (reading_of(plan, readings, mistake, well) is some(reading)
-      and reads_as_empty(empty, slot, reading))
-}
-
-spec fn stands_alone(plan: Plan, readings: Readings, tried: [Mistake], mistake: Mistake) -> Bool {
-  fits_every_control(plan, readings, mistake)
-    and every other in tried { other == mistake or is_ruled_out(plan, readings, other) }
-}
-
-pub spec fn fits_every_control(plan: Plan, readings: Readings, mistake: Mistake) -> Bool {
-  every well, slot in plan.slots { fits_well(plan, readings, mistake, well, slot) }
-}
-
-spec fn fits_well(
-  plan: Plan,
-  readings: Readings,
-  mistake: Mistake,
-  well: Well,
-  slot: Slot,
-) -> Bool {
-  range = range_of(plan, mistake, well, slot) else return true
-  not has_no_well_to_read(plan, mistake, well)
-    and reads_in_range(plan, readings, mistake, well, range)
-}
-
-spec fn is_ruled_out(plan: Plan, readings: Readings, mistake: Mistake) -> Bool {
-  any well, slot in plan.slots { misses_well(plan, readings, mistake, well, slot) }
-}
-
-spec fn misses_well(
-  plan: Plan,
-  readings: Readings,
-  mistake: Mistake,
-  well: Well,
-  slot: Slot,
-) -> Bool {
-  range = range_of(plan, mistake, well, slot) else return false
-  if has_no_well_to_read(plan, mistake, well) {
-    mistake is :skipped_row(tray, row) and is_shown_loaded(plan, readings, tray, row)
-  } else {
-    reading_of(plan, readings, mistake, well) is some(reading) and not is_in(range, reading)
-  }
-}
-
-// README.md's rule for the range that a well expects, which mustn't call `expected_range`.
-spec fn range_of(plan: Plan, mistake: Mistake, well: Well, slot: Slot) -> Range? {
-  if slot.is_ignored { return none }
-  if plan.empty_range is none { return slot.range }
-  if slot.sample == "" { return slot.range else plan.empty_range }
-  if plan.is_never_loaded(mistake, well) { plan.empty_range } else { slot.range }
-}
-
-spec fn has_no_well_to_read(plan: Plan, mistake: Mistake, well: Well) -> Bool {
-  plan.empty_range is none and plan.is_never_loaded(mistake, well)
-}
-
-// A skipped row that explains every control that it leaves on the tray, and isn't shown to be
-// loaded. That's only asked if there's no range for an empty well.
-spec fn is_possible_skip(plan: Plan, readings: Readings, mistake: Mistake) -> Bool {
-  plan.empty_range is none
-    and mistake is :skipped_row(tray, row)
-    and not is_shown_loaded(plan, readings, tray, row)
-    and every well, slot in plan.slots {
-      if slot.range is some(range) and not slot.is_ignored {
-        plan.is_never_loaded(mistake, well) or reads_in_range(plan, readings, mistake, well, range)
-      }
-    }
-}
-
-spec fn is_shown_loaded(plan: Plan, readings: Readings, tray: Size, row: Size) -> Bool {
-  (any well, slot in plan.slots {
-    slot.range is not none and not slot.is_ignored and is_sample_in_row(well, slot, tray, row)
-  })
-    and every well, slot in plan.slots {
-      if slot.range is some(range)
-          and not slot.is_ignored
-          and is_sample_in_row(well, slot, tray, row) {
-        reads_in_range(plan, readings, :as_planned, well, range)
-      }
-    }
-}
-
-spec fn is_sample_in_row(well: Well, slot: Slot, tray: Size, row: Size) -> Bool {
-  well.tray == tray and well.row == row and slot.sample != ""
-}
-
-spec fn reads_in_range(
-  plan: Plan,
-  readings: Readings,
-  mistake: Mistake,
-  planned: Well,
-  range: Range,
-) -> Bool {
-  reading_of(plan, readings, mistake, planned) is some(reading) and is_in(range, reading)
-}
-
-spec fn is_in(range: Range, reading: F64) -> Bool { range.low <= reading <= range.high }
-
-spec fn reading_of(plan: Plan, readings: Readings, mistake: Mistake, planned: Well) -> F64? {
-  if not (mistake.is_within(plan.shape) and plan.shape.has(planned)) { return none }
-  readings.get(mistake.measured_at(plan.shape, planned))
-}
-
-// Whether trays that were loaded this way could give these readings, some of which may be missing.
-// This goes by where the samples really are, and shares nothing with the scoring. The samples that
-// aren't controls may read anything, and so may a well that's ignored.
-spec fn could_be_measured(plan: Plan, readings: Readings, real: Mistake) -> Bool {
-  real.is_within(plan.shape) and every planned, slot in plan.slots {
-    slot.is_ignored or every well, reading in readings {
-      match plan.empty_range {
-        none => is_true_of(plan, real, planned, slot, well, reading)
-        some(empty) => is_within_ranges(plan.shape, real, empty, planned, slot, well, reading)
-      }
-    }
-  }
-}
-
-proof fn what_happened_has_no_miss(plan: Plan, readings: Readings, real: Mistake) {
-  require could_be_measured(plan, readings, real)
-
-  claim every well, slot in plan.slots { not misses_well(plan, readings, real, well, slot) }
-}
-
-proof fn last_row_leaves_plan_open(plan: Plan, readings: Readings, mistake: Mistake) {
-  claim if plan.empty_range is none
-      and mistake.skips_last_row(plan.shape)
-      and fits_every_control(plan, readings, mistake) {
-    not is_ruled_out(plan, readings, :as_planned)
-  }
-}
-
-// A control reads within its range wherever it's put. A skipped row reads as a control with no
-// sample would, and not as the control that was meant to be there.
-spec fn is_true_of(
-  plan: Plan,
-  real: Mistake,
-  planned: Well,
-  slot: Slot,
-  well: Well,
-  reading: F64,
-) -> Bool {
-  range = slot.range else return true
-  fits = is_in(range, reading)
-  if real.puts(plan.shape, planned, well) { return fits }
-  if not real.skips(well) { return true }
-  if slot.sample != "" { well != planned or not fits } else { fits }
-}
-
-// The same, once it's known what an empty well reads. Controls and empty wells read within their
-// ranges wherever they're put, and a skipped row's wells stand for those that had no room.
-spec fn is_within_ranges(
-  shape: Shape,
-  real: Mistake,
-  empty: Range,
-  planned: Well,
-  slot: Slot,
-  well: Well,
-  reading: F64,
-) -> Bool {
-  if real.puts(shape, planned, well) and slot.sample != "" {
-    return if slot.range is some(range) { is_in(range, reading) } else { true }
-  }
-
-  is_left_empty = real.puts(shape, planned, well) or real.leaves_empty(shape, planned, well)
-  not is_left_empty or reads_as_empty(empty, slot, reading)
-}
-
-// Whether an empty well that stands for this slot reads within the range that applies to it.
-pub spec fn reads_as_empty(empty: Range, slot: Slot, reading: F64) -> Bool {
-  if slot.sample == "" and slot.range is some(own) {
-    is_in(own, reading)
-  } else {
-    is_in(empty, reading)
-  }
 }
