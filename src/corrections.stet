@@ -166,13 +166,13 @@ pub spec fn blanks_only_empty_wells(
   every cycle in cycles {
     every origin, stop in cycle.stops {
       if cycle.destination(origin).label == "" {
-        was_read_as_empty(plan, readings, empty, stop.folder, cycle.destination(origin))
+        may_be_labeled_empty(plan, readings, empty, stop.folder, cycle.destination(origin))
       }
     }
   }
 }
 
-spec fn was_read_as_empty(
+spec fn may_be_labeled_empty(
   plan: Plan,
   readings: Readings,
   empty: Range,
@@ -184,7 +184,7 @@ spec fn was_read_as_empty(
       measured.folder == folder
         and slot.folder == to.folder
         and readings.get(well) is some(reading)
-        and diagnosis.reads_as_empty(empty, slot, reading)
+        and diagnosis.suits_empty_well(empty, slot, reading)
     }
   }
 }

@@ -20,12 +20,12 @@ pub fn expected_range(plan: Plan, mistake: Mistake, well: Well, slot: Slot) -> R
   claim identical(result, range_of(plan, mistake, well, slot))
 
   if slot.is_ignored { return none }
-  if is_read_as_empty(plan, mistake, well) { return plan.empty_range }
+  if is_judged_by_skipped_row(plan, mistake, well) { return plan.empty_range }
   if slot.sample.is_empty() { slot.range else plan.empty_range } else { slot.range }
 }
 
-// Whether this well's sample was never loaded, and is judged by the well that it left empty.
-pub fn is_read_as_empty(plan: Plan, mistake: Mistake, well: Well) -> Bool {
+// Whether this well's sample was never loaded, and is judged by its column of the skipped row.
+pub fn is_judged_by_skipped_row(plan: Plan, mistake: Mistake, well: Well) -> Bool {
   plan.empty_range is not none and plan.is_never_loaded(mistake, well)
 }
 
@@ -191,7 +191,7 @@ pub fn diagnose(plan: Plan, readings: Readings, tried: [Mistake]) -> Diagnosis {
   wells = wells_to_score(plan)
   scores = tried.map(mistake => score_of(plan, readings, wells, mistake))
   verdict = decide(scores)
-  if verdict is :correct(mistake) and false_blank(plan, readings, mistake) is some(blank) {
+  if verdict is :correct(mistake) and find_false_blank(plan, readings, mistake) is some(blank) {
     return Diagnosis { verdict: :withheld(mistake, blank), scores }
   }
 
@@ -205,7 +205,7 @@ fn decide(scores: [Score]) -> Verdict {
 }
 
 // An ignored well isn't scored, so the scores don't show that its folder may be labeled as empty.
-fn false_blank(plan: Plan, readings: Readings, mistake: Mistake) -> FalseBlank? {
+fn find_false_blank(plan: Plan, readings: Readings, mistake: Mistake) -> FalseBlank? {
   require mistake.is_within(plan.shape)
 
   claim (result is not none) == any well, slot in plan.slots {

@@ -149,7 +149,7 @@ pub fn evidence(run: Survey, mistake: Mistake) -> List<Text> {
       :unread => "{folder} has no reading"
     }
 
-    contents = if diagnosis.is_read_as_empty(plan, mistake, well) {
+    contents = if diagnosis.is_judged_by_skipped_row(plan, mistake, well) {
       "(empty, as {slot.sample} was never loaded)"
     } else {
       shown(slot.sample)

@@ -15,7 +15,7 @@ spec fn fits_well(
 ) -> Bool {
   range = range_of(plan, mistake, well, slot) else return true
   not has_no_well_to_read(plan, mistake, well)
-    and reads_in_range(plan, readings, mistake, well, range)
+    and was_measured_within(plan, readings, mistake, well, range)
 }
 
 spec fn is_ruled_out(plan: Plan, readings: Readings, mistake: Mistake) -> Bool {
@@ -54,7 +54,8 @@ spec fn has_no_well_to_read(plan: Plan, mistake: Mistake, well: Well) -> Bool {
   plan.empty_range is none and plan.is_never_loaded(mistake, well)
 }
 
-spec fn reads_in_range(
+// Whether the well in which the mistake puts `planned` has a reading in this range.
+spec fn was_measured_within(
   plan: Plan,
   readings: Readings,
   mistake: Mistake,
@@ -79,7 +80,8 @@ spec fn is_possible_skip(plan: Plan, readings: Readings, mistake: Mistake) -> Bo
     and not is_shown_loaded(plan, readings, tray, row)
     and every well, slot in plan.slots {
       if slot.range is some(range) and not slot.is_ignored {
-        plan.is_never_loaded(mistake, well) or reads_in_range(plan, readings, mistake, well, range)
+        plan.is_never_loaded(mistake, well)
+          or was_measured_within(plan, readings, mistake, well, range)
       }
     }
 }
@@ -92,7 +94,7 @@ spec fn is_shown_loaded(plan: Plan, readings: Readings, tray: Size, row: Size) -
       if slot.range is some(range)
           and not slot.is_ignored
           and is_sample_in_row(well, slot, tray, row) {
-        reads_in_range(plan, readings, :as_planned, well, range)
+        was_measured_within(plan, readings, :as_planned, well, range)
       }
     }
 }
@@ -118,11 +120,11 @@ spec fn is_false_blank(
   (slot.sample == "" or plan.is_never_loaded(mistake, well))
     and not corrections.is_as_planned(plan, mistake, well)
     and not (reading_of(plan, readings, mistake, well) is some(reading)
-      and reads_as_empty(empty, slot, reading))
+      and suits_empty_well(empty, slot, reading))
 }
 
 // Whether an empty well that stands for this slot reads within the range that applies to it.
-pub spec fn reads_as_empty(empty: Range, slot: Slot, reading: F64) -> Bool {
+pub spec fn suits_empty_well(empty: Range, slot: Slot, reading: F64) -> Bool {
   if slot.sample == "" and slot.range is some(own) {
     is_in(own, reading)
   } else {
@@ -137,16 +139,18 @@ spec fn could_be_measured(plan: Plan, readings: Readings, real: Mistake) -> Bool
   real.is_within(plan.shape) and every planned, slot in plan.slots {
     slot.is_ignored or every well, reading in readings {
       match plan.empty_range {
-        none => is_true_of(plan, real, planned, slot, well, reading)
-        some(empty) => is_within_ranges(plan.shape, real, empty, planned, slot, well, reading)
+        none => could_read_without_empty_range(plan, real, planned, slot, well, reading)
+        some(empty) =>
+          could_read_with_empty_range(plan.shape, real, empty, planned, slot, well, reading)
       }
     }
   }
 }
 
-// A control reads within its range wherever it's put. A skipped row reads as a control with no
-// sample would, and not as the control that was meant to be there.
-spec fn is_true_of(
+// Whether `well` could have this reading, as far as the slot for `planned` goes. A control reads
+// within its range wherever it's put. A skipped row reads as a control with no sample would, and
+// not as the control that was meant to be there.
+spec fn could_read_without_empty_range(
   plan: Plan,
   real: Mistake,
   planned: Well,
@@ -161,9 +165,10 @@ spec fn is_true_of(
   if slot.sample != "" { well != planned or not fits } else { fits }
 }
 
-// The same, once it's known what an empty well reads. Controls and empty wells read within their
-// ranges wherever they're put, and a skipped row's wells stand for those that had no room.
-spec fn is_within_ranges(
+// Whether `well` could have this reading, as far as the slot for `planned` goes, once it's known
+// what an empty well reads. Controls and empty wells read within their ranges wherever they're put,
+// and a skipped row's wells stand for those that had no room.
+spec fn could_read_with_empty_range(
   shape: Shape,
   real: Mistake,
   empty: Range,
@@ -177,5 +182,5 @@ spec fn is_within_ranges(
   }
 
   is_left_empty = real.puts(shape, planned, well) or real.leaves_empty(shape, planned, well)
-  not is_left_empty or reads_as_empty(empty, slot, reading)
+  not is_left_empty or suits_empty_well(empty, slot, reading)
 }
