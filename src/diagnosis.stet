@@ -10,7 +10,13 @@ part specs/diagnosis, proofs/diagnosis
 pub type Readings = Map<Well, F64>
 
 // What one control says about one mistake.
-pub type Finding = fits | out_of_range | pushed_off | unread
+pub table Finding        | is_miss: Bool {
+  fits                   | false
+  out_of_range           | true
+  unread                 | false
+  no_room                | false  // The mistake pushes it off the tray.
+  no_room_but_row_loaded | true   // So it does, but by skipping a row that's shown to be loaded.
+}
 
 // Returns what this well of the plan has to read, wherever the mistake puts it. Returns none if it
 // doesn't count as a control.
@@ -19,7 +25,11 @@ pub fn expected_range(plan: Plan, mistake: Mistake, well: Well, slot: Slot) -> R
 
   claim identical(result, range_of(plan, mistake, well, slot))
 
-  if slot.is_ignored { return none }
+  if slot.is_ignored { none } else { range_if_counted(plan, mistake, well, slot) }
+}
+
+// Returns the range that applies to this well of the plan, even if it's ignored.
+fn range_if_counted(plan: Plan, mistake: Mistake, well: Well, slot: Slot) -> Range? {
   if is_judged_by_skipped_row(plan, mistake, well) { return plan.empty_range }
   if slot.sample.is_empty() { slot.range else plan.empty_range } else { slot.range }
 }
@@ -29,32 +39,54 @@ pub fn is_judged_by_skipped_row(plan: Plan, mistake: Mistake, well: Well) -> Boo
   plan.empty_range is not none and plan.is_never_loaded(mistake, well)
 }
 
-pub fn judge(
-  plan: Plan,
-  readings: Readings,
+// One mistake, as it's tried against a run's controls.
+pub type Trial {
+  plan: read Plan,
+  readings: read Readings,
   mistake: Mistake,
-  well: Well,
-  range: Range,
-) -> Finding {
-  if plan.empty_range is none and plan.is_never_loaded(mistake, well) { return :pushed_off }
-  reading = readings.get(mistake.measured_at(plan.shape, well)) else return :unread
+  skips_loaded_row: Bool,
+}
+
+pub fn Trial.new(plan: Plan, readings: Readings, mistake: Mistake) -> Trial {
+  Trial { plan, readings, mistake, skips_loaded_row: skips_loaded_row(plan, readings, mistake) }
+}
+
+// Judges the control that was planned for this well, and expects this range.
+pub fn Trial.judge(self, well: Well, range: Range) -> Finding {
+  if @plan.empty_range is none and @plan.is_never_loaded(@mistake, well) {
+    return if @skips_loaded_row { :no_room_but_row_loaded } else { :no_room }
+  }
+
+  compare(@readings, @mistake.measured_at(@plan.shape, well), range)
+}
+
+fn compare(readings: Readings, measured: Well, range: Range) -> Finding {
+  reading = readings.get(measured) else return :unread
   if range.low <= reading <= range.high { :fits } else { :out_of_range }
 }
 
 // Whether the mistake skips a row that its own controls show to be loaded. Only then does a control
 // that was pushed off count against it, since another sample may read just as that control would.
-pub fn skips_loaded_row(plan: Plan, readings: Readings, mistake: Mistake) -> Bool {
+fn skips_loaded_row(plan: Plan, readings: Readings, mistake: Mistake) -> Bool {
   claim result
     == (mistake is :skipped_row(tray, row) and is_shown_loaded(plan, readings, tray, row))
 
   :skipped_row(tray, row) = mistake else return false
   var has_witness = false
   for column in 0..plan.shape.columns {
+    invariant has_witness
+      == any seen, its in plan.slots { seen.column < column and is_witness(seen, its, tray, row) }
+    invariant every seen, its in plan.slots {
+      if seen.column < column and is_witness(seen, its, tray, row) and its.range is some(own) {
+        was_measured_within(plan, readings, :as_planned, seen, own)
+      }
+    }
+
     well = Well { tray, row, column }
     slot = plan.slots.get(well) else continue
     range = slot.range else continue
     if slot.sample.is_empty() or slot.is_ignored { continue }
-    if judge(plan, readings, :as_planned, well, range) is not :fits { return false }
+    if compare(readings, well, range) is not :fits { return false }
     has_witness = true
   }
 
@@ -89,7 +121,7 @@ fn score_of(plan: Plan, readings: Readings, wells: Map<Well, Slot>, mistake: Mis
     wells.has(well) or range_of(plan, mistake, well, slot) is none
   }
 
-  is_pushed_off_a_miss = skips_loaded_row(plan, readings, mistake)
+  trial = Trial(plan, readings, mistake)
   var tally = Score { mistake, fits: 0, misses: 0, unread: 0 }
   for well, slot in wells {
     invariant tally.mistake == mistake and tally.misses >= 0 and tally.unread >= 0
@@ -102,11 +134,13 @@ fn score_of(plan: Plan, readings: Readings, wells: Map<Well, Slot>, mistake: Mis
     }
 
     range = expected_range(plan, mistake, well, slot) else continue
-    match judge(plan, readings, mistake, well, range) {
-      :fits => tally.fits += 1
-      :out_of_range => tally.misses += 1
-      :pushed_off if is_pushed_off_a_miss => tally.misses += 1
-      :pushed_off | :unread => tally.unread += 1
+    finding = trial.judge(well, range)
+    if finding is :fits {
+      tally.fits += 1
+    } else if finding.is_miss {
+      tally.misses += 1
+    } else {
+      tally.unread += 1
     }
   }
 
@@ -212,16 +246,14 @@ fn find_false_blank(plan: Plan, readings: Readings, mistake: Mistake) -> FalseBl
     slot.is_ignored and is_false_blank(plan, readings, mistake, well, slot)
   }
 
-  empty = try plan.empty_range
+  if plan.empty_range is none { return none }
   for well, slot in plan.slots {
     if not slot.is_ignored { continue }
     measured = mistake.measured_at(plan.shape, well)
     is_moved_empty = slot.sample.is_empty() and measured != well
     if not is_moved_empty and not plan.is_never_loaded(mistake, well) { continue }
-    range = if is_moved_empty { slot.range else empty } else { empty }
-    if judge(plan, readings, mistake, well, range) is not :fits {
-      return FalseBlank { measured, range }
-    }
+    range = range_if_counted(plan, mistake, well, slot) else panic("each empty well has a range")
+    if compare(readings, measured, range) is not :fits { return FalseBlank { measured, range } }
   }
 
   none

@@ -135,17 +135,16 @@ pub fn evidence(run: Survey, mistake: Mistake) -> List<Text> {
   claim names_ignored_wells(run.plan, result)
 
   plan = run.plan
-  is_pushed_off_a_miss = diagnosis.skips_loaded_row(plan, run.readings, mistake)
+  trial = diagnosis.Trial(plan, run.readings, mistake)
   plan.slots.filter_map((well, slot) => {
     if slot.is_ignored { return "{slot.folder} is ignored" }
     range = try diagnosis.expected_range(plan, mistake, well, slot)
     measured = mistake.measured_at(plan.shape, well)
     folder = plan.slots[measured].folder
-    finding = match diagnosis.judge(plan, run.readings, mistake, well, range) {
-      :fits => "{folder} read {run.readings[measured]}"
-      :out_of_range => "{folder} read {run.readings[measured]}, a miss"
-      :pushed_off if is_pushed_off_a_miss => "there was no room to load it, a miss"
-      :pushed_off => "there was no room to load it"
+    finding = trial.judge(well, range)
+    found = match finding {
+      :fits | :out_of_range => "{folder} read {run.readings[measured]}"
+      :no_room | :no_room_but_row_loaded => "there was no room to load it"
       :unread => "{folder} has no reading"
     }
 
@@ -155,7 +154,8 @@ pub fn evidence(run: Survey, mistake: Mistake) -> List<Text> {
       shown(slot.sample)
     }
 
-    "{slot.folder} {contents} expects {range.low} to {range.high}: {finding}"
+    remark = if finding.is_miss { ", a miss" } else { "" }
+    "{slot.folder} {contents} expects {range.low} to {range.high}: {found}{remark}"
   })
 }
 

@@ -87,20 +87,21 @@ spec fn is_possible_skip(plan: Plan, readings: Readings, mistake: Mistake) -> Bo
 }
 
 spec fn is_shown_loaded(plan: Plan, readings: Readings, tray: Size, row: Size) -> Bool {
-  (any well, slot in plan.slots {
-    slot.range is not none and not slot.is_ignored and is_sample_in_row(well, slot, tray, row)
-  })
+  (any well, slot in plan.slots { is_witness(well, slot, tray, row) })
     and every well, slot in plan.slots {
-      if slot.range is some(range)
-          and not slot.is_ignored
-          and is_sample_in_row(well, slot, tray, row) {
+      if is_witness(well, slot, tray, row) and slot.range is some(range) {
         was_measured_within(plan, readings, :as_planned, well, range)
       }
     }
 }
 
-spec fn is_sample_in_row(well: Well, slot: Slot, tray: Size, row: Size) -> Bool {
-  well.tray == tray and well.row == row and slot.sample != ""
+// Whether this is a control with a sample in that row, and so has a say in whether it was loaded.
+spec fn is_witness(well: Well, slot: Slot, tray: Size, row: Size) -> Bool {
+  well.tray == tray
+    and well.row == row
+    and slot.sample != ""
+    and slot.range is not none
+    and not slot.is_ignored
 }
 
 pub spec fn has_no_false_blank(plan: Plan, readings: Readings, mistake: Mistake) -> Bool {
