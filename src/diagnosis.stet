@@ -14,8 +14,8 @@ pub table Finding        | is_miss: Bool {
   fits                   | false
   out_of_range           | true
   unread                 | false
-  no_room                | false  // The mistake pushes it off the tray.
-  no_room_but_row_loaded | true   // So it does, but by skipping a row that's shown to be loaded.
+  no_room                | false  // It's pushed off the tray.
+  no_room_but_row_loaded | true   // It's pushed off by skipping a row that's shown to be loaded.
 }
 
 // Returns what this well of the plan has to read, wherever the mistake puts it. Returns none if it

@@ -205,8 +205,15 @@ fn check(plan_file: cli.File, run_folder: cli.File, options: Check) -> Outcome {
     :correct(mistake) => {
       correction = propose(seen, mistake, number)
       Console.print(report.proposal(seen, mistake, correction))
-      flags = report.options_to_repeat(seen.plan, options.empty?.spelling)
-      Stdout.write(report.how_to_approve(flags, plan_file.text(), run_folder.text(), correction))
+      Stdout.write(
+        report.how_to_approve(
+          seen.plan,
+          options.empty?.spelling,
+          plan_file.text(),
+          run_folder.text(),
+          correction.code(),
+        )
+      )
       :proposed
     }
   }

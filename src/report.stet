@@ -106,27 +106,24 @@ pub fn proposal(run: Survey, mistake: Mistake, correction: Correction) -> Text {
     + warning("No reading, so approve only if the instrument has finished", unread)
 }
 
-// Returns the options that `apply` needs, quoted for a shell and each followed by a space.
-pub fn options_to_repeat(plan: Plan, empty: Str?) -> Text {
-  var options = empty.map(range => "--empty={shlex.quote(range)} ") else ""
-  for _, slot in plan.slots {
-    if slot.is_ignored { options.add("--ignore={shlex.quote(slot.folder)} ") }
-  }
-
-  options
-}
-
-// Returns a line to paste into a shell. It's bytes, since a file's name needn't be UTF-8.
+// Returns a line to paste into a shell, which repeats the options that `apply` needs. `empty` is
+// the value of --empty as it was typed. The line is bytes, since a file's name needn't be UTF-8.
 pub fn how_to_approve(
-  options: Str,
+  plan: Plan,
+  empty: Str?,
   plan_file: Str,
   run_folder: Str,
-  correction: Correction,
+  code: Str,
 ) -> List<u8> {
-  var words = List<Text>()
+  var words: List<Text> = ["plate", "apply"]
+  if empty is some(range) { words.push("--empty={shlex.quote(range)}") }
+  for _, slot in plan.slots {
+    if slot.is_ignored { words.push("--ignore={shlex.quote(slot.folder)}") }
+  }
+
   if plan_file.starts_with("-") or run_folder.starts_with("-") { words.push("--") }
-  words.append([plan_file, run_folder, correction.code()])
-  system.raw_name_bytes("To approve it, run: plate apply {options}{shlex.join(words)}\n")
+  for operand in [plan_file, run_folder, code] { words.push(shlex.quote(operand)) }
+  system.raw_name_bytes("To approve it, run: {words.join(" ")}\n")
 }
 
 // Returns a line for each well that counts as a control, with what it read if this was the mistake,
