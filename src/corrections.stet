@@ -124,6 +124,24 @@ pub fn cycles_to_undo(plan: Plan, mistake: Mistake) -> List<Cycle> {
   cycles
 }
 
+// The folder of the well `from` is to get the name of the well `to`, and this label.
+pub data Move { from: Well, to: Well, label: Text }
+
+// Returns what `cycles_to_undo` does with each folder, in the same order. A record goes by names,
+// and these go by wells, so that a report can look them up in the plan and the readings.
+pub fn moves_to_undo(plan: Plan, mistake: Mistake) -> List<Move> {
+  var moves = List<Move>()
+  for wells in well_cycles(plan, mistake) {
+    var to = wells[wells.size - 1]
+    for from in wells {
+      moves.push(Move { from, to, label: label_for(plan, mistake, to) })
+      to = from
+    }
+  }
+
+  moves
+}
+
 // Whether the well holds what was planned for it. An empty well in a skipped last row does.
 pub spec fn is_as_planned(plan: Plan, mistake: Mistake, well: Well) -> Bool {
   mistake.puts(plan.shape, well, well)
@@ -210,11 +228,12 @@ fn cycle_of(plan: Plan, mistake: Mistake, wells: [Well]) -> Cycle {
 }
 
 fn stop_at(plan: Plan, mistake: Mistake, well: Well) -> Stop {
-  slot = plan.slots[well]
-  Stop {
-    folder: slot.folder,
-    label: if plan.is_never_loaded(mistake, well) { "" } else { slot.sample },
-  }
+  Stop { folder: plan.slots[well].folder, label: label_for(plan, mistake, well) }
+}
+
+// Returns the label for the folder that's going to have this well's name.
+fn label_for(plan: Plan, mistake: Mistake, well: Well) -> Text {
+  if plan.is_never_loaded(mistake, well) { "" } else { plan.slots[well].sample }
 }
 
 // A skipped last row moves no folder, but its lost samples' names mustn't stay on their labels.

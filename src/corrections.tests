@@ -7,12 +7,13 @@ const plan_text = """
   T,C1,c,,
   """
 
-fn moves(mistake: Mistake) -> List<Text> {
-  cycles_to_undo(plans.parse(plan_text), mistake)
-    .flat_map(cycle => List.filled_by(cycle.stops.size, at => {
-      to = cycle.destination(at)
-      "{cycle.stops[at].folder} to {to.folder} as [{to.label}]"
-    }))
+fn moves(mistake: Mistake) -> List<Text> { moves_in(plans.parse(plan_text), mistake) }
+
+fn moves_in(plan: Plan, mistake: Mistake) -> List<Text> {
+  cycles_to_undo(plan, mistake).flat_map(cycle => List.filled_by(cycle.stops.size, at => {
+    to = cycle.destination(at)
+    "{cycle.stops[at].folder} to {to.folder} as [{to.label}]"
+  }))
 }
 
 test "the center of a backward tray stays where it is" {
@@ -28,18 +29,36 @@ test "a skipped last row's folder keeps its name, and is labeled as empty" {
   expect moves(:skipped_row(0, 2)) == ["T-C1 to T-C1 as []"]
 }
 
-test "each well that a mistake moves or empties is in exactly one cycle" {
+// Returns a plan of each of several shapes, whose second column is empty.
+fn each_plan() -> Plan {
   shape = Shape { trays: each(1, 3), rows: each(1, 2, 5), columns: each(1, 3, 4) }
-
-  // The second column is empty.
   lines = shape.wells().map(well => {
-    sample = if well.column == 1 { "" } else { "a" }
+    sample = if well.column == 1 { "" } else { "a{well.tray}.{well.row}.{well.column}" }
     "T{well.tray},{trays.row_letters(well.row)}{well.column + 1},{sample},1,2\n"
   })
 
-  plan = plans.parse("tray,well,sample,low,high\n{lines.join("")}")
-  all_rows = Set.of(shape.wells().map(well => (well.tray, well.row)))
-  for mistake in mistakes.plausible(shape, all_rows) {
+  plans.parse("tray,well,sample,low,high\n{lines.join("")}")
+}
+
+fn all_mistakes(shape: Shape) -> List<Mistake> {
+  mistakes.plausible(shape, Set.of(shape.wells().map(well => (well.tray, well.row))))
+}
+
+test "the moves that a proposal lists are those of its cycles" {
+  plan = each_plan()
+  for mistake in all_mistakes(plan.shape) {
+    listed = moves_to_undo(plan, mistake).map(move => {
+      "{plan.slots[move.from].folder} to {plan.slots[move.to].folder} as [{move.label}]"
+    })
+
+    expect listed == moves_in(plan, mistake)
+  }
+}
+
+test "each well that a mistake moves or empties is in exactly one cycle" {
+  plan = each_plan()
+  shape = plan.shape
+  for mistake in all_mistakes(shape) {
     listed = well_cycles(plan, mistake).flat_map(cycle => copy cycle)
     changed = shape.wells().filter(well => {
       mistake.measured_at(shape, well) != well

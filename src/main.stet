@@ -15,6 +15,7 @@ import ./problem { Problem }
 import ./relabeling
 import ./report
 import ./survey { Survey }
+import ./warnings
 
 // Measurements are never altered: nothing is removed or opened for writing, and the two calls that
 // could replace a file are only made on a name that was just seen to be free.
@@ -188,7 +189,7 @@ fn check(plan_file: cli.File, run_folder: cli.File, options: Check) -> Outcome {
   (seen, found) = examine(run, plan)
   _ = take lock  // A pager that's left open shouldn't hold up a correction.
 
-  Console.print(report.scores(seen, found, options.all))
+  Console.print(report.scores(seen.plan, found, options.all) + warnings.about_run(seen))
   match found.verdict {
     :as_planned => {
       Console.print("The folders match the plan, so there's nothing to correct.")

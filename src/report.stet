@@ -2,25 +2,21 @@
 import shlex
 import system
 import unicode
-import ./corrections { Correction }
+import ./corrections { Correction, Move }
 import ./diagnosis { Diagnosis, FalseBlank, Score }
 import ./mistakes { Mistake }
 import ./plans { Plan }
 import ./survey { Survey }
+import ./warnings
 
 const usual_score_count = 5
 
 // Lists the best scores first. No mistake is left out unless a control rules it out.
-pub fn scores(run: Survey, found: Diagnosis, shows_all: Bool) -> Text {
+pub fn scores(plan: Plan, found: Diagnosis, shows_all: Bool) -> Text {
   var rows: List<List<Text>> = [["fit", "miss", "unread", "explanation"]]
   for rank, score in ranked(found) {
     if rank >= usual_score_count and score.misses > 0 and not shows_all { break }
-    rows.push([
-      "{score.fits}",
-      "{score.misses}",
-      "{score.unread}",
-      run.plan.describe(score.mistake),
-    ])
+    rows.push(["{score.fits}", "{score.misses}", "{score.unread}", plan.describe(score.mistake)])
   }
 
   var text = unicode.format_table(rows, [:right, :right, :right])
@@ -30,13 +26,6 @@ pub fn scores(run: Survey, found: Diagnosis, shows_all: Bool) -> Text {
   }
 
   text
-    + warning("Labeled as empty, though the plan has a sample", run.emptied)
-    + warning("Trays not in the plan, so not tried in any swap", run.other_trays)
-}
-
-// Returns a line that lists the items, or nothing if there are none.
-fn warning(heading: Str, items: [Text]) -> Text {
-  if items.is_empty() { "" } else { "{heading}: {items.join(", ")}\n" }
 }
 
 fn ranked(found: Diagnosis) -> List<Score> {
@@ -66,35 +55,31 @@ pub fn withheld(run: Survey, mistake: Mistake, blank: FalseBlank) -> Text {
 }
 
 fn as_closest(run: Survey, mistake: Mistake) -> Text {
-  lines = evidence(run, mistake).map(line => "  {line}\n")
-  "The closest is \"{run.plan.describe(mistake)}\":\n{lines.join("")}"
+  "The closest is \"{run.plan.describe(mistake)}\":\n{indented(evidence(run, mistake))}"
 }
 
+fn indented(lines: [Text]) -> Text { lines.map(line => "  {line}\n").join("") }
+
 pub fn proposal(run: Survey, mistake: Mistake, correction: Correction) -> Text {
-  plan = run.plan
-  var text = "Proposed correction: {correction.mistake}.\n"
-  for line in correction.evidence { text.add("  {line}\n") }
+  moves = corrections.moves_to_undo(run.plan, mistake)
+  "Proposed correction: {correction.mistake}.\n{indented(correction.evidence)}\n"
+    + table_of_moves(run.plan, moves)
+    + lost_samples(run.plan, mistake)
+    + warnings.about_moves(run, moves)
+}
 
-  wells = Map.of_pairs(plan.slots.map((well, slot) => (copy slot.folder, well)))
+fn table_of_moves(plan: Plan, moves: [Move]) -> Text {
   var rows: List<List<Text>> = [["folder", "label", "new name", "new label"]]
-  var blanked = List<Text>(), unread = List<Text>()
-  for cycle in correction.cycles {
-    for origin, stop in cycle.stops {
-      to = cycle.destination(origin)
-      well = wells[stop.folder]
-      rows.push([stop.folder, shown(plan.slots[well].sample), to.folder, shown(to.label)])
-      reading = run.readings.get(well)
-      if reading is none { unread.push(stop.folder) }
-
-      // With --empty, the evidence has an empty well's reading, unless that well is ignored.
-      is_in_evidence = plan.empty_range is not none and not plan.slots[wells[to.folder]].is_ignored
-      if to.label.is_empty() and not is_in_evidence {
-        blanked.push("{stop.folder} ({reading.map(number => "{number}") else "no reading"})")
-      }
-    }
+  for move in moves {
+    (from, to) = (plan.slots[move.from], plan.slots[move.to])
+    rows.push([from.folder, shown(from.sample), to.folder, shown(move.label)])
   }
 
-  text.add("\n{unicode.format_table(rows, [])}")
+  unicode.format_table(rows, [])
+}
+
+fn lost_samples(plan: Plan, mistake: Mistake) -> Text {
+  var text = ""
   for well, slot in plan.slots {
     if plan.is_never_loaded(mistake, well) {
       text.add("{slot.sample}, planned for {slot.folder}, was never loaded.\n")
@@ -102,8 +87,6 @@ pub fn proposal(run: Survey, mistake: Mistake, correction: Correction) -> Text {
   }
 
   text
-    + warning("To be labeled as empty, whatever they read", blanked)
-    + warning("No reading, so approve only if the instrument has finished", unread)
 }
 
 // Returns a line to paste into a shell, which repeats the options that `apply` needs. `empty` is
