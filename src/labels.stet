@@ -25,6 +25,8 @@ pub fn kept_by(file: Str) -> Int? {
 expect kept_by(old_label_name(each("T1-A1", "a.label.before-2.b-A1"), 12)) == 12
 expect kept_by(each("T1-A1.label", "notes.before-1", "T1-A1.label.before-x", "spectrum")) is none
 
+pub fn has_old_label(files: [Text]) -> Bool { files.any(file => kept_by(file) is not none) }
+
 // An old label's name tells which correction kept it, and which folder it was in.
 pub proof fn old_labels_read_back(folder: Str, other: Str, number: Int) {
   claim kept_by(old_label_name(folder, number)) == number

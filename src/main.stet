@@ -14,6 +14,7 @@ import ./plans { Plan, Range }
 import ./problem { Problem }
 import ./relabeling
 import ./report
+import ./stranded
 import ./survey { Survey }
 import ./warnings
 
@@ -276,19 +277,19 @@ fn approve(run: io.Folder, plan: Plan, number: Int, code: Str) -> journal.Entry 
 
 fn finish(run_folder: cli.File) -> Outcome {
   // Whatever the journal says, it doesn't succeed while a folder is relabeled and not in its place.
-  claim if succeeds { survey.are_all_in_place() }
-  claim before mover.carry_out { survey.check_all_are_in_place never called }
+  claim if succeeds { stranded.are_all_in_place() }
+  claim before mover.carry_out { stranded.check_all_are_in_place never called }
 
   run = io.Folder.open_to_edit(run_folder.path())
   _lock = run.lock()
   entry = journal.latest(run) else {
-    survey.check_all_are_in_place(run)
+    stranded.check_all_are_in_place(run)
     Console.print("No correction has been approved, so there's nothing to finish.")
     return :in_order
   }
 
   complete(run, entry)
-  survey.check_all_are_in_place(run) catch e {
+  stranded.check_all_are_in_place(run) catch e {
     if entry.stage is :done { fail e }
     fail Problem("correction {entry.correction.number} is done, but {e}")
   }

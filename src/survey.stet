@@ -1,8 +1,7 @@
 // Reads what the instrument wrote, and checks that it belongs to the plan.
 import io
-import system
 import ./diagnosis { Readings }
-import ./labels { kept_by, label_name, without_padding }
+import ./labels { has_old_label, kept_by, label_name, without_padding }
 import ./plans { Plan, Slot }
 import ./problem { Problem }
 import ./trays { Well }
@@ -53,8 +52,9 @@ pub fn read_run(run: io.Folder, plan: Plan) -> Survey {
     label = read_label(run, slot.folder)
     if label != slot.sample {
       // Correcting a skipped row blanks the last row's labels. Any other blank may hide a sample.
-      is_lost =
-        label.is_empty() and well.row == plan.shape.rows - 1 and has_old_label(run, slot.folder)
+      is_lost = label.is_empty()
+        and well.row == plan.shape.rows - 1
+        and has_old_label(run.list_names(slot.folder))
       if not is_lost {
         fail Problem("{slot.folder} is labeled \"{label}\", but the plan has \"{slot.sample}\"")
       }
@@ -106,61 +106,6 @@ spec fn was_read_from(folder: Str, reading: F64?) -> Bool {
   any read_reading(_, from) returned found { from == folder and identical(found, reading) }
 }
 
-// Refuses a run in which some correction stopped partway. It goes by the folders alone, since that
-// correction's record may have been deleted.
-pub fn check_all_are_in_place(run: io.Folder) {
-  claim if succeeds { are_all_in_place() }
-
-  // A name that isn't UTF-8 sorts differently as text.
-  names = run.list_names().sorted_by(name => system.raw_name_bytes(name))
-  for at, name in names {
-    invariant every earlier in names[..at] {
-      is_in_place(earlier) or is_no_readable_folder(earlier)
-    }
-
-    if is_stranded(run, name) {
-      fail Problem(
-        "{run.name_of(name)} was relabeled and isn't in its place, "
-          + "so a correction's record is missing"
-      )
-    }
-  }
-}
-
-fn is_stranded(run: io.Folder, name: Str) -> Bool {
-  claim if succeeds and not result { is_in_place(name) or is_no_readable_folder(name) }
-
-  files = run.list_names(name) catch io.Error {
-    reason: :denied | :missing | :not_folder | :link,
-    ..,
-  } {
-    return false
-  }
-
-  files.any(file => kept_by(file) is not none) and not files.has(label_name(name))
-}
-
-// Whether the run was listed, and each folder in it that could be read was seen to be in its place.
-pub spec fn are_all_in_place() -> Bool {
-  any io.Folder.list_names(_, listed) returned names {
-    listed == "" and every name in names { is_in_place(name) or is_no_readable_folder(name) }
-  }
-}
-
-// A folder that has been relabeled is in its place once it has the name that's on its label.
-spec fn is_in_place(folder: Str) -> Bool {
-  any io.Folder.list_names(_, listed) returned files {
-    listed == folder
-      and (files.has("{folder}.label") or every file in files { kept_by(file) is none })
-  }
-}
-
-spec fn is_no_readable_folder(name: Str) -> Bool {
-  any io.Folder.list_names(_, listed) failed error {
-    listed == name and error.reason is :denied | :missing | :not_folder | :link
-  }
-}
-
 // A plan that left out a tray's last row or column would turn it about the wrong center, so a
 // planned tray has to have just the folders that the plan lists. Returns the other trays, sorted.
 fn check_folders(run: io.Folder, plan: Plan) -> List<Text> {
@@ -187,10 +132,6 @@ fn read_label(run: io.Folder, folder: Str) -> Text {
   claim if succeeds { io.Folder.read_text(_, "{folder}/{folder}.label") returned _ }
 
   without_padding(run.read_text("{folder}/{label_name(folder)}"))
-}
-
-fn has_old_label(run: io.Folder, folder: Str) -> Bool {
-  run.list_names(folder).any(file => kept_by(file) is not none)
 }
 
 // An instrument may write nothing, or a word such as OVER, for a well that it couldn't measure.
