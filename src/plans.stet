@@ -53,7 +53,7 @@ pub proof fn folders_differ(plan: Plan, one: Well, other: Well) {
 }
 
 // Takes the sample out of a well, along with any range that it was to read in.
-pub fn Plan.empty(edit self, well: Well) {
+pub fn Plan.remove_sample(edit self, well: Well) {
   @slots[well].sample = ""
   @slots[well].range = none
 }

@@ -31,7 +31,10 @@ pub fn read_run(run: io.Folder, plan: Plan) -> Survey {
     every well, slot in plan.slots { was_read_from(slot.folder, result.readings.get(well)) }
   }
 
-  other_trays = check_folders(run, plan)
+  unplanned = unplanned_names(run, plan)
+  check_no_well_is_extra(plan, unplanned)
+  other_trays = trays_among(run, unplanned)
+  check_no_well_is_missing(run, plan)
 
   var survey = Survey { plan, readings: Map(), emptied: [], other_trays }
   for well, slot in plan.slots {
@@ -59,7 +62,7 @@ pub fn read_run(run: io.Folder, plan: Plan) -> Survey {
         fail Problem("{slot.folder} is labeled \"{label}\", but the plan has \"{slot.sample}\"")
       }
 
-      survey.plan.empty(well)
+      survey.plan.remove_sample(well)
       survey.emptied.push(slot.folder)
     }
 
@@ -106,27 +109,39 @@ spec fn was_read_from(folder: Str, reading: F64?) -> Bool {
   any read_reading(_, from) returned found { from == folder and identical(found, reading) }
 }
 
-// A plan that left out a tray's last row or column would turn it about the wrong center, so a
-// planned tray has to have just the folders that the plan lists. Returns the other trays, sorted.
-fn check_folders(run: io.Folder, plan: Plan) -> List<Text> {
+// Returns the names in the run that the plan has no line for.
+fn unplanned_names(run: io.Folder, plan: Plan) -> List<Text> {
   planned = Set.of(plan.slots.map((_, slot) => copy slot.folder))
-  var other_trays = Set<Text>()
-  for name in run.list_names() {
-    if planned.has(name) { continue }
-    tray = plans.tray_of(name) else continue
-    if plan.tray_names.has(tray) {
+  run.list_names().filter(name => not planned.has(name))
+}
+
+// A plan that left out a tray's last row or column would turn it about the wrong center.
+fn check_no_well_is_extra(plan: Plan, unplanned: [Text]) {
+  for name in unplanned {
+    if plans.tray_of(name) is some(tray) and plan.tray_names.has(tray) {
       fail Problem("the run has the folder {name}, but the plan has no line for it")
     }
-
-    if not other_trays.has(tray) and run.stat(name)?.kind == :folder { _ = other_trays.add(tray) }
   }
-
-  for name in planned {
-    if run.stat(name)?.kind != :folder { fail Problem("the run has no folder {name}") }
-  }
-
-  other_trays.keys().sorted()
 }
+
+fn check_no_well_is_missing(run: io.Folder, plan: Plan) {
+  for _, slot in plan.slots {
+    if not is_folder(run, slot.folder) { fail Problem("the run has no folder {slot.folder}") }
+  }
+}
+
+// Returns the trays that have a well's folder among these names, sorted.
+fn trays_among(run: io.Folder, names: [Text]) -> List<Text> {
+  var found = Set<Text>()
+  for name in names {
+    tray = plans.tray_of(name) else continue
+    if not found.has(tray) and is_folder(run, name) { _ = found.add(tray) }
+  }
+
+  found.keys().sorted()
+}
+
+fn is_folder(run: io.Folder, name: Str) -> Bool { run.stat(name)?.kind == :folder }
 
 fn read_label(run: io.Folder, folder: Str) -> Text {
   claim if succeeds { io.Folder.read_text(_, "{folder}/{folder}.label") returned _ }
