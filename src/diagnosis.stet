@@ -160,6 +160,7 @@ pub data Diagnosis { scores: List<Score>, verdict: Verdict }
 
 pub fn diagnose(plan: Plan, readings: Readings, tried: [Mistake]) -> Diagnosis {
   // A correction is proposed only when it alone among the mistakes tried fits every control.
+  // These two state SPEC.md's rule in its own words, though `stands_alone` below says more.
   claim if result.verdict is :correct(mistake) {
     mistake is not :as_planned
       and tried.has(mistake)

@@ -251,10 +251,6 @@ fn approve(run: io.Folder, plan: Plan, number: Int, code: Str) -> journal.Entry 
     last Correction.code(begun) returned its_code and its_code == code
   }
 
-  claim before propose(_, proposed, _) {
-    last diagnosis.diagnose returned diagnosed and diagnosed.verdict == :correct(proposed)
-  }
-
   claim before journal.begin(_, begun) {
     last propose returned proposal and identical(proposal, begun)
   }

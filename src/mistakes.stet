@@ -72,7 +72,9 @@ pub spec fn Mistake.skips_last_row(self, shape: Shape) -> Bool {
 pub fn Mistake.measured_at(self, shape: Shape, planned: Well) -> Well {
   require @is_within(shape) and shape.has(planned)
 
+  // The next claim covers this one, but without it `well_cycles` takes a long search to prove.
   claim shape.has(result)
+
   claim if @pushes_off(shape, planned) {
     @skips(result) and result.column == planned.column
   } else {
@@ -137,7 +139,7 @@ pub proof fn wells_stay_apart(mistake: Mistake, shape: Shape, one: Well, other: 
 // Skipping an empty row puts the samples where skipping the next loaded row does, so the two would
 // always tie. Skipping the last row moves no folder, but it's tried because it loses samples.
 pub fn plausible(shape: Shape, loaded_rows: Set<(Size, Size)>) -> List<Mistake> {
-  claim every mistake in result { mistake.is_within(shape) }
+  // It returns only plausible mistakes, and all of them.
   claim every mistake in result { is_plausible(shape, loaded_rows, mistake) }
   claim every mistake: Mistake {
     if is_plausible(shape, loaded_rows, mistake) { result.has(mistake) }

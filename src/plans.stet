@@ -70,14 +70,10 @@ pub spec fn Plan.is_plausible(self, mistake: Mistake) -> Bool {
 }
 
 pub fn Plan.mistakes_to_try(self) -> List<Mistake> {
+  // It returns only plausible mistakes, and all of them.
   claim every mistake in result { @is_plausible(mistake) }
   claim every mistake: Mistake {
     if @is_plausible(mistake) { result.has(mistake) }
-  }
-
-  // Skipping a row is tried if any of its wells has a sample.
-  claim every well, slot in @slots {
-    if @shape.has(well) and slot.sample != "" { result.has(:skipped_row(well.tray, well.row)) }
   }
 
   var loaded_rows = Set<(Size, Size)>()

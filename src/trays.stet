@@ -14,12 +14,6 @@ pub fn Shape.has(self, well: Well) -> Bool {
 // Returns every well, tray by tray and row by row.
 pub fn Shape.wells(self) -> List<Well> {
   claim every well in result { @has(well) }
-  claim every tray in 0..@trays {
-    every row in 0..@rows {
-      every column in 0..@columns { result.has(Well { tray, row, column }) }
-    }
-  }
-
   claim every well: Well {
     if @has(well) { result.has(well) }
   }
