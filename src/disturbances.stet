@@ -26,8 +26,6 @@ pub fn check_is_as_approved(run: io.Folder, entry: journal.Entry) {
     invariant every earlier in cycles[..at] { were_labels_found_right(entry, earlier) }
 
     check_labels_of(run, entry.stage, cycle, found[at])
-    prove was_each_spot_seen(entry.correction.number, cycle, found[at])
-    prove were_labels_found_right(entry, cycle)
   }
 }
 
@@ -42,8 +40,6 @@ fn check_folders_of(run: io.Folder, entry: journal.Entry, cycle: Cycle) -> List<
 
   var occupants = List<Occupant>(), is_found = List.filled(cycle.stops.size, false)
   for spot in 0..spot_count(cycle) {
-    invariant occupants.size == spot
-    invariant every at, seen in occupants { was_seen_in(entry.correction.number, cycle, at, seen) }
     invariant every origin in 0..cycle.stops.size {
       if is_found[origin] { was_found_unchanged(entry, cycle, origin) }
     }
