@@ -161,7 +161,14 @@ for tray in '-T 1' "it's" 'a,"b"=$c*' 'é-A1'; do
   [ -e odd/corrections/1.done ]
 done
 
-# README.md's examples run as they're shown.
+# README.md's examples run as they're shown, and the first prints what's shown there.
+expect_in_readme() {
+  case "$(cat "$example/../README.md")" in
+    *"$(sed 's/^./    &/' out)"*) ;;
+    *) echo "README.md doesn't show: $(cat out)"; exit 1 ;;
+  esac
+}
+
 mkdir tmp
 ln -s "$example" example
 sed -n 's/^    \(sh example\/\|tmp\/plate \)/\1/p' "$example/../README.md" > commands
@@ -171,6 +178,7 @@ while read -r program arguments <&3; do
     'tmp/plate apply'*) eval "expect_exit 0 $arguments" ;;
     *) eval "$program $arguments" ;;
   esac
+  case "$arguments" in *'plan.csv tmp/run'*) expect_in_readme ;; esac
 done 3< commands
 expect_text tmp/run/corrections/1.json 'tray T1 went in backward'
 expect_text tmp/skipped/corrections/1.json 'row B of tray T1 was skipped'

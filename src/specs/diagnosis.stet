@@ -42,7 +42,8 @@ spec fn stands_alone(plan: Plan, readings: Readings, tried: [Mistake], mistake: 
     and every other in tried { other == mistake or is_ruled_out(plan, readings, other) }
 }
 
-// README.md's rule for the range that a well expects, which mustn't call `expected_range`.
+// The range that README.md and NOTES.md say that a well expects. This mustn't call
+// `expected_range`.
 spec fn range_of(plan: Plan, mistake: Mistake, well: Well, slot: Slot) -> Range? {
   if slot.is_ignored { return none }
   if plan.empty_range is none { return slot.range }
