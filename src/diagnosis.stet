@@ -29,7 +29,7 @@ pub fn expected_range(plan: Plan, mistake: Mistake, well: Well, slot: Slot) -> R
 }
 
 // Returns the range that applies to this well of the plan, even if it's ignored.
-fn range_if_counted(plan: Plan, mistake: Mistake, well: Well, slot: Slot) -> Range? {
+inline fn range_if_counted(plan: Plan, mistake: Mistake, well: Well, slot: Slot) -> Range? {
   if is_judged_by_skipped_row(plan, mistake, well) { return plan.empty_range }
   if slot.sample.is_empty() { slot.range else plan.empty_range } else { slot.range }
 }
@@ -51,8 +51,9 @@ pub fn Trial.new(plan: Plan, readings: Readings, mistake: Mistake) -> Trial {
   Trial { plan, readings, mistake, skips_loaded_row: skips_loaded_row(plan, readings, mistake) }
 }
 
-// Judges the control that was planned for this well, and expects this range.
-pub fn Trial.judge(self, well: Well, range: Range) -> Finding {
+// Judges the control that was planned for this well, and expects this range. This and its neighbors
+// are inline because scoring calls them for every control of every mistake.
+pub inline fn Trial.judge(self, well: Well, range: Range) -> Finding {
   if @plan.empty_range is none and @plan.is_never_loaded(@mistake, well) {
     return if @skips_loaded_row { :no_room_but_row_loaded } else { :no_room }
   }
@@ -60,7 +61,7 @@ pub fn Trial.judge(self, well: Well, range: Range) -> Finding {
   compare(@readings, @mistake.measured_at(@plan.shape, well), range)
 }
 
-fn compare(readings: Readings, measured: Well, range: Range) -> Finding {
+inline fn compare(readings: Readings, measured: Well, range: Range) -> Finding {
   reading = readings.get(measured) else return :unread
   if range.low <= reading <= range.high { :fits } else { :out_of_range }
 }

@@ -111,7 +111,7 @@ spec fn was_read_from(folder: Str, reading: F64?) -> Bool {
 
 // Returns the names in the run that the plan has no line for.
 fn unplanned_names(run: io.Folder, plan: Plan) -> List<Text> {
-  planned = Set.of(plan.slots.map((_, slot) => copy slot.folder))
+  planned = Set.of(plan.slots.map((_, slot) => slot.folder[..]))
   run.list_names().filter(name => not planned.has(name))
 }
 

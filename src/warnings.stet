@@ -11,17 +11,14 @@ pub fn about_run(run: Survey) -> Text {
 
 // These end a proposal.
 pub fn about_moves(run: Survey, moves: [Move]) -> Text {
-  var blanked = List<Text>(), unread = List<Text>()
-  for move in moves {
-    folder = run.plan.slots[move.from].folder
-    reading = run.readings.get(move.from)
-    if is_blanked_unscored(run.plan, move) {
-      blanked.push("{folder} ({reading.map(number => "{number}") else "no reading"})")
-    }
+  blanked = moves.filter(move => is_blanked_unscored(run.plan, move)).map(move => {
+    reading = run.readings.get(move.from).map(number => "{number}") else "no reading"
+    "{run.plan.slots[move.from].folder} ({reading})"
+  })
 
-    if reading is none { unread.push(folder) }
-  }
-
+  unread = moves
+    .filter(move => not run.readings.has(move.from))
+    .map(move => copy run.plan.slots[move.from].folder)
   line("To be labeled as empty, whatever they read", blanked)
     + line("No reading, so approve only if the instrument has finished", unread)
 }
